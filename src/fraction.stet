@@ -1,0 +1,107 @@
+// Exact fractions of any size. A price score such as 40 × 98 / 104 has no exact decimal, so scores
+// are kept like this, and only their display is rounded.
+import big
+import system
+
+// This isn't kept in lowest terms, so compare values with `compare`, and not with `==`.
+pub type Fraction { numerator: big.Integer, denominator: big.Integer }
+  claim @denominator.value() > 0
+
+// What a Fraction stands for in a claim: `top` divided by `bottom`, with school arithmetic.
+pub spec data Ratio { top: Int, bottom: Int }
+
+pub spec fn whole(n: Int) -> Ratio { Ratio { top: n, bottom: 1 } }
+
+pub spec fn Ratio.plus(self, other: Ratio) -> Ratio {
+  Ratio { top: @top * other.bottom + other.top * @bottom, bottom: @bottom * other.bottom }
+}
+
+pub spec fn Ratio.times(self, other: Ratio) -> Ratio {
+  Ratio { top: @top * other.top, bottom: @bottom * other.bottom }
+}
+
+pub spec fn Ratio.over(self, other: Ratio) -> Ratio {
+  Ratio { top: @top * other.bottom, bottom: @bottom * other.top }
+}
+
+pub spec fn Ratio.is_below(self, other: Ratio) -> Bool { @top * other.bottom < other.top * @bottom }
+
+pub spec fn Fraction.exact(self) -> Ratio {
+  Ratio { top: @numerator.value(), bottom: @denominator.value() }
+}
+
+pub fn Fraction.of(n: Int) -> Fraction {
+  claim result.exact() == whole(n)
+
+  Fraction { numerator: big.Integer.from_int(n), denominator: big.Integer.from_int(1) }
+}
+
+// Reads a plain decimal such as 12, -3 or 1250.50. An exponent isn't accepted, since a few
+// characters of one could ask for a number that fills the memory.
+pub fn Fraction.from_decimal(text: Str) -> Fraction? {
+  (whole_digits, after_point) = text.cut('.')
+  if not is_digits(whole_digits.trim_prefix("-")) { return none }
+  if after_point is some(digits) and not is_digits(digits) { return none }
+
+  decimals = after_point else ""
+  numerator = try big.Integer.parse_decimal("{whole_digits}{decimals}", system.no_limit)
+  Fraction { numerator, denominator: power_of_ten(decimals.size) }
+}
+
+fn is_digits(text: Str) -> Bool {
+  not text.is_empty() and text.bytes.all(byte => byte.is_digit())
+}
+
+fn power_of_ten(exponent: Size) -> big.Integer { big.Integer.from_int(10).pow(exponent) }
+
+pub fn Fraction.add(self, other: Fraction) -> Fraction {
+  claim result.exact() == @exact().plus(other.exact())
+
+  Fraction {
+    numerator: @numerator.mul(other.denominator).add(other.numerator.mul(@denominator)),
+    denominator: @denominator.mul(other.denominator),
+  }
+}
+
+pub fn Fraction.mul(self, other: Fraction) -> Fraction {
+  claim result.exact() == @exact().times(other.exact())
+
+  Fraction {
+    numerator: @numerator.mul(other.numerator),
+    denominator: @denominator.mul(other.denominator),
+  }
+}
+
+pub fn Fraction.div(self, divisor: Fraction) -> Fraction {
+  require divisor.is_positive()
+  claim result.exact() == @exact().over(divisor.exact())
+
+  Fraction {
+    numerator: @numerator.mul(divisor.denominator),
+    denominator: @denominator.mul(divisor.numerator),
+  }
+}
+
+pub fn Fraction.is_positive(self) -> Bool {
+  claim result == (@exact().top > 0)
+
+  not @numerator.negative and not @numerator.is_zero()
+}
+
+// Returns -1, 0 or 1 as this is less than, equal to or greater than `other`.
+pub fn Fraction.compare(self, other: Fraction) -> Int {
+  claim (result < 0) == @exact().is_below(other.exact())
+  claim (result > 0) == other.exact().is_below(@exact())
+
+  @numerator.mul(other.denominator).compare(other.numerator.mul(@denominator))
+}
+
+// Writes this with `places` decimals. A half is rounded away from zero.
+pub fn Fraction.rounded(self, places: Size) -> Text {
+  units = @numerator.mul(power_of_ten(places)).div_rounded(@denominator, :half_up)
+    else panic("a denominator is above zero")
+  digits = units.magnitude.decimal().pad_start(places + 1, '0')
+  sign = if units.negative { "-" } else { "" }
+  point = digits.size - places
+  if places == 0 { "{sign}{digits}" } else { "{sign}{digits[..point]}.{digits[point..]}" }
+}

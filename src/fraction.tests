@@ -1,0 +1,31 @@
+fn parsed(text: Str) -> Fraction { Fraction.from_decimal(text) else panic("that's a decimal") }
+
+fn ratio(top: Int, bottom: Int) -> Fraction { Fraction.of(top).div(Fraction.of(bottom)) }
+
+test "decimals are read exactly" {
+  expect parsed("0.1").add(parsed("0.2")).compare(parsed("0.30")) == 0
+  expect parsed("-0.25").compare(ratio(-1, 4)) == 0
+  expect parsed("99999999999999999999.000000000000000000001")
+      .compare(parsed("99999999999999999999"))
+    == 1
+}
+
+test "only plain decimals are read" {
+  text = each("", "-", ".5", "5.", "1.2.3", "1e3", "+1", "--1", "1,000", " 1", "1.-2")
+  expect Fraction.from_decimal(text) is none
+}
+
+test "thirds add up to one" {
+  third = ratio(1, 3)
+  expect third.add(third).add(third).compare(Fraction.of(1)) == 0
+  expect third.mul(Fraction.of(3)).compare(Fraction.of(1)) == 0
+}
+
+test "a half is rounded away from zero" {
+  expect ratio(2, 3).rounded(2) == "0.67"
+  expect ratio(1, 8).rounded(2) == "0.13"
+  expect ratio(-1, 8).rounded(2) == "-0.13"
+  expect ratio(-1, 1000).rounded(2) == "0.00"
+  expect ratio(199, 2).rounded(0) == "100"
+  expect Fraction.of(40).rounded(3) == "40.000"
+}
