@@ -88,6 +88,12 @@ pub fn Fraction.is_positive(self) -> Bool {
   not @numerator.negative and not @numerator.is_zero()
 }
 
+pub fn Fraction.is_negative(self) -> Bool {
+  claim result == (@exact().top < 0)
+
+  @numerator.negative
+}
+
 // Returns -1, 0 or 1 as this is less than, equal to or greater than `other`.
 pub fn Fraction.compare(self, other: Fraction) -> Int {
   claim (result < 0) == @exact().is_below(other.exact())

@@ -1,0 +1,20 @@
+import ./fraction { Fraction }
+
+// A number from an input file. It keeps its spelling, so that the report shows 1250.50 as that.
+pub type Number { written: Text, pub readonly value: Fraction }
+
+pub Number is Shown, FromText {
+  is_number = true
+  misfit = "must be a plain decimal number, such as 1250.50"
+
+  fn text(self) -> Text { @written }
+
+  fn read(text: Str) -> Number? {
+    Number { written: text, value: try Fraction.from_decimal(text) }
+  }
+}
+
+pub fn Number.with_commas(self) -> Text { @written.with_commas() }
+
+// Returns how many digits were written after the point.
+pub fn Number.places(self) -> Size { (@written.cut('.').1 else "").size }
