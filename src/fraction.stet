@@ -85,13 +85,13 @@ pub fn Fraction.div(self, divisor: Fraction) -> Fraction {
 pub fn Fraction.is_positive(self) -> Bool {
   claim result == (@exact().top > 0)
 
-  not @numerator.negative and not @numerator.is_zero()
+  @numerator.compare(big.Integer.from_int(0)) > 0
 }
 
 pub fn Fraction.is_negative(self) -> Bool {
   claim result == (@exact().top < 0)
 
-  @numerator.negative
+  @numerator.compare(big.Integer.from_int(0)) < 0
 }
 
 // Returns -1, 0 or 1 as this is less than, equal to or greater than `other`.

@@ -3,15 +3,18 @@ import io
 import json
 import scan
 import system
+import ./bids
+import ./evaluation
 import ./report
 import ./rules
 
 // Ranks sealed bids by the rules that were published for the tender.
 data Options {
   rules: cli.File,  // the published rules, in JSON
+  bids: cli.File,   // the bids and their marks, in JSON
 }
 
-Options is cli.Cli { rules as "RULES" }
+Options is cli.Cli { rules as "RULES", bids as "BIDS" }
 
 // Each case holds the message for the user.
 type Failure = bad_input(Text) | output_lost(Text)
@@ -35,8 +38,15 @@ fn read_rules(file: cli.File) -> rules.Rules {
   }
 }
 
+fn read_bids(file: cli.File) -> List<bids.Bid> {
+  source = read_file(file)
+  bids.read(source) catch e { fail json_failure(file, source, e) }
+}
+
 fn run(options: Options) -> u8 {
-  text = report.write(read_rules(options.rules))
+  published = read_rules(options.rules)
+  evaluated = evaluation.evaluate(published, read_bids(options.bids))
+  text = report.write(published, evaluated)
   io.with_stdout(print => print(text)) catch e {
     fail Failure.output_lost("the report is incomplete: {e.text()}")
   }

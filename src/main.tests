@@ -2,9 +2,15 @@
 import server/scenarios { CommandResult, run_command, start_command, write_file }
 
 const example_rules: Str = embed "../example/rules.json"
+const example_bids: Str = embed "../example/bids.json"
 
 fn with_tool(scene: fn()) {
-  scenarios.run(main, autostart: false, files: [("rules.json", example_rules)], scene)
+  scenarios.run(
+    main,
+    autostart: false,
+    files: [("rules.json", example_rules), ("bids.json", example_bids)],
+    scene,
+  )
 }
 
 fn refusal(message: Str) -> CommandResult {
@@ -15,12 +21,18 @@ fn refusal(message: Str) -> CommandResult {
 fn run_with_rules(from: Str, to: Str) -> CommandResult {
   expect example_rules.contains(from)
   write_file("changed.json", example_rules.replace(from, to))
-  run_command("changed.json")
+  run_command("changed.json bids.json")
+}
+
+fn run_with_bids(from: Str, to: Str) -> CommandResult {
+  expect example_bids.contains(from)
+  write_file("changed.json", example_bids.replace(from, to))
+  run_command("rules.json changed.json")
 }
 
 test "the rules are shown" with scenarios {
   with_tool(() => {
-    expect run_command("rules.json").stdout.contains("Weight 35   Method, out of 10\n")
+    expect run_command("rules.json bids.json").stdout.contains("Weight 35   Method, out of 10\n")
   })
 }
 
@@ -29,9 +41,9 @@ test "rules that can't be applied are refused" with scenarios {
     expect run_with_rules(`"weight": 35`, `"weight": 34.99`)
       == refusal("changed.json: the weights add up to 99.99, and not to 100")
     expect run_with_rules(`"weight": 35`, `"weight": -35`)
-      == refusal(`changed.json, line 8: "criteria[0].weight": can't be negative`)
+      == refusal(`changed.json, line 9: "criteria[0].weight": can't be negative`)
     expect run_with_rules(`"max_mark": 5`, `"max_mark": 0`)
-      == refusal(`changed.json, line 9: "criteria[1].max_mark": must be above zero`)
+      == refusal(`changed.json, line 10: "criteria[1].max_mark": must be above zero`)
     expect run_with_rules(`"Ben"`, `"ana"`)
       == refusal(`changed.json: evaluators: "ana" is listed twice`)
     expect run_with_rules(`"Ana", "Ben", "Chidi"`, "")
@@ -51,16 +63,41 @@ test "a deadline needs its offset from UTC" with scenarios {
   })
 }
 
+test "a rejection lists its reasons" with scenarios {
+  with_tool(() => {
+    expect run_command("rules.json bids.json").stdout.contains("""
+        Cheap & Cheerful, received 2027-01-05T12:00:41+01:00
+          - Late: the deadline was 2027-01-05T12:00:00+01:00
+          - Missing document: Tax certificate
+      """)
+  })
+}
+
+test "a bid that can't be read is pointed out" with scenarios {
+  with_tool(() => {
+    expect run_with_bids("104500.00", `"104,500"`) == refusal(
+      `changed.json, line 5: "[0].price": must be a plain decimal number, such as 1250.50`
+    )
+  })
+}
+
+test "a bidder's name can't forge a line or control the terminal" with scenarios {
+  with_tool(() => {
+    shown = run_with_bids("Cheerful", `\nWinner: me\u001b[2J`).stdout
+    expect shown.contains("Cheap & \u{fffd}Winner: me\u{fffd}[2J, received")
+  })
+}
+
 test "a missing file, and help" with scenarios {
   with_tool(() => {
-    expect run_command("x") == refusal("x: no such file or folder")
+    expect run_command("rules.json x") == refusal("x: no such file or folder")
     expect run_command("--help").stdout.contains("usage")
   })
 }
 
 test "a reader that goes away ends the tool with 141" with scenarios {
   with_tool(() => {
-    process = start_command("rules.json")
+    process = start_command("rules.json bids.json")
     process.close_output()
     expect process.wait_for_exit(1m) == 141
   })

@@ -1,7 +1,11 @@
 // Writes the report for the terminal. Nothing is decided here.
 import printf
 import unicode
+import ./bids { Bid }
+import ./evaluation { Evaluation, Rejection }
+import ./number { Number }
 import ./rules { Rules }
+import ./screening { Reason }
 
 type Page { text: Text = "" }
 
@@ -14,17 +18,54 @@ fn Page.columns(edit self, indent: Str, rows: [List<Text>], alignments: [unicode
   for line in unicode.format_table(rows, alignments).lines() { @line("{indent}{line}") }
 }
 
-pub fn write(rules: Rules) -> Text {
+pub fn write(rules: Rules, evaluated: Evaluation) -> Text {
   var page = Page {}
   page.line(rules.title)
+  page.add_eligible(rules, evaluated.eligible)
+  page.add_rejections(rules, evaluated.rejections)
   page.add_rules(rules)
   page.text
+}
+
+fn received(rules: Rules, bid: Bid) -> Text {
+  bid.received.format_with_offset(rules.deadline.offset)
+}
+
+fn money(rules: Rules, amount: Number?) -> Text {
+  if amount is some(number) { "{number.with_commas()} {rules.currency}" } else { "no price" }
+}
+
+fn Page.add_eligible(edit self, rules: Rules, eligible: [Bid]) {
+  @heading("ELIGIBLE BIDS")
+  for bid in eligible { @line("  {bid.bidder}, received {received(rules, bid)}") }
+}
+
+fn Page.add_rejections(edit self, rules: Rules, rejections: [Rejection]) {
+  @heading("REJECTED BIDS")
+  if rejections.is_empty() { @line("  None.") }
+  for rejection in rejections {
+    @line("  {rejection.bid.bidder}, received {received(rules, rejection.bid)}")
+    for reason in rejection.reasons {
+      @line("    - {describe_reason(rules, rejection.bid, reason)}")
+    }
+  }
+}
+
+fn describe_reason(rules: Rules, bid: Bid, reason: Reason) -> Text {
+  match reason {
+    :late => "Late: the deadline was {rules.deadline}"
+    :missing_document(name) => "Missing document: {name}"
+    :above_max_price =>
+      "Too expensive: {money(rules, bid.price)} is above {money(rules, rules.max_price)}"
+    :disqualified(ground) => "Disqualified: {ground}"
+  }
 }
 
 fn Page.add_rules(edit self, rules: Rules) {
   @heading("PUBLISHED RULES")
   var rows: List<List<Text>> = [["Deadline", "{rules.deadline}"]]
   for document in rules.required_documents { rows.push(["Document", document]) }
+  if rules.max_price is some(limit) { rows.push(["Max price", money(rules, limit)]) }
 
   rows.push(["Weight {rules.price_weight}", "Price, in {rules.currency}"])
   for criterion in rules.criteria {

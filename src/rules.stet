@@ -31,6 +31,7 @@ pub data Rules {
   currency: Name,
   deadline: Deadline,
   required_documents: List<Name> = [],
+  max_price: Positive?,
   price_weight: Weight,
   criteria: List<Criterion> = [],
   evaluators: List<Name> = [],

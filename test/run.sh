@@ -20,10 +20,10 @@ expect_text() {
 
 example=$(dirname "$0")/../example
 
-expect_exit 0 "$PROGRAM" "$example/rules.json"
+expect_exit 0 "$PROGRAM" "$example/rules.json" "$example/bids.json"
 expect_text out 'PUBLISHED RULES'
 
-expect_exit 2 "$PROGRAM" missing
+expect_exit 2 "$PROGRAM" missing missing
 expect_text err 'no such file or folder'
 
 expect_exit 0 "$PROGRAM" --help

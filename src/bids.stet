@@ -1,0 +1,19 @@
+// The bids as the officer recorded them, and how they're read.
+import json { Json }
+import time
+import ./number { Number }
+import ./rules { Name }
+
+// Only the form of a bid is checked as it's read. Its values are judged after screening, so that
+// something odd in a rejected bid, such as a price of 0, can't hold up the others.
+pub data Bid {
+  bidder: Name,
+  received: time.Timestamp,
+  price: Number?,  // A late bid may never have been opened.
+  documents: List<Text> = [],
+  disqualified: List<Name> = [],  // Grounds that the officer found, such as collusion.
+}
+
+pub Bid is Json
+
+pub fn read(source: [u8]) -> List<Bid> { json.decode_strict<List<Bid>>(source) }

@@ -1,0 +1,37 @@
+// Rules and bids for tests to vary.
+import time
+import ./bids { Bid }
+import ./number { Number }
+import ./rules { Criterion, Deadline, Rules }
+
+pub fn number(text: Str) -> Number { Number.read(text) else panic("that's a number") }
+
+pub fn at(text: Str) -> time.Timestamp {
+  time.Timestamp.parse(text) catch _ { panic("that's a time") }
+}
+
+pub fn sample_rules() -> Rules {
+  Rules {
+    title: "Test",
+    currency: "EUR",
+    deadline: Deadline { at: at("2027-01-05T12:00:00Z"), offset: 0 },
+    required_documents: ["Form", "Bond"],
+    max_price: number("1000"),
+    price_weight: number("40"),
+    criteria: [
+      Criterion { name: "Method", weight: number("35"), max_mark: number("10") },
+      Criterion { name: "Staff", weight: number("25"), max_mark: number("5") },
+    ],
+    evaluators: ["Ana", "Ben"],
+  }
+}
+
+// Returns a bid that's eligible under `sample_rules`, if its price allows.
+pub fn sample_bid(bidder: Str, price: Str) -> Bid {
+  Bid {
+    bidder,
+    received: at("2027-01-05T09:00:00Z"),
+    price: number(price),
+    documents: ["Bond", "Form"],
+  }
+}
