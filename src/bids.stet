@@ -1,6 +1,7 @@
 // The bids as the officer recorded them, and how they're read.
 import json { Json }
 import time
+import ./conditions { Fact }
 import ./number { Number }
 import ./rules { Name }
 
@@ -11,6 +12,7 @@ pub data Bid {
   received: time.Timestamp,
   price: Number?,  // A late bid may never have been opened.
   documents: List<Text> = [],
+  facts: Map<Text, Fact> = Map(),
   disqualified: List<Name> = [],  // Grounds that the officer found, such as collusion.
 }
 

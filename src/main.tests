@@ -41,9 +41,11 @@ test "rules that can't be applied are refused" with scenarios {
     expect run_with_rules(`"weight": 35`, `"weight": 34.99`)
       == refusal("changed.json: the weights add up to 99.99, and not to 100")
     expect run_with_rules(`"weight": 35`, `"weight": -35`)
-      == refusal(`changed.json, line 9: "criteria[0].weight": can't be negative`)
+      == refusal(`changed.json, line 13: "criteria[0].weight": can't be negative`)
     expect run_with_rules(`"max_mark": 5`, `"max_mark": 0`)
-      == refusal(`changed.json, line 10: "criteria[1].max_mark": must be above zero`)
+      == refusal(`changed.json, line 14: "criteria[1].max_mark": must be above zero`)
+    expect run_with_rules(`"at_least": 1000000`, `"between": [9, 1]`)
+      == refusal(`changed.json: conditions: "Insurance cover" can't be from 9 to 1`)
     expect run_with_rules(`"Ben"`, `"ana"`)
       == refusal(`changed.json: evaluators: "ana" is listed twice`)
     expect run_with_rules(`"Ana", "Ben", "Chidi"`, "")
@@ -69,6 +71,8 @@ test "a rejection lists its reasons" with scenarios {
         Cheap & Cheerful, received 2027-01-05T12:00:41+01:00
           - Late: the deadline was 2027-01-05T12:00:00+01:00
           - Missing document: Tax certificate
+          - Condition not met: Insurance cover must be at least 1,000,000, but is 250,000
+          - Condition not met: Debarred must be false, but isn't stated
       """)
   })
 }

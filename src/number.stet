@@ -1,7 +1,7 @@
 import ./fraction { Fraction }
 
 // A number from an input file. It keeps its spelling, so that the report shows 1250.50 as that.
-pub type Number { written: Text, pub readonly value: Fraction }
+pub type Number { pub readonly written: Text, pub readonly value: Fraction }
 
 pub Number is Shown, FromText {
   is_number = true

@@ -4,7 +4,7 @@ import unicode
 import ./bids { Bid }
 import ./evaluation { Evaluation, Rejection }
 import ./number { Number }
-import ./rules { Rules }
+import ./rules { Name, Rules }
 import ./screening { Reason }
 
 type Page { text: Text = "" }
@@ -57,8 +57,15 @@ fn describe_reason(rules: Rules, bid: Bid, reason: Reason) -> Text {
     :missing_document(name) => "Missing document: {name}"
     :above_max_price =>
       "Too expensive: {money(rules, bid.price)} is above {money(rules, rules.max_price)}"
+    :unmet_condition(name) => "Condition not met: {describe_fact(rules, bid, name)}"
     :disqualified(ground) => "Disqualified: {ground}"
   }
+}
+
+fn describe_fact(rules: Rules, bid: Bid, name: Name) -> Text {
+  condition = rules.conditions.get(name) else panic("only the rules' conditions are judged")
+  stated = if bid.facts.get(name) is some(fact) { "is {fact.describe()}" } else { "isn't stated" }
+  "{name} must be {condition.describe()}, but {stated}"
 }
 
 fn Page.add_rules(edit self, rules: Rules) {
@@ -66,6 +73,9 @@ fn Page.add_rules(edit self, rules: Rules) {
   var rows: List<List<Text>> = [["Deadline", "{rules.deadline}"]]
   for document in rules.required_documents { rows.push(["Document", document]) }
   if rules.max_price is some(limit) { rows.push(["Max price", money(rules, limit)]) }
+  for name, condition in rules.conditions {
+    rows.push(["Condition", "{name} must be {condition.describe()}"])
+  }
 
   rows.push(["Weight {rules.price_weight}", "Price, in {rules.currency}"])
   for criterion in rules.criteria {

@@ -2,6 +2,7 @@
 import json { Json }
 import time
 import unicode
+import ./conditions { Condition }
 import ./fraction { Fraction }
 import ./number { Number }
 
@@ -32,6 +33,7 @@ pub data Rules {
   deadline: Deadline,
   required_documents: List<Name> = [],
   max_price: Positive?,
+  conditions: Map<Name, Condition> = Map(),  // By the name of the fact that each is about.
   price_weight: Weight,
   criteria: List<Criterion> = [],
   evaluators: List<Name> = [],
@@ -46,6 +48,8 @@ pub fn read(source: [u8]) -> Rules {
   rules = json.decode_strict<Rules>(source)
   check_weights(rules)
   check_distinct("required_documents", rules.required_documents)
+  check_ranges(rules)
+  check_distinct("conditions", rules.conditions.keys())
   check_distinct("criteria", rules.criteria.map(criterion => criterion.name))
   check_distinct("evaluators", rules.evaluators)
   if rules.evaluators.is_empty() and not rules.criteria.is_empty() {
@@ -64,6 +68,14 @@ fn check_weights(rules: Rules) {
 
   if total.compare(Fraction.of(100)) != 0 {
     fail Mistake { message: "the weights add up to {total.rounded(places)}, and not to 100" }
+  }
+}
+
+fn check_ranges(rules: Rules) {
+  for name, condition in rules.conditions {
+    if condition is :between(low, high) and low.value.compare(high.value) > 0 {
+      fail Mistake { message: "conditions: \"{name}\" can't be {condition.describe()}" }
+    }
   }
 }
 

@@ -1,8 +1,14 @@
 // Decides which bids are eligible. A bid is judged alone, and never by its marks.
 import ./bids { Bid }
+import ./conditions { is_unmet }
 import ./rules { Name, Rules }
 
-pub type Reason = late | missing_document(Name) | above_max_price | disqualified(Name)
+pub type Reason =
+  | late
+  | missing_document(Name)
+  | above_max_price
+  | unmet_condition(Name)
+  | disqualified(Name)
 
 pub spec fn applies(reason: Reason, rules: Rules, bid: Bid) -> Bool {
   match reason {
@@ -11,6 +17,8 @@ pub spec fn applies(reason: Reason, rules: Rules, bid: Bid) -> Bool {
     :above_max_price => rules.max_price is some(limit)
       and bid.price is some(price)
       and limit.value.exact().is_below(price.value.exact())
+    :unmet_condition(name) =>
+      rules.conditions.get(name) is some(condition) and is_unmet(condition, bid.facts.get(name))
     :disqualified(ground) => bid.disqualified.has(ground)
   }
 }
@@ -19,6 +27,7 @@ pub spec fn is_eligible(rules: Rules, bid: Bid) -> Bool {
   bid.received <= rules.deadline.at
     and (every name in rules.required_documents { bid.documents.has(name) })
     and not applies(:above_max_price, rules, bid)
+    and (every name, condition in rules.conditions { not is_unmet(condition, bid.facts.get(name)) })
     and bid.disqualified.is_empty()
 }
 
@@ -29,13 +38,54 @@ pub fn reasons_to_reject(rules: Rules, bid: Bid) -> List<Reason> {
 
   var reasons = List<Reason>()
   if bid.received > rules.deadline.at { reasons.push(:late) }
-  for name in rules.required_documents {
-    if not bid.documents.has(name) { reasons.push(:missing_document(name)) }
+  reasons.append(missing_documents(rules, bid))
+  if is_above_max_price(rules, bid) { reasons.push(:above_max_price) }
+  reasons.append(unmet_conditions(rules, bid))
+  reasons.append(recorded_grounds(bid))
+  reasons
+}
+
+fn missing_documents(rules: Rules, bid: Bid) -> List<Reason> {
+  claim every reason: Reason {
+    result.has(reason) == (reason is :missing_document(_) and applies(reason, rules, bid))
   }
 
-  if is_above_max_price(rules, bid) { reasons.push(:above_max_price) }
-  for ground in bid.disqualified { reasons.push(:disqualified(ground)) }
+  claim result.is_empty() == every name in rules.required_documents { bid.documents.has(name) }
+
+  rules.required_documents
+    .filter(name => not bid.documents.has(name))
+    .map(name => Reason.missing_document(name))
+}
+
+fn unmet_conditions(rules: Rules, bid: Bid) -> List<Reason> {
+  claim every reason: Reason {
+    result.has(reason) == (reason is :unmet_condition(_) and applies(reason, rules, bid))
+  }
+
+  claim result.is_empty()
+    == every name, condition in rules.conditions { not is_unmet(condition, bid.facts.get(name)) }
+
+  var reasons = List<Reason>()
+  for name, condition in rules.conditions {
+    invariant every done: Name {
+      reasons.has(:unmet_condition(done))
+        == (not _rest.has(done) and applies(:unmet_condition(done), rules, bid))
+    }
+
+    if condition.judge(bid.facts.get(name)) == :unmet { reasons.push(:unmet_condition(name)) }
+  }
+
   reasons
+}
+
+fn recorded_grounds(bid: Bid) -> List<Reason> {
+  claim every reason: Reason {
+    result.has(reason) == (reason is :disqualified(ground) and bid.disqualified.has(ground))
+  }
+
+  claim result.size == bid.disqualified.size
+
+  bid.disqualified.map(ground => Reason.disqualified(ground))
 }
 
 fn is_above_max_price(rules: Rules, bid: Bid) -> Bool {
