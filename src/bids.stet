@@ -14,8 +14,14 @@ pub data Bid {
   documents: List<Text> = [],
   facts: Map<Text, Fact> = Map(),
   disqualified: List<Name> = [],  // Grounds that the officer found, such as collusion.
+  marks: Map<Text, Map<Text, Number?>> = Map(),  // By criterion, and then by evaluator.
 }
 
 pub Bid is Json
+
+pub fn Bid.mark(self, criterion: Str, evaluator: Str) -> Number? {
+  by_evaluator = try @marks.get(criterion)
+  try by_evaluator.get(evaluator)
+}
 
 pub fn read(source: [u8]) -> List<Bid> { json.decode_strict<List<Bid>>(source) }

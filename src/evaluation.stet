@@ -1,10 +1,12 @@
 // Takes the bids from screening to a result.
 import ./bids { Bid }
+import ./obstacles { Obstacle }
 import ./rules { Rules }
 import ./screening { Reason, is_eligible, reasons_to_reject }
 
 pub data Rejection { bid: Bid, reasons: List<Reason> }
-pub data Evaluation { eligible: List<Bid>, rejections: List<Rejection> }
+pub type Outcome = no_eligible_bid | withheld(List<Obstacle>) | ready
+pub data Evaluation { eligible: List<Bid>, rejections: List<Rejection>, outcome: Outcome }
 
 pub fn evaluate(rules: Rules, bids: [Bid]) -> Evaluation {
   claim identical(result.eligible, bids.filter(bid => is_eligible(rules, bid)))
@@ -28,5 +30,14 @@ pub fn evaluate(rules: Rules, bids: [Bid]) -> Evaluation {
     }
   }
 
-  Evaluation { eligible, rejections }
+  outcome = decide(rules, eligible)
+  Evaluation { eligible, rejections, outcome }
+}
+
+// This never sees a rejected bid, which is why one can't affect the others.
+fn decide(rules: Rules, eligible: [Bid]) -> Outcome {
+  if eligible.is_empty() { return :no_eligible_bid }
+  found = obstacles.find(rules, eligible)
+  if not found.is_empty() { return :withheld(found) }
+  :ready
 }

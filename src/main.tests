@@ -77,6 +77,37 @@ test "a rejection lists its reasons" with scenarios {
   })
 }
 
+test "a missing mark is reported, and no winner is named" with scenarios {
+  with_tool(() => {
+    run = run_with_bids(`, "Chidi": 8.5`, each("", `, "Chidi": null`))
+    expect run.exit_code == 1
+    expect run.stdout.starts_with("""
+      Cleaning of the bus depot, 2027
+
+      NO WINNER YET: nothing is scored until these are put right.
+        - Brightway Ltd: no mark for Method from Chidi
+
+      ELIGIBLE BIDS
+        Brightway Ltd, received 2027-01-04T16:20:00+01:00
+        Nordic Facility, received 2027-01-05T11:58:00+01:00
+
+      REJECTED BIDS
+      """)
+  })
+}
+
+test "there may be no bids, or no eligible ones" with scenarios {
+  with_tool(() => {
+    run = if each(true, false) {
+      run_with_bids(example_bids, "[]")
+    } else {
+      run_with_rules("2027-01-05", "2026-01-05")
+    }
+
+    expect run.exit_code == 1 and run.stdout.contains("NO WINNER: no bid is eligible.")
+  })
+}
+
 test "a bid that can't be read is pointed out" with scenarios {
   with_tool(() => {
     expect run_with_bids("104500.00", `"104,500"`) == refusal(

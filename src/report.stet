@@ -4,6 +4,7 @@ import unicode
 import ./bids { Bid }
 import ./evaluation { Evaluation, Rejection }
 import ./number { Number }
+import ./obstacles { Obstacle, Problem }
 import ./rules { Name, Rules }
 import ./screening { Reason }
 
@@ -21,7 +22,15 @@ fn Page.columns(edit self, indent: Str, rows: [List<Text>], alignments: [unicode
 pub fn write(rules: Rules, evaluated: Evaluation) -> Text {
   var page = Page {}
   page.line(rules.title)
-  page.add_eligible(rules, evaluated.eligible)
+  match evaluated.outcome {
+    :no_eligible_bid => page.heading("NO WINNER: no bid is eligible.")
+    :withheld(obstacles) => {
+      page.add_obstacles(rules, obstacles)
+      page.add_eligible(rules, evaluated.eligible)
+    }
+    :ready => page.add_eligible(rules, evaluated.eligible)
+  }
+
   page.add_rejections(rules, evaluated.rejections)
   page.add_rules(rules)
   page.text
@@ -33,6 +42,27 @@ fn received(rules: Rules, bid: Bid) -> Text {
 
 fn money(rules: Rules, amount: Number?) -> Text {
   if amount is some(number) { "{number.with_commas()} {rules.currency}" } else { "no price" }
+}
+
+fn Page.add_obstacles(edit self, rules: Rules, obstacles: [Obstacle]) {
+  @heading("NO WINNER YET: nothing is scored until these are put right.")
+  for obstacle in obstacles {
+    @line("  - {obstacle.bidder}: {describe_problem(rules, obstacle.problem)}")
+  }
+}
+
+fn describe_problem(rules: Rules, problem: Problem) -> Text {
+  match problem {
+    :no_usable_price => "needs a price above zero, or grounds to disqualify it"
+    :unclear_fact(name) =>
+      "{describe_condition(rules, name)}, but the bid gives another kind of value"
+    :missing_mark(criterion, evaluator) => "no mark for {criterion} from {evaluator}"
+    :mark_out_of_range(criterion, evaluator) =>
+      "the mark for {criterion.name} from {evaluator} must be from 0 to {criterion.max_mark}"
+    :unexpected_mark(criterion, evaluator) =>
+      "the rules don't ask for a mark for {criterion} from {evaluator}"
+    :second_bid => "has more than one eligible bid"
+  }
 }
 
 fn Page.add_eligible(edit self, rules: Rules, eligible: [Bid]) {
@@ -57,15 +87,22 @@ fn describe_reason(rules: Rules, bid: Bid, reason: Reason) -> Text {
     :missing_document(name) => "Missing document: {name}"
     :above_max_price =>
       "Too expensive: {money(rules, bid.price)} is above {money(rules, rules.max_price)}"
-    :unmet_condition(name) => "Condition not met: {describe_fact(rules, bid, name)}"
+    :unmet_condition(name) => {
+      stated = if bid.facts.get(name) is some(fact) {
+        "is {fact.describe()}"
+      } else {
+        "isn't stated"
+      }
+
+      "Condition not met: {describe_condition(rules, name)}, but {stated}"
+    }
     :disqualified(ground) => "Disqualified: {ground}"
   }
 }
 
-fn describe_fact(rules: Rules, bid: Bid, name: Name) -> Text {
+fn describe_condition(rules: Rules, name: Name) -> Text {
   condition = rules.conditions.get(name) else panic("only the rules' conditions are judged")
-  stated = if bid.facts.get(name) is some(fact) { "is {fact.describe()}" } else { "isn't stated" }
-  "{name} must be {condition.describe()}, but {stated}"
+  "{name} must be {condition.describe()}"
 }
 
 fn Page.add_rules(edit self, rules: Rules) {
@@ -73,9 +110,7 @@ fn Page.add_rules(edit self, rules: Rules) {
   var rows: List<List<Text>> = [["Deadline", "{rules.deadline}"]]
   for document in rules.required_documents { rows.push(["Document", document]) }
   if rules.max_price is some(limit) { rows.push(["Max price", money(rules, limit)]) }
-  for name, condition in rules.conditions {
-    rows.push(["Condition", "{name} must be {condition.describe()}"])
-  }
+  for name, _ in rules.conditions { rows.push(["Condition", describe_condition(rules, name)]) }
 
   rows.push(["Weight {rules.price_weight}", "Price, in {rules.currency}"])
   for criterion in rules.criteria {

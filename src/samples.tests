@@ -26,12 +26,19 @@ pub fn sample_rules() -> Rules {
   }
 }
 
-// Returns a bid that's eligible under `sample_rules`, if its price allows.
+// Returns a bid that's eligible under `sample_rules`, if its price allows. Every mark is 4.
 pub fn sample_bid(bidder: Str, price: Str) -> Bid {
+  fours = Map<Text, Number?>.of_pairs([("Ana", number("4")), ("Ben", number("4"))])
   Bid {
     bidder,
     received: at("2027-01-05T09:00:00Z"),
     price: number(price),
     documents: ["Bond", "Form"],
+    marks: Map.of_pairs([("Method", fours), ("Staff", fours)]),
   }
+}
+
+pub fn with_mark(take bid: Bid, criterion: Str, evaluator: Str, mark: Str?) -> Bid {
+  bid.marks.get_or_insert(criterion, Map())[evaluator] = mark.map(text => number(text))
+  bid
 }
