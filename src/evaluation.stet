@@ -2,10 +2,11 @@
 import ./bids { Bid }
 import ./obstacles { Obstacle }
 import ./rules { Rules }
+import ./scoring { Score }
 import ./screening { Reason, is_eligible, reasons_to_reject }
 
 pub data Rejection { bid: Bid, reasons: List<Reason> }
-pub type Outcome = no_eligible_bid | withheld(List<Obstacle>) | ready
+pub type Outcome = no_eligible_bid | withheld(List<Obstacle>) | scored(List<Score>)
 pub data Evaluation { eligible: List<Bid>, rejections: List<Rejection>, outcome: Outcome }
 
 pub fn evaluate(rules: Rules, bids: [Bid]) -> Evaluation {
@@ -39,5 +40,5 @@ fn decide(rules: Rules, eligible: [Bid]) -> Outcome {
   if eligible.is_empty() { return :no_eligible_bid }
   found = obstacles.find(rules, eligible)
   if not found.is_empty() { return :withheld(found) }
-  :ready
+  :scored(scoring.score_all(rules, eligible))
 }

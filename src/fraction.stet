@@ -26,6 +26,11 @@ pub spec fn Ratio.over(self, other: Ratio) -> Ratio {
 
 pub spec fn Ratio.is_below(self, other: Ratio) -> Bool { @top * other.bottom < other.top * @bottom }
 
+pub spec fn sum_of(ratios: [Ratio]) -> Ratio {
+  last = ratios.last() else return whole(0)
+  sum_of(ratios[..ratios.size - 1]).plus(last)
+}
+
 pub spec fn Fraction.exact(self) -> Ratio {
   Ratio { top: @numerator.value(), bottom: @denominator.value() }
 }
@@ -61,6 +66,19 @@ pub fn Fraction.add(self, other: Fraction) -> Fraction {
     numerator: @numerator.mul(other.denominator).add(other.numerator.mul(@denominator)),
     denominator: @denominator.mul(other.denominator),
   }
+}
+
+pub fn sum(terms: [Fraction]) -> Fraction {
+  claim result.exact() == sum_of(terms.map(term => term.exact()))
+
+  var total = Fraction.of(0)
+  for at, term in terms {
+    invariant total.exact() == sum_of(terms[..at].map(done => done.exact()))
+
+    total = total.add(term)
+  }
+
+  total
 }
 
 pub fn Fraction.mul(self, other: Fraction) -> Fraction {
@@ -100,6 +118,12 @@ pub fn Fraction.compare(self, other: Fraction) -> Int {
   claim (result > 0) == other.exact().is_below(@exact())
 
   @numerator.mul(other.denominator).compare(other.numerator.mul(@denominator))
+}
+
+// Returns true if `rounded(places)` loses nothing.
+pub fn Fraction.fits_in(self, places: Size) -> Bool {
+  @numerator.mul(power_of_ten(places)).div_rem_truncated(@denominator) is some(division)
+    and division.remainder.is_zero()
 }
 
 // Writes this with `places` decimals. A half is rounded away from zero.

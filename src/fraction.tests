@@ -29,3 +29,8 @@ test "a half is rounded away from zero" {
   expect ratio(199, 2).rounded(0) == "100"
   expect Fraction.of(40).rounded(3) == "40.000"
 }
+
+test "a number fits in as many places as it needs" {
+  expect ratio(1, 8).fits_in(3) and not ratio(1, 8).fits_in(2)
+  expect ratio(6, 3).fits_in(0) and not ratio(1, 3).fits_in(30)
+}

@@ -77,6 +77,19 @@ test "a rejection lists its reasons" with scenarios {
   })
 }
 
+test "the arithmetic is shown, and uses the lowest eligible price" with scenarios {
+  with_tool(() => {
+    expect run_command("rules.json bids.json").stdout.contains("""
+        Brightway Ltd, received 2027-01-04T16:20:00+01:00
+          Price       40 × 98,000.00 / 104,500.00  ≈  37.51
+          Method      35 × (9 + 8 + 8.5) / 3 / 10  =  29.75
+          Experience  25 × (4 + 5 + 4) / 3 / 5     ≈  21.67
+          Total                                    ≈  88.93
+
+      """)
+  })
+}
+
 test "a missing mark is reported, and no winner is named" with scenarios {
   with_tool(() => {
     run = run_with_bids(`, "Chidi": 8.5`, each("", `, "Chidi": null`))

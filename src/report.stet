@@ -3,9 +3,11 @@ import printf
 import unicode
 import ./bids { Bid }
 import ./evaluation { Evaluation, Rejection }
+import ./fraction { Fraction }
 import ./number { Number }
 import ./obstacles { Obstacle, Problem }
 import ./rules { Name, Rules }
+import ./scoring { Score }
 import ./screening { Reason }
 
 type Page { text: Text = "" }
@@ -28,7 +30,7 @@ pub fn write(rules: Rules, evaluated: Evaluation) -> Text {
       page.add_obstacles(rules, obstacles)
       page.add_eligible(rules, evaluated.eligible)
     }
-    :ready => page.add_eligible(rules, evaluated.eligible)
+    :scored(scores) => page.add_arithmetic(rules, scores, 2)
   }
 
   page.add_rejections(rules, evaluated.rejections)
@@ -68,6 +70,48 @@ fn describe_problem(rules: Rules, problem: Problem) -> Text {
 fn Page.add_eligible(edit self, rules: Rules, eligible: [Bid]) {
   @heading("ELIGIBLE BIDS")
   for bid in eligible { @line("  {bid.bidder}, received {received(rules, bid)}") }
+}
+
+// The value follows "=" if it's shown in full, and "≈" if it's rounded.
+fn equation(label: Str, formula: Str, value: Fraction, places: Size) -> List<Text> {
+  [label, formula, if value.fits_in(places) { "=" } else { "≈" }, value.rounded(places)]
+}
+
+fn Page.add_arithmetic(edit self, rules: Rules, scores: [Score], places: Size) {
+  @heading("ARITHMETIC")
+  @line("  Price points = weight × lowest eligible price / price")
+  if not rules.criteria.is_empty() {
+    @line("  Other points = weight × average mark / maximum mark")
+    @line("  Marks are from {rules.evaluators.join(", ")}, in that order.")
+  }
+
+  @line("  ≈ marks a figure that's rounded for display. Bids are compared by exact values.")
+  for score in scores {
+    @line("")
+    @line("  {score.bid.bidder}, received {received(rules, score.bid)}")
+    @columns("    ", workings(rules, score, places), [:left, :left, :left, :right])
+  }
+}
+
+fn workings(rules: Rules, score: Score, places: Size) -> List<List<Text>> {
+  price = "{rules.price_weight} × {score.lowest_price.with_commas()} / {score.price.with_commas()}"
+  var rows: List<List<Text>> = [equation("Price", price, score.price_points, places)]
+  for at, criterion in rules.criteria {
+    part = score.criteria[at]
+    marks = part.marks.map(mark => "{mark}").join(" + ")
+    average = if part.marks.size == 1 { marks } else { "({marks}) / {part.marks.size}" }
+    rows.push(
+      equation(
+        criterion.name,
+        "{criterion.weight} × {average} / {criterion.max_mark}",
+        part.points,
+        places,
+      )
+    )
+  }
+
+  rows.push(equation("Total", "", score.total, places))
+  rows
 }
 
 fn Page.add_rejections(edit self, rules: Rules, rejections: [Rejection]) {

@@ -6,7 +6,7 @@ import ./conditions { Condition }
 import ./fraction { Fraction }
 import ./number { Number }
 
-pub type Name = Text where not unicode.trim(it).is_empty(), "can't be blank"
+pub type Name = Text where not it.is_blank(), "can't be blank"
 pub type Positive = Number where it.value.is_positive(), "must be above zero"
 pub type Weight = Number where not it.value.is_negative(), "can't be negative"
 

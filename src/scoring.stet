@@ -1,0 +1,104 @@
+// Works out the eligible bids' scores, and keeps each step for the report.
+import ./bids { Bid }
+import ./fraction { Fraction, Ratio, sum_of, whole }
+import ./number { Number }
+import ./rules { Criterion, Rules }
+
+pub data CriterionScore { marks: List<Number>, average: Fraction, points: Fraction }
+
+pub data Score {
+  bid: Bid,
+  price: Number,
+  lowest_price: Number,
+  price_points: Fraction,
+  criteria: List<CriterionScore>,  // In the order of the rules.
+  total: Fraction,
+}
+
+// Only complete bids are scored, so the 0 is never used.
+pub spec fn value_of(number: Number?) -> Ratio {
+  if number is some(given) { given.value.exact() } else { whole(0) }
+}
+
+pub spec fn average_mark(rules: Rules, bid: Bid, criterion: Criterion) -> Ratio {
+  sum_of(rules.evaluators.map(evaluator => value_of(bid.mark(criterion.name, evaluator))))
+    .over(whole(rules.evaluators.size))
+}
+
+spec fn points_for(rules: Rules, bid: Bid, criterion: Criterion) -> Ratio {
+  criterion.weight.value.exact()
+    .times(average_mark(rules, bid, criterion))
+    .over(criterion.max_mark.value.exact())
+}
+
+// The published formula.
+pub spec fn total_for(rules: Rules, bid: Bid, lowest_price: Number) -> Ratio {
+  rules.price_weight.value.exact()
+    .times(lowest_price.value.exact())
+    .over(value_of(bid.price))
+    .plus(sum_of(rules.criteria.map(criterion => points_for(rules, bid, criterion))))
+}
+
+pub spec fn is_lowest(price: Number, bids: [Bid]) -> Bool {
+  (any bid in bids { bid.price == some(price) })
+    and every bid in bids { not value_of(bid.price).is_below(price.value.exact()) }
+}
+
+pub spec fn is_right(score: Score, rules: Rules, eligible: [Bid]) -> Bool {
+  is_lowest(score.lowest_price, eligible)
+    and score.total.exact() == total_for(rules, score.bid, score.lowest_price)
+}
+
+// The bids have to be free of obstacles.
+pub fn score_all(rules: Rules, eligible: [Bid]) -> List<Score> {
+  require eligible.size > 0
+  claim identical(result.map(score => score.bid), eligible)
+  claim every score in result { is_right(score, rules, eligible) }
+
+  lowest = find_lowest_price(eligible)
+  eligible.map(bid => score_bid(rules, bid, lowest))
+}
+
+fn price_of(bid: Bid) -> Number { bid.price else panic("a bid with no price isn't scored") }
+
+fn find_lowest_price(eligible: [Bid]) -> Number {
+  require eligible.size > 0
+  claim is_lowest(result, eligible)
+
+  var lowest = price_of(eligible[0])
+  for at, bid in eligible {
+    invariant any other in eligible { other.price == some(lowest) }
+    invariant every other in eligible[..at] {
+      not value_of(other.price).is_below(lowest.value.exact())
+    }
+
+    price = price_of(bid)
+    if price.value.compare(lowest.value) < 0 { lowest = price }
+  }
+
+  lowest
+}
+
+fn score_bid(rules: Rules, bid: Bid, lowest_price: Number) -> Score {
+  claim identical(result.bid, bid) and result.lowest_price == lowest_price
+  claim result.total.exact() == total_for(rules, bid, lowest_price)
+
+  price = price_of(bid)
+  price_points = rules.price_weight.value.mul(lowest_price.value).div(price.value)
+  criteria = rules.criteria.map(criterion => score_criterion(rules, bid, criterion))
+  total = price_points.add(fraction.sum(criteria.map(score => score.points)))
+  Score { bid, price, lowest_price, price_points, criteria, total }
+}
+
+fn score_criterion(rules: Rules, bid: Bid, criterion: Criterion) -> CriterionScore {
+  claim result.average.exact() == average_mark(rules, bid, criterion)
+  claim result.points.exact() == points_for(rules, bid, criterion)
+
+  marks = rules.evaluators.map(evaluator => {
+    bid.mark(criterion.name, evaluator) else panic("a bid that lacks a mark isn't scored")
+  })
+
+  average = fraction.sum(marks.map(mark => mark.value)).div(Fraction.of(marks.size))
+  points = criterion.weight.value.mul(average).div(criterion.max_mark.value)
+  CriterionScore { marks, average, points }
+}
