@@ -1,12 +1,19 @@
 // Takes the bids from screening to a result.
 import ./bids { Bid }
-import ./obstacles { Obstacle }
+import ./obstacles { Obstacle, is_complete }
+import ./ranking { Standing, beats, is_ranking }
 import ./rules { Rules }
-import ./scoring { Score }
+import ./scoring
 import ./screening { Reason, is_eligible, reasons_to_reject }
 
 pub data Rejection { bid: Bid, reasons: List<Reason> }
-pub type Outcome = no_eligible_bid | withheld(List<Obstacle>) | scored(List<Score>)
+
+pub type Outcome =
+  | no_eligible_bid
+  | withheld(List<Obstacle>)
+  | tied(List<Standing>)  // Several bids share first place.
+  | won(List<Standing>)   // The first is the winner.
+
 pub data Evaluation { eligible: List<Bid>, rejections: List<Rejection>, outcome: Outcome }
 
 pub fn evaluate(rules: Rules, bids: [Bid]) -> Evaluation {
@@ -20,6 +27,8 @@ pub fn evaluate(rules: Rules, bids: [Bid]) -> Evaluation {
       rejection.reasons.has(reason) == screening.applies(reason, rules, rejection.bid)
     }
   }
+
+  claim identical(result.outcome, decide(rules, result.eligible))
 
   var eligible = List<Bid>(), rejections = List<Rejection>()
   for bid in bids {
@@ -37,8 +46,48 @@ pub fn evaluate(rules: Rules, bids: [Bid]) -> Evaluation {
 
 // This never sees a rejected bid, which is why one can't affect the others.
 fn decide(rules: Rules, eligible: [Bid]) -> Outcome {
+  claim (result is :no_eligible_bid) == eligible.is_empty()
+  claim (result is :withheld(_)) == (eligible.size > 0 and obstacles.find(rules, eligible).size > 0)
+  claim if result is :withheld(found) { identical(found, obstacles.find(rules, eligible)) }
+  claim if result is :won(standings) {
+    are_right(standings, rules, eligible)
+      and standings.size > 0
+      and every i in 1..standings.size { beats(standings[0].score, standings[i].score) }
+  }
+
+  claim if result is :tied(standings) {
+    are_right(standings, rules, eligible)
+      and standings.size > 1
+      and standings[0].place == 1
+      and standings[1].place == 1
+  }
+
   if eligible.is_empty() { return :no_eligible_bid }
   found = obstacles.find(rules, eligible)
   if not found.is_empty() { return :withheld(found) }
-  :scored(scoring.score_all(rules, eligible))
+
+  standings = score_and_rank(rules, eligible)
+  if standings.size > 1 and standings[1].place == 1 { :tied(standings) } else { :won(standings) }
+}
+
+fn score_and_rank(rules: Rules, eligible: [Bid]) -> List<Standing> {
+  proved require eligible.size > 0, every bid in eligible { is_complete(rules, bid) }
+  claim are_right(result, rules, eligible) and result.size == eligible.size
+
+  scores = scoring.score_all(rules, eligible)
+  spec unranked = scores
+  standings = ranking.rank(scores)
+  spec ranked = standings.map(standing => standing.score)
+  proof permutation_map(ranked, unranked, score => score.bid)
+  prove identical(ranked.map(score => score.bid), standings.map(standing => standing.score.bid))
+  proof permutation_all(ranked, unranked, score => scoring.is_right(score, rules, eligible))
+  standings
+}
+
+// Each eligible bid is complete, stands exactly once, and has the right score and place.
+spec fn are_right(standings: [Standing], rules: Rules, eligible: [Bid]) -> Bool {
+  (every bid in eligible { is_complete(rules, bid) })
+    and is_permutation(standings.map(standing => standing.score.bid), eligible)
+    and (every standing in standings { scoring.is_right(standing.score, rules, eligible) })
+    and is_ranking(standings)
 }

@@ -5,7 +5,12 @@ import system
 
 // This isn't kept in lowest terms, so compare values with `compare`, and not with `==`.
 pub type Fraction { numerator: big.Integer, denominator: big.Integer }
+  where fits_in_memory(numerator) and fits_in_memory(denominator)
   claim @denominator.value() > 0
+
+// No machine holds a number of 8 terabytes. Saying so lets the prover see that `compare` returns,
+// which it needs to trust a sort.
+fn fits_in_memory(n: big.Integer) -> Bool { n.magnitude.limbs.size < 1 << 40 }
 
 // What a Fraction stands for in a claim: `top` divided by `bottom`, with school arithmetic.
 pub spec data Ratio { top: Int, bottom: Int }
@@ -134,4 +139,11 @@ pub fn Fraction.rounded(self, places: Size) -> Text {
   sign = if units.negative { "-" } else { "" }
   point = digits.size - places
   if places == 0 { "{sign}{digits}" } else { "{sign}{digits[..point]}.{digits[point..]}" }
+}
+
+// If `low` is below `high`, then any fraction is above the one or below the other.
+pub proof fn is_between(low: Fraction, other: Fraction, high: Fraction) {
+  claim if low.exact().is_below(high.exact()) {
+    low.exact().is_below(other.exact()) or other.exact().is_below(high.exact())
+  }
 }

@@ -51,7 +51,7 @@ fn run(options: Options) -> u8 {
     fail Failure.output_lost("the report is incomplete: {e.text()}")
   }
 
-  if evaluated.outcome is :scored(_) { 0 } else { 1 }
+  if evaluated.outcome is :won(_) { 0 } else { 1 }
 }
 
 fn report_error(exit_code: u8, message: Str) -> u8 {

@@ -90,6 +90,72 @@ test "the arithmetic is shown, and uses the lowest eligible price" with scenario
   })
 }
 
+test "the winner is named above the ranking" with scenarios {
+  with_tool(() => {
+    run = run_command("rules.json bids.json")
+    expect run.exit_code == 0
+    expect run.stdout.contains("""
+      WINNER: Brightway Ltd
+
+      RANKING
+        Place  Bidder                    Price  Total
+        1      Brightway Ltd    104,500.00 EUR  88.93
+        2      Nordic Facility   98,000.00 EUR  85.67
+
+      """)
+  })
+}
+
+// Runs a tender on price alone, with a bid at each of these prices.
+fn run_prices(prices: [Str]) -> CommandResult {
+  write_file(
+    "r.json",
+    `{"title": "T", "currency": "USD", "deadline": "2027-01-05T12:00:00Z", "price_weight": 100}`,
+  )
+  var bids = List<Text>()
+  for at, price in prices {
+    bids.push(
+      "\{\"bidder\": \"B{at}\", \"received\": \"2027-01-05T09:00:00Z\", \"price\": {price}}"
+    )
+  }
+
+  write_file("b.json", "[{bids.join(",")}]")
+  run_command("r.json b.json")
+}
+
+test "totals that would look alike are shown with more places" with scenarios {
+  with_tool(() => {
+    expect run_prices(["1000000.01", "1000000.00"]).stdout.contains("""
+      WINNER: B1
+
+      RANKING
+        Place  Bidder             Price       Total
+        1      B1      1,000,000.00 USD  100.000000
+        2      B0      1,000,000.01 USD   99.999999
+
+      """)
+  })
+}
+
+test "a tie for first place names no winner" with scenarios {
+  with_tool(() => {
+    run = run_prices(["50", "150", "50"])
+    expect run.exit_code == 1
+    expect run.stdout.contains("""
+      NO WINNER: first place is a tie between these bids.
+        - B0
+        - B2
+
+      RANKING
+        Place    Bidder    Price   Total
+        1 (tie)  B0       50 USD  100.00
+        1 (tie)  B2       50 USD  100.00
+        3        B1      150 USD   33.33
+
+      """)
+  })
+}
+
 test "a missing mark is reported, and no winner is named" with scenarios {
   with_tool(() => {
     run = run_with_bids(`, "Chidi": 8.5`, each("", `, "Chidi": null`))

@@ -6,6 +6,7 @@ import ./evaluation { Evaluation, Rejection }
 import ./fraction { Fraction }
 import ./number { Number }
 import ./obstacles { Obstacle, Problem }
+import ./ranking { Standing }
 import ./rules { Name, Rules }
 import ./scoring { Score }
 import ./screening { Reason }
@@ -15,7 +16,10 @@ type Page { text: Text = "" }
 // Names come from suppliers, so one mustn't be able to forge a line or control the terminal.
 fn Page.line(edit self, line: Str) { @text.add("{printf.replace_control_chars(line)}\n") }
 
-fn Page.heading(edit self, title: Str) { @text.add("\n{title}\n") }
+fn Page.heading(edit self, title: Str) {
+  @line("")
+  @line(title)
+}
 
 fn Page.columns(edit self, indent: Str, rows: [List<Text>], alignments: [unicode.Align]) {
   for line in unicode.format_table(rows, alignments).lines() { @line("{indent}{line}") }
@@ -30,7 +34,16 @@ pub fn write(rules: Rules, evaluated: Evaluation) -> Text {
       page.add_obstacles(rules, obstacles)
       page.add_eligible(rules, evaluated.eligible)
     }
-    :scored(scores) => page.add_arithmetic(rules, scores, 2)
+    :tied(standings) => {
+      leaders = standings.filter(standing => standing.place == 1)
+      page.heading("NO WINNER: first place is a tie between these bids.")
+      for leader in leaders { page.line("  - {leader.score.bid.bidder}") }
+      page.add_standings(rules, standings)
+    }
+    :won(standings) => {
+      page.heading("WINNER: {standings[0].score.bid.bidder}")
+      page.add_standings(rules, standings)
+    }
   }
 
   page.add_rejections(rules, evaluated.rejections)
@@ -72,12 +85,51 @@ fn Page.add_eligible(edit self, rules: Rules, eligible: [Bid]) {
   for bid in eligible { @line("  {bid.bidder}, received {received(rules, bid)}") }
 }
 
+fn Page.add_standings(edit self, rules: Rules, standings: [Standing]) {
+  places = places_to_show(standings)
+  @add_ranking(rules, standings, places)
+  @add_arithmetic(rules, standings, places)
+}
+
+// Returns two decimal places, or as many as it takes for different totals to look different.
+fn places_to_show(standings: [Standing]) -> Size {
+  var places: Size = 2
+  while hides_a_difference(standings, places) { places += 1 }
+  places
+}
+
+fn hides_a_difference(standings: [Standing], places: Size) -> Bool {
+  for at in 1..standings.size {
+    above = standings[at - 1].score.total
+    below = standings[at].score.total
+    if above.compare(below) != 0 and above.rounded(places) == below.rounded(places) { return true }
+  }
+
+  false
+}
+
+fn Page.add_ranking(edit self, rules: Rules, standings: [Standing], places: Size) {
+  @heading("RANKING")
+  var rows: List<List<Text>> = [["Place", "Bidder", "Price", "Total"]]
+  for at, standing in standings {
+    is_shared = standing.place <= at or standings.get(at + 1)?.place == standing.place
+    rows.push([
+      if is_shared { "{standing.place} (tie)" } else { "{standing.place}" },
+      standing.score.bid.bidder,
+      money(rules, standing.score.price),
+      standing.score.total.rounded(places),
+    ])
+  }
+
+  @columns("  ", rows, [:left, :left, :right, :right])
+}
+
 // The value follows "=" if it's shown in full, and "≈" if it's rounded.
 fn equation(label: Str, formula: Str, value: Fraction, places: Size) -> List<Text> {
   [label, formula, if value.fits_in(places) { "=" } else { "≈" }, value.rounded(places)]
 }
 
-fn Page.add_arithmetic(edit self, rules: Rules, scores: [Score], places: Size) {
+fn Page.add_arithmetic(edit self, rules: Rules, standings: [Standing], places: Size) {
   @heading("ARITHMETIC")
   @line("  Price points = weight × lowest eligible price / price")
   if not rules.criteria.is_empty() {
@@ -86,7 +138,8 @@ fn Page.add_arithmetic(edit self, rules: Rules, scores: [Score], places: Size) {
   }
 
   @line("  ≈ marks a figure that's rounded for display. Bids are compared by exact values.")
-  for score in scores {
+  for standing in standings {
+    score = standing.score
     @line("")
     @line("  {score.bid.bidder}, received {received(rules, score.bid)}")
     @columns("    ", workings(rules, score, places), [:left, :left, :left, :right])
