@@ -13,5 +13,6 @@
     {"name": "Method", "weight": 35, "max_mark": 10},
     {"name": "Experience", "weight": 25, "max_mark": 5}
   ],
-  "evaluators": ["Ana", "Ben", "Chidi"]
+  "evaluators": ["Ana", "Ben", "Chidi"],
+  "tie_breaks": [{"higher_mark": "Method"}, "lower_price"]
 }

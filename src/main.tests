@@ -32,7 +32,7 @@ fn run_with_bids(from: Str, to: Str) -> CommandResult {
 
 test "the rules are shown" with scenarios {
   with_tool(() => {
-    expect run_command("rules.json bids.json").stdout.contains("Weight 35   Method, out of 10\n")
+    expect run_command("rules.json bids.json").stdout.contains("Weight 35    Method, out of 10\n")
   })
 }
 
@@ -46,6 +46,8 @@ test "rules that can't be applied are refused" with scenarios {
       == refusal(`changed.json, line 14: "criteria[1].max_mark": must be above zero`)
     expect run_with_rules(`"at_least": 1000000`, `"between": [9, 1]`)
       == refusal(`changed.json: conditions: "Insurance cover" can't be from 9 to 1`)
+    expect run_with_rules(`"higher_mark": "Method"`, `"higher_mark": "Charm"`)
+      == refusal(`changed.json: tie_breaks: "Charm" isn't one of the criteria`)
     expect run_with_rules(`"Ben"`, `"ana"`)
       == refusal(`changed.json: evaluators: "ana" is listed twice`)
     expect run_with_rules(`"Ana", "Ben", "Chidi"`, "")
@@ -152,7 +154,28 @@ test "a tie for first place names no winner" with scenarios {
         1 (tie)  B2       50 USD  100.00
         3        B1      150 USD   33.33
 
+      EXACTLY EQUAL TOTALS
+        B0 ties with B2: no published rule separates them
+
       """)
+  })
+}
+
+test "the report says which tie-break decided" with scenarios {
+  with_tool(() => {
+    // Brightway is then 5 points behind on price, and 3.5 + 1.5 ahead on marks.
+    write_file(
+      "level.json",
+      example_bids
+        .replace("104500.00", "112000")
+        .replace(`"Ana": 9,`, `"Ana": 8.5,`)
+        .replace(`"Ben": 5,`, `"Ben": 4.9,`),
+    )
+    run = run_command("rules.json level.json")
+    expect run.exit_code == 0 and run.stdout.contains("WINNER: Brightway Ltd\n")
+    expect run.stdout.contains(
+      "Brightway Ltd is ahead of Nordic Facility by tie-break 1: higher average mark for Method\n"
+    )
   })
 }
 

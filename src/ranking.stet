@@ -1,11 +1,27 @@
 // Puts scored bids in order.
-import ./fraction
+import ./fraction { Fraction }
 import ./scoring { Score }
 
 // Bids that tie share a place, and the next place is skipped, as in 1, 1, 3.
 pub data Standing { place: Int, score: Score }
 
-pub spec fn beats(a: Score, b: Score) -> Bool { b.total.exact().is_below(a.total.exact()) }
+spec fn is_more(a: Fraction, b: Fraction) -> Bool { b.exact().is_below(a.exact()) }
+
+// The higher total wins. Between equal totals, the first tie-break that tells them apart decides.
+pub spec fn beats(a: Score, b: Score) -> Bool {
+  opaque
+
+  is_more(a.total, b.total) or (not is_more(b.total, a.total) and wins_from(a.merits, b.merits, 0))
+}
+
+// This is dictionary order. In one tender, the lists always have the same size.
+spec fn wins_from(a: [Fraction], b: [Fraction], at: Int) -> Bool {
+  decreases a.size - at
+
+  if at < 0 or at >= a.size { return false }
+  if at >= b.size { return true }
+  is_more(a[at], b[at]) or (not is_more(b[at], a[at]) and wins_from(a, b, at + 1))
+}
 
 pub spec fn is_ranking(standings: [Standing]) -> Bool {
   (every i in 0..standings.size { 1 <= standings[i].place <= i + 1 })
@@ -26,14 +42,38 @@ pub fn rank(take scores: List<Score>) -> List<Standing> {
   }
 
   proof beats_is_an_order(scores)
+  prove is_strict_weak_order(scores, (a, b) => is_ahead(a, b))
   scores.sort_with((a, b) => is_ahead(a, b))
+  prove every i in 0..scores.size {
+    every j in 0..i { not is_ahead(scores[i], scores[j]) }
+  }
+
   number_places(scores)
 }
 
 fn is_ahead(a: Score, b: Score) -> Bool {
   claim result == beats(a, b)
 
-  a.total.compare(b.total) > 0
+  by_total = a.total.compare(b.total)
+  if by_total != 0 { return by_total > 0 }
+  at = level_tie_breaks(a, b)
+  at < a.merits.size and (at >= b.merits.size or a.merits[at].compare(b.merits[at]) > 0)
+}
+
+// Returns how many tie-breaks leave two bids level. The next one, if there is one, decides.
+pub fn level_tie_breaks(a: Score, b: Score) -> Size {
+  claim wins_from(a.merits, b.merits, 0) == wins_from(a.merits, b.merits, result)
+  claim if result < a.merits.size and result < b.merits.size {
+    is_more(a.merits[result], b.merits[result]) or is_more(b.merits[result], a.merits[result])
+  }
+
+  for at, merit in a.merits {
+    invariant wins_from(a.merits, b.merits, 0) == wins_from(a.merits, b.merits, at)
+
+    if not (b.merits.get(at) is some(other) and merit.compare(other) == 0) { return at }
+  }
+
+  a.merits.size
 }
 
 fn number_places(sorted: [Score]) -> List<Standing> {
@@ -66,9 +106,34 @@ proof fn beats_is_an_order(scores: [Score]) {
 
   prove every a in scores {
     every b in scores {
-      every c in scores { not beats(a, c) or beats(a, b) or beats(b, c) }
+      every c in scores {
+        not (beats(a, b) and beats(b, a)) and (not beats(a, c) or beats(a, b) or beats(b, c))
+      }
     }
   } by {
-    fraction.is_between(c.total, b.total, a.total)
+    is_transitive(a.total, b.total, c.total)
+    tie_breaks_are_an_order(a.merits, b.merits, c.merits, 0)
   }
+}
+
+proof fn tie_breaks_are_an_order(a: [Fraction], b: [Fraction], c: [Fraction], at: Int) {
+  require 0 <= at <= a.size
+  claim not (wins_from(a, b, at) and wins_from(b, a, at))
+  claim not wins_from(a, c, at) or wins_from(a, b, at) or wins_from(b, c, at)
+  decreases a.size - at
+
+  if at < a.size and at < b.size and at < c.size {
+    is_transitive(a[at], b[at], c[at])
+    tie_breaks_are_an_order(a, b, c, at + 1)
+  }
+}
+
+proof fn is_transitive(a: Fraction, b: Fraction, c: Fraction) {
+  claim if is_more(a, c) { is_more(a, b) or is_more(b, c) }
+  claim if is_more(b, a) { is_more(b, c) or is_more(c, a) }
+  claim if is_more(c, b) { is_more(c, a) or is_more(a, b) }
+
+  fraction.is_between(c, b, a)
+  fraction.is_between(a, c, b)
+  fraction.is_between(b, a, c)
 }

@@ -7,7 +7,7 @@ import ./fraction { Fraction }
 import ./number { Number }
 import ./obstacles { Obstacle, Problem }
 import ./ranking { Standing }
-import ./rules { Name, Rules }
+import ./rules { Name, Rules, TieBreak }
 import ./scoring { Score }
 import ./screening { Reason }
 
@@ -88,6 +88,7 @@ fn Page.add_eligible(edit self, rules: Rules, eligible: [Bid]) {
 fn Page.add_standings(edit self, rules: Rules, standings: [Standing]) {
   places = places_to_show(standings)
   @add_ranking(rules, standings, places)
+  @add_equal_totals(rules, standings)
   @add_arithmetic(rules, standings, places)
 }
 
@@ -122,6 +123,34 @@ fn Page.add_ranking(edit self, rules: Rules, standings: [Standing], places: Size
   }
 
   @columns("  ", rows, [:left, :left, :right, :right])
+}
+
+fn Page.add_equal_totals(edit self, rules: Rules, standings: [Standing]) {
+  var notes = List<Text>()
+  for at in 1..standings.size {
+    above = standings[at - 1].score
+    below = standings[at].score
+    if above.total.compare(below.total) != 0 { continue }
+
+    level = ranking.level_tie_breaks(above, below)
+    notes.push(match rules.tie_breaks.get(level) {
+      some(tie_break) =>
+        "{above.bid.bidder} is ahead of {below.bid.bidder} by tie-break {level + 1}: "
+          + describe_tie_break(tie_break)
+      none => "{above.bid.bidder} ties with {below.bid.bidder}: no published rule separates them"
+    })
+  }
+
+  if not notes.is_empty() { @heading("EXACTLY EQUAL TOTALS") }
+  for note in notes { @line("  {note}") }
+}
+
+fn describe_tie_break(tie_break: TieBreak) -> Text {
+  match tie_break {
+    :lower_price => "lower price"
+    :higher_mark(criterion) => "higher average mark for {criterion}"
+    :earlier_receipt => "received earlier"
+  }
 }
 
 // The value follows "=" if it's shown in full, and "≈" if it's rounded.
@@ -215,5 +244,9 @@ fn Page.add_rules(edit self, rules: Rules) {
   }
 
   if not rules.evaluators.is_empty() { rows.push(["Evaluators", rules.evaluators.join(", ")]) }
+  for at, tie_break in rules.tie_breaks {
+    rows.push(["Tie-break {at + 1}", describe_tie_break(tie_break)])
+  }
+
   @columns("  ", rows, [])
 }

@@ -27,6 +27,9 @@ pub Deadline is Shown, FromText {
 // Something other than price that the evaluators mark, from 0 to `max_mark`.
 pub data Criterion { name: Name, weight: Weight, max_mark: Positive }
 
+// Separates bids whose totals are exactly equal. `higher_mark` names a criterion.
+pub type TieBreak = lower_price | higher_mark(Name) | earlier_receipt
+
 pub data Rules {
   title: Name,
   currency: Name,
@@ -37,6 +40,7 @@ pub data Rules {
   price_weight: Weight,
   criteria: List<Criterion> = [],
   evaluators: List<Name> = [],
+  tie_breaks: List<TieBreak> = [],  // Each is only used if those before it leave a tie.
 }
 
 pub Rules is Json
@@ -49,6 +53,7 @@ pub fn read(source: [u8]) -> Rules {
   check_weights(rules)
   check_distinct("required_documents", rules.required_documents)
   check_ranges(rules)
+  check_tie_breaks(rules)
   check_distinct("conditions", rules.conditions.keys())
   check_distinct("criteria", rules.criteria.map(criterion => criterion.name))
   check_distinct("evaluators", rules.evaluators)
@@ -75,6 +80,15 @@ fn check_ranges(rules: Rules) {
   for name, condition in rules.conditions {
     if condition is :between(low, high) and low.value.compare(high.value) > 0 {
       fail Mistake { message: "conditions: \"{name}\" can't be {condition.describe()}" }
+    }
+  }
+}
+
+fn check_tie_breaks(rules: Rules) {
+  for tie_break in rules.tie_breaks {
+    if tie_break is :higher_mark(name)
+        and not rules.criteria.any(criterion => criterion.name == name) {
+      fail Mistake { message: "tie_breaks: \"{name}\" isn't one of the criteria" }
     }
   }
 }

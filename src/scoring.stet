@@ -2,9 +2,9 @@
 import ./bids { Bid }
 import ./fraction { Fraction, Ratio, sum_of, whole }
 import ./number { Number }
-import ./rules { Criterion, Rules }
+import ./rules { Criterion, Name, Rules, TieBreak }
 
-pub data CriterionScore { marks: List<Number>, average: Fraction, points: Fraction }
+pub data CriterionScore { marks: List<Number>, points: Fraction }
 
 pub data Score {
   bid: Bid,
@@ -13,6 +13,7 @@ pub data Score {
   price_points: Fraction,
   criteria: List<CriterionScore>,  // In the order of the rules.
   total: Fraction,
+  merits: List<Fraction>,  // One for each tie-break, where more is better.
 }
 
 // Only complete bids are scored, so the 0 is never used.
@@ -20,14 +21,14 @@ pub spec fn value_of(number: Number?) -> Ratio {
   if number is some(given) { given.value.exact() } else { whole(0) }
 }
 
-pub spec fn average_mark(rules: Rules, bid: Bid, criterion: Criterion) -> Ratio {
-  sum_of(rules.evaluators.map(evaluator => value_of(bid.mark(criterion.name, evaluator))))
+pub spec fn average_mark(rules: Rules, bid: Bid, criterion: Name) -> Ratio {
+  sum_of(rules.evaluators.map(evaluator => value_of(bid.mark(criterion, evaluator))))
     .over(whole(rules.evaluators.size))
 }
 
 spec fn points_for(rules: Rules, bid: Bid, criterion: Criterion) -> Ratio {
   criterion.weight.value.exact()
-    .times(average_mark(rules, bid, criterion))
+    .times(average_mark(rules, bid, criterion.name))
     .over(criterion.max_mark.value.exact())
 }
 
@@ -39,6 +40,21 @@ pub spec fn total_for(rules: Rules, bid: Bid, lowest_price: Number) -> Ratio {
     .plus(sum_of(rules.criteria.map(criterion => points_for(rules, bid, criterion))))
 }
 
+spec fn merit_for(rules: Rules, bid: Bid, tie_break: TieBreak) -> Ratio {
+  match tie_break {
+    :lower_price => whole(-1).times(value_of(bid.price))
+    :higher_mark(criterion) => average_mark(rules, bid, criterion)
+    :earlier_receipt =>
+      whole(-(bid.received.to_parts().0 * 1_000_000_000 + bid.received.to_parts().1))
+  }
+}
+
+spec fn has_right_merits(score: Score, rules: Rules) -> Bool {
+  score.merits.size == rules.tie_breaks.size and every at, tie_break in rules.tie_breaks {
+    score.merits[at].exact() == merit_for(rules, score.bid, tie_break)
+  }
+}
+
 pub spec fn is_lowest(price: Number, bids: [Bid]) -> Bool {
   (any bid in bids { bid.price == some(price) })
     and every bid in bids { not value_of(bid.price).is_below(price.value.exact()) }
@@ -47,6 +63,7 @@ pub spec fn is_lowest(price: Number, bids: [Bid]) -> Bool {
 pub spec fn is_right(score: Score, rules: Rules, eligible: [Bid]) -> Bool {
   is_lowest(score.lowest_price, eligible)
     and score.total.exact() == total_for(rules, score.bid, score.lowest_price)
+    and has_right_merits(score, rules)
 }
 
 // The bids have to be free of obstacles.
@@ -82,23 +99,46 @@ fn find_lowest_price(eligible: [Bid]) -> Number {
 fn score_bid(rules: Rules, bid: Bid, lowest_price: Number) -> Score {
   claim identical(result.bid, bid) and result.lowest_price == lowest_price
   claim result.total.exact() == total_for(rules, bid, lowest_price)
+  claim has_right_merits(result, rules)
 
   price = price_of(bid)
   price_points = rules.price_weight.value.mul(lowest_price.value).div(price.value)
   criteria = rules.criteria.map(criterion => score_criterion(rules, bid, criterion))
   total = price_points.add(fraction.sum(criteria.map(score => score.points)))
-  Score { bid, price, lowest_price, price_points, criteria, total }
+  merits = rules.tie_breaks.map(tie_break => measure(rules, bid, tie_break))
+  Score { bid, price, lowest_price, price_points, criteria, total, merits }
 }
 
 fn score_criterion(rules: Rules, bid: Bid, criterion: Criterion) -> CriterionScore {
-  claim result.average.exact() == average_mark(rules, bid, criterion)
   claim result.points.exact() == points_for(rules, bid, criterion)
 
+  (marks, average) = marks_and_average(rules, bid, criterion.name)
+  CriterionScore {
+    marks,
+    points: criterion.weight.value.mul(average).div(criterion.max_mark.value),
+  }
+}
+
+fn marks_and_average(rules: Rules, bid: Bid, criterion: Name) -> (List<Number>, Fraction) {
+  claim result.1.exact() == average_mark(rules, bid, criterion)
+
   marks = rules.evaluators.map(evaluator => {
-    bid.mark(criterion.name, evaluator) else panic("a bid that lacks a mark isn't scored")
+    bid.mark(criterion, evaluator) else panic("a bid that lacks a mark isn't scored")
   })
 
   average = fraction.sum(marks.map(mark => mark.value)).div(Fraction.of(marks.size))
-  points = criterion.weight.value.mul(average).div(criterion.max_mark.value)
-  CriterionScore { marks, average, points }
+  (marks, average)
+}
+
+fn measure(rules: Rules, bid: Bid, tie_break: TieBreak) -> Fraction {
+  claim result.exact() == merit_for(rules, bid, tie_break)
+
+  match tie_break {
+    :lower_price => Fraction.of(-1).mul(price_of(bid).value)
+    :higher_mark(criterion) => marks_and_average(rules, bid, criterion).1
+    :earlier_receipt => {
+      (seconds, nanoseconds) = bid.received.to_parts()
+      Fraction.of(seconds).mul(Fraction.of(-1_000_000_000)).add(Fraction.of(-nanoseconds))
+    }
+  }
 }
