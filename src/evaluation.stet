@@ -30,6 +30,16 @@ pub fn evaluate(rules: Rules, bids: [Bid]) -> Evaluation {
 
   claim identical(result.outcome, decide(rules, result.eligible))
 
+  // The contract never goes to a bid that was late or disqualified, or that another outscored.
+  claim if result.outcome is :won(standings) {
+    standings.size > 0
+      and standings[0].score.bid.received <= rules.deadline.at
+      and standings[0].score.bid.disqualified.is_empty()
+      and every other in standings {
+        not standings[0].score.total.exact().is_below(other.score.total.exact())
+      }
+  }
+
   var eligible = List<Bid>(), rejections = List<Rejection>()
   for bid in bids {
     reasons = reasons_to_reject(rules, bid)
@@ -42,6 +52,20 @@ pub fn evaluate(rules: Rules, bids: [Bid]) -> Evaluation {
 
   outcome = decide(rules, eligible)
   Evaluation { eligible, rejections, outcome }
+}
+
+// Taking a rejected bid away changes nothing for the others: no score, place or winner.
+pub proof fn rejected_bid_has_no_effect(rules: Rules, earlier: [Bid], rejected: Bid, later: [Bid]) {
+  require not is_eligible(rules, rejected), earlier.size + later.size < Size.max_items()
+  claim if evaluate(rules, earlier + [rejected] + later) returns submitted {
+    if evaluate(rules, earlier + later) returns absent {
+      identical(submitted.outcome, absent.outcome)
+    }
+  }
+
+  filter_join(earlier, [rejected], bid => is_eligible(rules, bid))
+  filter_join(earlier + [rejected], later, bid => is_eligible(rules, bid))
+  filter_join(earlier, later, bid => is_eligible(rules, bid))
 }
 
 // This never sees a rejected bid, which is why one can't affect the others.

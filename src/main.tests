@@ -51,7 +51,7 @@ test "rules that can't be applied are refused" with scenarios {
     expect run_with_rules(`"Ben"`, `"ana"`)
       == refusal(`changed.json: evaluators: "ana" is listed twice`)
     expect run_with_rules(`"Ana", "Ben", "Chidi"`, "")
-      == refusal("changed.json: evaluators: somebody has to mark the criteria")
+      == refusal("changed.json, line 1: the criteria need at least one evaluator")
   })
 }
 

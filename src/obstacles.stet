@@ -37,34 +37,50 @@ pub spec fn is_complete(rules: Rules, bid: Bid) -> Bool {
   has_price(bid) and is_fully_marked(rules, bid) and has_clear_facts(rules, bid)
 }
 
+spec fn tells_of_missing_marks(obstacles: [Obstacle], rules: Rules, bid: Bid) -> Bool {
+  every criterion in rules.criteria {
+    every evaluator in rules.evaluators {
+      bid.mark(criterion.name, evaluator) is not none or obstacles.has(Obstacle {
+        bidder: bid.bidder,
+        problem: :missing_mark(criterion.name, evaluator),
+      })
+    }
+  }
+}
+
 pub fn find(rules: Rules, eligible: [Bid]) -> List<Obstacle> {
   claim if result.is_empty() {
     every bid in eligible { is_complete(rules, bid) }
   }
 
-  // The officer is told of every missing mark.
-  claim every bid in eligible {
-    every criterion in rules.criteria {
-      every evaluator in rules.evaluators {
-        bid.mark(criterion.name, evaluator) is not none or result.has(Obstacle {
-          bidder: bid.bidder,
-          problem: :missing_mark(criterion.name, evaluator),
-        })
-      }
-    }
+  // Nothing else holds up the result.
+  claim if every bid in eligible {
+    is_complete(rules, bid) and unexpected_marks(rules, bid).is_empty()
+  } {
+    result.is_empty() == second_bids(eligible).is_empty()
   }
 
+  claim every bid in eligible { tells_of_missing_marks(result, rules, bid) }
+
   var obstacles = List<Obstacle>()
-  for bid in eligible {
-    obstacles.append(problems_in(rules, bid)
-      .map(problem => Obstacle { bidder: bid.bidder, problem }))
+  for at, bid in eligible {
+    invariant every done in eligible[..at] { tells_of_missing_marks(obstacles, rules, done) }
+
+    obstacles.append(obstacles_in(rules, bid))
   }
 
   obstacles + second_bids(eligible)
 }
 
+fn obstacles_in(rules: Rules, bid: Bid) -> List<Obstacle> {
+  claim result.is_empty() == (is_complete(rules, bid) and unexpected_marks(rules, bid).is_empty())
+  claim tells_of_missing_marks(result, rules, bid)
+
+  problems_in(rules, bid).map(problem => Obstacle { bidder: bid.bidder, problem })
+}
+
 fn problems_in(rules: Rules, bid: Bid) -> List<Problem> {
-  claim if result.is_empty() { is_complete(rules, bid) }
+  claim result.is_empty() == (is_complete(rules, bid) and unexpected_marks(rules, bid).is_empty())
   claim every criterion in rules.criteria {
     every evaluator in rules.evaluators {
       bid.mark(criterion.name, evaluator) is not none

@@ -41,7 +41,7 @@ pub data Rules {
   criteria: List<Criterion> = [],
   evaluators: List<Name> = [],
   tie_breaks: List<TieBreak> = [],  // Each is only used if those before it leave a tie.
-}
+} where evaluators.size > 0 or criteria.size == 0, "the criteria need at least one evaluator"
 
 pub Rules is Json
 
@@ -57,10 +57,6 @@ pub fn read(source: [u8]) -> Rules {
   check_distinct("conditions", rules.conditions.keys())
   check_distinct("criteria", rules.criteria.map(criterion => criterion.name))
   check_distinct("evaluators", rules.evaluators)
-  if rules.evaluators.is_empty() and not rules.criteria.is_empty() {
-    fail Mistake { message: "evaluators: somebody has to mark the criteria" }
-  }
-
   rules
 }
 
