@@ -7,6 +7,7 @@ import ./bids
 import ./evaluation
 import ./report
 import ./rules
+import ./spelling
 
 // Ranks sealed bids by the rules that were published for the tender.
 data Options {
@@ -38,14 +39,19 @@ fn read_rules(file: cli.File) -> rules.Rules {
   }
 }
 
-fn read_bids(file: cli.File) -> List<bids.Bid> {
+fn read_bids(file: cli.File, published: rules.Rules) -> List<bids.Bid> {
   source = read_file(file)
-  bids.read(source) catch e { fail json_failure(file, source, e) }
+  var found = bids.read(source) catch e { fail json_failure(file, source, e) }
+  spelling.match_to_rules(published, edit found) catch e {
+    fail Failure.bad_input("{file.path()}: the bid from {e.bidder} gives \"{e.name}\" twice")
+  }
+
+  found
 }
 
 fn run(options: Options) -> u8 {
   published = read_rules(options.rules)
-  evaluated = evaluation.evaluate(published, read_bids(options.bids))
+  evaluated = evaluation.evaluate(published, read_bids(options.bids, published))
   text = report.write(published, evaluated)
   io.with_stdout(print => print(text)) catch e {
     fail Failure.output_lost("the report is incomplete: {e.text()}")

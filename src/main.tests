@@ -210,6 +210,19 @@ test "there may be no bids, or no eligible ones" with scenarios {
   })
 }
 
+test "a capital letter changes nothing, and a misspelled name is pointed out" with scenarios {
+  with_tool(() => {
+    expect run_with_bids("Tax certificate", "tax Certificate")
+      == run_command("rules.json bids.json")
+    expect run_with_bids("Tax certificate", "Tax certifcate").stdout.contains("""
+          - Missing document: Tax certificate
+          It also lists these, which the rules don't name: Tax certifcate
+      """)
+    expect run_with_bids(`"Ana": 9`, `"Ana": 9, "ANA": 1`)
+      == refusal(`changed.json: the bid from Brightway Ltd gives "Ana" twice`)
+  })
+}
+
 test "a bid that can't be read is pointed out" with scenarios {
   with_tool(() => {
     expect run_with_bids("104500.00", `"104,500"`) == refusal(

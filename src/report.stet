@@ -204,6 +204,18 @@ fn Page.add_rejections(edit self, rules: Rules, rejections: [Rejection]) {
     for reason in rejection.reasons {
       @line("    - {describe_reason(rules, rejection.bid, reason)}")
     }
+
+    @add_unmatched(rules, rejection.bid)
+  }
+}
+
+// A misspelled name looks like something missing, so this shows the officer what wasn't matched.
+fn Page.add_unmatched(edit self, rules: Rules, bid: Bid) {
+  documents = bid.documents.filter(name => not rules.required_documents.any(known => known == name))
+  facts = bid.facts.keys().filter(name => not rules.conditions.any((known, _) => known == name))
+  unmatched = documents + facts
+  if not unmatched.is_empty() {
+    @line("    It also lists these, which the rules don't name: {unmatched.join(", ")}")
   }
 }
 

@@ -1,0 +1,25 @@
+import ./conditions { Condition }
+import ./samples { number, sample_bid, sample_rules, with_mark }
+
+fn matched(bid: Bid) -> Bid {
+  var rules = sample_rules(), bids: List<Bid> = [bid]
+  rules.conditions["Région"] = Condition.one_of(["North", "South"])
+  match_to_rules(rules, edit bids)
+  bids[0]
+}
+
+test "case, outer spaces and the way an accent is typed don't matter" {
+  var bid = Bid { ..sample_bid("A", "1"), documents: ["FORM ", "Brochure"], marks: Map() }
+  bid.facts["re\u{301}gion"] = Fact.text("south")
+  found = matched(with_mark(bid, "method", " ANA", "7"))
+  expect found.documents == ["Form", "Brochure"]
+  expect found.facts.get("Région") == Fact.text("South")
+  expect found.mark("Method", "Ana") == number("7")
+}
+
+test "one mark can't replace another by its spelling" {
+  expect matched(with_mark(sample_bid("A", "1"), "Method", "ana", "7")) fails GivenTwice {
+    bidder: "A",
+    name: "Ana",
+  }
+}
