@@ -238,6 +238,26 @@ test "a bidder's name can't forge a line or control the terminal" with scenarios
   })
 }
 
+test "a damaged file gives a report or a message, and never a crash" (
+  in_rules: Bool,
+  position: u16,
+  new_byte: u8?,
+) with scenarios {
+  var content = copy (if in_rules { example_rules } else { example_bids }).bytes
+  index = Int(position) % content.size
+  if new_byte is some(byte) { content[index] = byte } else { _ = content.remove(index) }
+  with_tool(() => {
+    write_file(if in_rules { "rules.json" } else { "bids.json" }, content)
+    run = run_command("rules.json bids.json")
+    if run.exit_code == 2 {
+      expect run.stdout == "" and run.stderr.starts_with("sealed-bids: ")
+    } else {
+      expect run.stderr == ""
+        and run.exit_code == if run.stdout.contains("\nWINNER: ") { 0 } else { 1 }
+    }
+  })
+}
+
 test "a missing file, and help" with scenarios {
   with_tool(() => {
     expect run_command("rules.json x") == refusal("x: no such file or folder")

@@ -21,7 +21,11 @@ expect_text() {
 example=$(dirname "$0")/../example
 
 expect_exit 0 "$PROGRAM" "$example/rules.json" "$example/bids.json"
-expect_text out 'PUBLISHED RULES'
+expect_text out 'WINNER: Brightway Ltd'
+
+sed 's/, "Chidi": 8.5//' "$example/bids.json" > unmarked.json
+expect_exit 1 "$PROGRAM" "$example/rules.json" unmarked.json
+expect_text out 'Brightway Ltd: no mark for Method from Chidi'
 
 expect_exit 2 "$PROGRAM" missing missing
 expect_text err 'no such file or folder'

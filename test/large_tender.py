@@ -1,0 +1,82 @@
+#!/usr/bin/env python3
+# Runs the built program on a tender far larger than a real one, and compares every place, total
+# and rejection in its report with what Python's exact fractions give.
+import json
+import os
+import random
+import re
+import subprocess
+from bisect import bisect_right
+from collections import Counter
+from fractions import Fraction
+
+BID_COUNT = 10_000
+rng = random.Random(2027)
+
+evaluators = ["Ana", "Ben", "Chidi", "Dara", "Eli"]
+criteria = [
+    {"name": f"C{n}", "weight": "7.5", "max_mark": rng.choice([3, 7, 10])} for n in range(8)
+]
+rules = {
+    "title": "Large",
+    "currency": "EUR",
+    "deadline": "2027-01-05T12:00:00Z",
+    "price_weight": 40,
+    "criteria": criteria,
+    "evaluators": evaluators,
+    "tie_breaks": ["earlier_receipt"],
+}
+
+bids = []
+for n in range(BID_COUNT):
+    price = f"{rng.randrange(10**6, 10**9)}.{rng.randrange(100):02}"
+    marks = {
+        c["name"]: {e: str(rng.randrange(c["max_mark"] * 10) / 10) for e in evaluators}
+        for c in criteria
+    }
+    if n % 3 == 2:  # A copy makes equal totals, some of which the tie-break separates.
+        price, marks = bids[-1]["price"], bids[-1]["marks"]
+    hour = rng.choice([10, 11, 12, 13])
+    if hour > 12 and n % 3 == 0:
+        price = "0.01"
+    received = f"2027-01-05T{hour}:00:00Z"
+    bids.append({"bidder": f"B{n}", "received": received, "price": price, "marks": marks})
+
+for name, content in [("rules.json", rules), ("bids.json", bids)]:
+    with open(name, "w") as file:
+        json.dump(content, file)
+
+eligible = [bid for bid in bids if bid["received"] <= rules["deadline"]]
+lowest = min(Fraction(bid["price"]) for bid in eligible)
+
+
+def merit(bid):
+    total = 40 * lowest / Fraction(bid["price"])
+    for c in criteria:
+        average = sum(map(Fraction, bid["marks"][c["name"]].values())) / len(evaluators)
+        total += Fraction(c["weight"]) * average / c["max_mark"]
+    return total, -int(bid["received"][11:13])
+
+
+merits = {bid["bidder"]: merit(bid) for bid in eligible}
+ascending = sorted(merits.values())
+places = {name: 1 + len(ascending) - bisect_right(ascending, m) for name, m in merits.items()}
+sharing = Counter(places.values())
+leaders = [name for name, place in places.items() if place == 1]
+
+run = subprocess.run(
+    [os.environ["PROGRAM"], "rules.json", "bids.json"], capture_output=True, encoding="utf-8"
+)
+assert run.returncode == (0 if len(leaders) == 1 else 1), run.stderr
+assert re.findall(r"^WINNER: (.*)", run.stdout, re.M) == (leaders if len(leaders) == 1 else [])
+
+rows = re.findall(r"^  (\d+)( \(tie\))? +(B\d+) +\S+ EUR +(\d+\.(\d+))$", run.stdout, re.M)
+assert [row[2] for row in rows] == sorted(places, key=places.get)
+for place, tie, name, total, decimals in rows:
+    assert int(place) == places[name], name
+    assert bool(tie) == (sharing[places[name]] > 1), name
+    assert abs(Fraction(total) - merits[name][0]) <= Fraction(1, 2 * 10 ** len(decimals)), name
+assert len({row[3] for row in rows}) == len({total for total, _ in ascending})
+
+rejected = re.findall(r"^  (B\d+), received .*\n    - Late", run.stdout, re.M)
+assert rejected == [bid["bidder"] for bid in bids if bid["bidder"] not in merits]
