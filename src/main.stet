@@ -25,7 +25,14 @@ fn read_file(file: cli.File) -> Text {
 }
 
 fn json_failure(file: cli.File, source: Str, e: json.Error) -> Failure {
-  line = if e.offset is some(at) { ", line {scan.position(source, at).line}" } else { "" }
+  // The library's message about an unknown field already gives the line.
+  has_line = "{e.reason}".starts_with("line ")
+  line = if e.offset is some(at) and not has_line {
+    ", line {scan.position(source, at).line}"
+  } else {
+    ""
+  }
+
   :bad_input("{file.path()}{line}: {e.public_message()}")
 }
 

@@ -57,7 +57,10 @@ test "rules that can't be applied are refused" with scenarios {
 
 test "a misspelled rule isn't ignored" with scenarios {
   with_tool(() => {
-    expect run_with_rules("required_documents", "required_document").exit_code == 2
+    expect run_with_rules("required_documents", "required_document") == refusal(
+      `changed.json: "required_document": line 5: required_document isn't allowed here. `
+        + "Did you mean required_documents?"
+    )
   })
 }
 
