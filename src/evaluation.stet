@@ -63,8 +63,6 @@ pub proof fn rejected_bid_has_no_effect(rules: Rules, earlier: [Bid], rejected: 
     }
   }
 
-  filter_join(earlier, [rejected], bid => is_eligible(rules, bid))
-  filter_join(earlier + [rejected], later, bid => is_eligible(rules, bid))
   filter_join(earlier, later, bid => is_eligible(rules, bid))
 }
 

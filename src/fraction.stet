@@ -140,10 +140,3 @@ pub fn Fraction.rounded(self, places: Size) -> Text {
   point = digits.size - places
   if places == 0 { "{sign}{digits}" } else { "{sign}{digits[..point]}.{digits[point..]}" }
 }
-
-// If `low` is below `high`, then any fraction is above the one or below the other.
-pub proof fn is_between(low: Fraction, other: Fraction, high: Fraction) {
-  claim if low.exact().is_below(high.exact()) {
-    low.exact().is_below(other.exact()) or other.exact().is_below(high.exact())
-  }
-}

@@ -68,8 +68,6 @@ pub fn level_tie_breaks(a: Score, b: Score) -> Size {
   }
 
   for at, merit in a.merits {
-    invariant wins_from(a.merits, b.merits, 0) == wins_from(a.merits, b.merits, at)
-
     if not (b.merits.get(at) is some(other) and merit.compare(other) == 0) { return at }
   }
 
@@ -89,7 +87,7 @@ fn number_places(sorted: [Score]) -> List<Standing> {
   for at, score in sorted {
     invariant standings.size == at
     invariant every i in 0..at { identical(standings[i].score, sorted[i]) }
-    invariant is_ranking(standings)
+    invariant is_ranking(standings)  // In a sorted list, one look at the bid above is enough.
 
     is_tied = at > 0 and not is_ahead(sorted[at - 1], score)
     standings.push(Standing {
@@ -111,7 +109,6 @@ proof fn beats_is_an_order(scores: [Score]) {
       }
     }
   } by {
-    is_transitive(a.total, b.total, c.total)
     tie_breaks_are_an_order(a.merits, b.merits, c.merits, 0)
   }
 }
@@ -122,18 +119,5 @@ proof fn tie_breaks_are_an_order(a: [Fraction], b: [Fraction], c: [Fraction], at
   claim not wins_from(a, c, at) or wins_from(a, b, at) or wins_from(b, c, at)
   decreases a.size - at
 
-  if at < a.size and at < b.size and at < c.size {
-    is_transitive(a[at], b[at], c[at])
-    tie_breaks_are_an_order(a, b, c, at + 1)
-  }
-}
-
-proof fn is_transitive(a: Fraction, b: Fraction, c: Fraction) {
-  claim if is_more(a, c) { is_more(a, b) or is_more(b, c) }
-  claim if is_more(b, a) { is_more(b, c) or is_more(c, a) }
-  claim if is_more(c, b) { is_more(c, a) or is_more(a, b) }
-
-  fraction.is_between(c, b, a)
-  fraction.is_between(a, c, b)
-  fraction.is_between(b, a, c)
+  if at < a.size and at < b.size and at < c.size { tie_breaks_are_an_order(a, b, c, at + 1) }
 }

@@ -84,7 +84,6 @@ fn find_lowest_price(eligible: [Bid]) -> Number {
 
   var lowest = price_of(eligible[0])
   for at, bid in eligible {
-    invariant any other in eligible { other.price == some(lowest) }
     invariant every other in eligible[..at] {
       not value_of(other.price).is_below(lowest.value.exact())
     }
