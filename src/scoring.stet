@@ -32,12 +32,32 @@ spec fn points_for(rules: Rules, bid: Bid, criterion: Criterion) -> Ratio {
     .over(criterion.max_mark.value.exact())
 }
 
+spec fn price_points_for(rules: Rules, bid: Bid, lowest_price: Number) -> Ratio {
+  rules.price_weight.value.exact().times(lowest_price.value.exact()).over(value_of(bid.price))
+}
+
 // The published formula.
 pub spec fn total_for(rules: Rules, bid: Bid, lowest_price: Number) -> Ratio {
-  rules.price_weight.value.exact()
-    .times(lowest_price.value.exact())
-    .over(value_of(bid.price))
+  price_points_for(rules, bid, lowest_price)
     .plus(sum_of(rules.criteria.map(criterion => points_for(rules, bid, criterion))))
+}
+
+// These are the bid's own marks, one from each evaluator, in the order of the rules.
+spec fn are_marks_for(marks: [Number], rules: Rules, bid: Bid, criterion: Name) -> Bool {
+  marks.size == rules.evaluators.size and every at, evaluator in rules.evaluators {
+    bid.mark(criterion, evaluator) == some(marks[at])
+  }
+}
+
+// Each step that the report prints on the way to the total is the formula's.
+spec fn has_right_workings(score: Score, rules: Rules) -> Bool {
+  score.bid.price == some(score.price)
+    and score.price_points.exact() == price_points_for(rules, score.bid, score.lowest_price)
+    and score.criteria.size == rules.criteria.size
+    and every at, criterion in rules.criteria {
+      are_marks_for(score.criteria[at].marks, rules, score.bid, criterion.name)
+        and score.criteria[at].points.exact() == points_for(rules, score.bid, criterion)
+    }
 }
 
 spec fn merit_for(rules: Rules, bid: Bid, tie_break: TieBreak) -> Ratio {
@@ -63,7 +83,35 @@ pub spec fn is_lowest(price: Number, bids: [Bid]) -> Bool {
 pub spec fn is_right(score: Score, rules: Rules, eligible: [Bid]) -> Bool {
   is_lowest(score.lowest_price, eligible)
     and score.total.exact() == total_for(rules, score.bid, score.lowest_price)
+    and has_right_workings(score, rules)
     and has_right_merits(score, rules)
+}
+
+// No price earns more than the price's weight, and the cheapest earns all of it.
+pub proof fn price_points_are_fair(score: Score, rules: Rules, eligible: [Bid]) {
+  require is_right(score, rules, eligible),
+    eligible.has(score.bid),
+    score.price.value.exact().top > 0
+  claim not rules.price_weight.value.exact().is_below(score.price_points.exact())
+  claim if every other in eligible {
+    not value_of(other.price).is_below(value_of(score.bid.price))
+  } {
+    not score.price_points.exact().is_below(rules.price_weight.value.exact())
+  }
+
+  prove not score.price.value.exact().is_below(score.lowest_price.value.exact())
+
+  share_of_weight(
+    rules.price_weight.value.exact(),
+    score.lowest_price.value.exact(),
+    score.price.value.exact(),
+  )
+}
+
+proof fn share_of_weight(weight: Ratio, lowest: Ratio, price: Ratio) {
+  require weight.top >= 0, weight.bottom > 0
+  claim price.is_below(lowest) or not weight.is_below(weight.times(lowest).over(price))
+  claim lowest.is_below(price) or not weight.times(lowest).over(price).is_below(weight)
 }
 
 // The bids have to be free of obstacles.
@@ -98,6 +146,7 @@ fn find_lowest_price(eligible: [Bid]) -> Number {
 fn score_bid(rules: Rules, bid: Bid, lowest_price: Number) -> Score {
   claim identical(result.bid, bid) and result.lowest_price == lowest_price
   claim result.total.exact() == total_for(rules, bid, lowest_price)
+  claim has_right_workings(result, rules)
   claim has_right_merits(result, rules)
 
   price = price_of(bid)
@@ -109,6 +158,7 @@ fn score_bid(rules: Rules, bid: Bid, lowest_price: Number) -> Score {
 }
 
 fn score_criterion(rules: Rules, bid: Bid, criterion: Criterion) -> CriterionScore {
+  claim are_marks_for(result.marks, rules, bid, criterion.name)
   claim result.points.exact() == points_for(rules, bid, criterion)
 
   (marks, average) = marks_and_average(rules, bid, criterion.name)
@@ -119,6 +169,7 @@ fn score_criterion(rules: Rules, bid: Bid, criterion: Criterion) -> CriterionSco
 }
 
 fn marks_and_average(rules: Rules, bid: Bid, criterion: Name) -> (List<Number>, Fraction) {
+  claim are_marks_for(result.0, rules, bid, criterion)
   claim result.1.exact() == average_mark(rules, bid, criterion)
 
   marks = rules.evaluators.map(evaluator => {
