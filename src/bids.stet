@@ -20,6 +20,14 @@ pub data Bid {
 pub Bid is Json
 
 pub fn Bid.mark(self, criterion: Str, evaluator: Str) -> Number? {
+  // A mark is the number that's recorded under both names, and is missing if there isn't one.
+  claim every number: Number {
+    (result == some(number)) == any name, by_evaluator in @marks {
+      name == criterion
+        and any giver, given in by_evaluator { giver == evaluator and given == some(number) }
+    }
+  }
+
   by_evaluator = try @marks.get(criterion)
   try by_evaluator.get(evaluator)
 }
