@@ -23,14 +23,40 @@ spec fn wins_from(a: [Fraction], b: [Fraction], at: Int) -> Bool {
   is_more(a[at], b[at]) or (not is_more(b[at], a[at]) and wins_from(a, b, at + 1))
 }
 
+// A bid shares the place above it, or takes the one that its position gives: 1, 1, 3, not 1, 1, 2.
 pub spec fn is_ranking(standings: [Standing]) -> Bool {
   (every i in 0..standings.size { 1 <= standings[i].place <= i + 1 })
+    and (every i in 1..standings.size {
+      standings[i].place == standings[i - 1].place or standings[i].place == i + 1
+    })
     and (every i in 0..standings.size {
       every j in 0..i { standings[j].place <= standings[i].place }
     })
     and every a in standings {
       every b in standings { (a.place < b.place) == beats(a.score, b.score) }
     }
+}
+
+// A bid's place is one more than the number of bids that beat it.
+pub proof fn place_counts_better_bids(standings: [Standing], at: Int) {
+  require is_ranking(standings), 0 <= at < standings.size
+  claim standings[at].place == 1 + standings.count(other => beats(other.score, standings[at].score))
+
+  place = standings[at].place
+  first_in_place(standings, at)
+  prove every other in standings[..place - 1] { beats(other.score, standings[at].score) }
+  prove every other in standings[place - 1..] { not beats(other.score, standings[at].score) }
+  prove standings[..place - 1].count(other => beats(other.score, standings[at].score)) == place - 1
+  prove standings[place - 1..].count(other => beats(other.score, standings[at].score)) == 0
+}
+
+// The bids that share a place begin at the position that it names.
+proof fn first_in_place(standings: [Standing], at: Int) {
+  require is_ranking(standings), 0 <= at < standings.size
+  claim standings[standings[at].place - 1].place == standings[at].place
+  decreases at
+
+  if at > 0 { first_in_place(standings, at - 1) }
 }
 
 pub fn rank(take scores: List<Score>) -> List<Standing> {
