@@ -71,6 +71,13 @@ fn decide(rules: Rules, eligible: [Bid]) -> Outcome {
   claim (result is :no_eligible_bid) == eligible.is_empty()
   claim (result is :withheld(_)) == (eligible.size > 0 and obstacles.find(rules, eligible).size > 0)
   claim if result is :withheld(found) { identical(found, obstacles.find(rules, eligible)) }
+
+  // The result is withheld for real problems, all of them, and for nothing else.
+  claim every obstacle: Obstacle {
+    (result is :withheld(found) and found.has(obstacle))
+      == obstacles.is_real(obstacle, rules, eligible)
+  }
+
   claim if result is :won(standings) {
     are_right(standings, rules, eligible)
       and standings.size > 0

@@ -48,23 +48,62 @@ spec fn tells_of_missing_marks(obstacles: [Obstacle], rules: Rules, bid: Bid) ->
   }
 }
 
+spec fn is_asked_for(rules: Rules, criterion: Text, evaluator: Text) -> Bool {
+  (any published in rules.criteria { published.name == criterion })
+    and any listed in rules.evaluators { listed == evaluator }
+}
+
+// The problems that a bid has by itself. Whether it's a second bid depends on the others.
+spec fn has_problem(problem: Problem, rules: Rules, bid: Bid) -> Bool {
+  match problem {
+    :no_usable_price => not has_price(bid)
+    :unclear_fact(name) =>
+      rules.conditions.get(name) is some(condition) and is_unclear(condition, bid.facts.get(name))
+    :missing_mark(criterion, evaluator) =>
+      is_asked_for(rules, criterion, evaluator) and bid.mark(criterion, evaluator) is none
+    :mark_out_of_range(criterion, evaluator) => rules.criteria.has(criterion)
+      and rules.evaluators.has(evaluator)
+      and bid.mark(criterion.name, evaluator) is some(mark)
+      and not is_in_range(mark, criterion)
+    :unexpected_mark(criterion, evaluator) =>
+      not is_asked_for(rules, criterion, evaluator) and bid.mark(criterion, evaluator) is not none
+    :second_bid => false
+  }
+}
+
+// A bid under this name comes after another from the same supplier.
+spec fn bids_again(bidder: Name, eligible: [Bid]) -> Bool {
+  any at, bid in eligible {
+    bid.bidder == bidder and any earlier in eligible[..at] {
+      unicode.name_key(earlier.bidder) == unicode.name_key(bid.bidder)
+    }
+  }
+}
+
+pub spec fn is_real(obstacle: Obstacle, rules: Rules, eligible: [Bid]) -> Bool {
+  (obstacle.problem is :second_bid and bids_again(obstacle.bidder, eligible))
+    or any bid in eligible {
+      bid.bidder == obstacle.bidder and has_problem(obstacle.problem, rules, bid)
+    }
+}
+
 pub fn find(rules: Rules, eligible: [Bid]) -> List<Obstacle> {
   claim if result.is_empty() {
     every bid in eligible { is_complete(rules, bid) }
   }
 
-  // Nothing else holds up the result.
-  claim if every bid in eligible {
-    is_complete(rules, bid) and unexpected_marks(rules, bid).is_empty()
-  } {
-    result.is_empty() == second_bids(eligible).is_empty()
-  }
-
+  // Every problem is listed under its bidder's name, and nothing else holds up the result.
+  claim every obstacle: Obstacle { result.has(obstacle) == is_real(obstacle, rules, eligible) }
   claim every bid in eligible { tells_of_missing_marks(result, rules, bid) }
 
   var obstacles = List<Obstacle>()
   for at, bid in eligible {
     invariant every done in eligible[..at] { tells_of_missing_marks(obstacles, rules, done) }
+    invariant every obstacle: Obstacle {
+      obstacles.has(obstacle) == any done in eligible[..at] {
+        done.bidder == obstacle.bidder and has_problem(obstacle.problem, rules, done)
+      }
+    }
 
     obstacles.append(obstacles_in(rules, bid))
   }
@@ -73,20 +112,20 @@ pub fn find(rules: Rules, eligible: [Bid]) -> List<Obstacle> {
 }
 
 fn obstacles_in(rules: Rules, bid: Bid) -> List<Obstacle> {
-  claim result.is_empty() == (is_complete(rules, bid) and unexpected_marks(rules, bid).is_empty())
+  claim every obstacle: Obstacle {
+    result.has(obstacle)
+      == (obstacle.bidder == bid.bidder and has_problem(obstacle.problem, rules, bid))
+  }
+
+  claim if result.is_empty() { is_complete(rules, bid) }
   claim tells_of_missing_marks(result, rules, bid)
 
   problems_in(rules, bid).map(problem => Obstacle { bidder: bid.bidder, problem })
 }
 
 fn problems_in(rules: Rules, bid: Bid) -> List<Problem> {
-  claim result.is_empty() == (is_complete(rules, bid) and unexpected_marks(rules, bid).is_empty())
-  claim every criterion in rules.criteria {
-    every evaluator in rules.evaluators {
-      bid.mark(criterion.name, evaluator) is not none
-        or result.has(:missing_mark(criterion.name, evaluator))
-    }
-  }
+  claim every problem: Problem { result.has(problem) == has_problem(problem, rules, bid) }
+  claim if result.is_empty() { is_complete(rules, bid) }
 
   var problems = List<Problem>()
   if not (bid.price is some(price) and price.value.is_positive()) {
@@ -100,14 +139,42 @@ fn problems_in(rules: Rules, bid: Bid) -> List<Problem> {
 }
 
 fn unclear_facts(rules: Rules, bid: Bid) -> List<Problem> {
+  claim every problem: Problem {
+    result.has(problem) == (problem is :unclear_fact(_) and has_problem(problem, rules, bid))
+  }
+
   claim result.is_empty() == has_clear_facts(rules, bid)
 
   var problems = List<Problem>()
   for name, condition in rules.conditions {
+    invariant every problem: Problem {
+      problems.has(problem)
+        == (problem is :unclear_fact(done)
+          and not _rest.has(done)
+          and has_problem(problem, rules, bid))
+    }
+
     if condition.judge(bid.facts.get(name)) == :unclear { problems.push(:unclear_fact(name)) }
   }
 
   problems
+}
+
+spec fn is_mark_problem(
+  problem: Problem,
+  bid: Bid,
+  criterion: Criterion,
+  evaluators: [Name],
+) -> Bool {
+  match problem {
+    :missing_mark(name, evaluator) =>
+      name == criterion.name and evaluators.has(evaluator) and bid.mark(name, evaluator) is none
+    :mark_out_of_range(marked, evaluator) => marked == criterion
+      and evaluators.has(evaluator)
+      and bid.mark(criterion.name, evaluator) is some(mark)
+      and not is_in_range(mark, criterion)
+    else => false
+  }
 }
 
 fn mark_problems(rules: Rules, bid: Bid, criterion: Criterion) -> List<Problem> {
@@ -115,13 +182,16 @@ fn mark_problems(rules: Rules, bid: Bid, criterion: Criterion) -> List<Problem> 
     bid.mark(criterion.name, evaluator) is some(mark) and is_in_range(mark, criterion)
   }
 
-  claim every evaluator in rules.evaluators {
-    bid.mark(criterion.name, evaluator) is not none
-      or result.has(:missing_mark(criterion.name, evaluator))
+  claim every problem: Problem {
+    result.has(problem) == is_mark_problem(problem, bid, criterion, rules.evaluators)
   }
 
   var problems = List<Problem>()
-  for evaluator in rules.evaluators {
+  for at, evaluator in rules.evaluators {
+    invariant every problem: Problem {
+      problems.has(problem) == is_mark_problem(problem, bid, criterion, rules.evaluators[..at])
+    }
+
     match bid.mark(criterion.name, evaluator) {
       none => problems.push(:missing_mark(criterion.name, evaluator))
       some(mark) => if mark.value.is_negative()
@@ -136,21 +206,70 @@ fn mark_problems(rules: Rules, bid: Bid, criterion: Criterion) -> List<Problem> 
 
 // A mark that the rules have no place for would otherwise be dropped without anyone knowing.
 fn unexpected_marks(rules: Rules, bid: Bid) -> List<Problem> {
+  claim every problem: Problem {
+    result.has(problem) == (problem is :unexpected_mark(_, _) and has_problem(problem, rules, bid))
+  }
+
   var problems = List<Problem>()
   for name, marks in bid.marks {
-    is_published = rules.criteria.any(criterion => criterion.name == name)
-    for evaluator, mark in marks {
-      is_expected = is_published and rules.evaluators.any(listed => listed == evaluator)
-      if mark is not none and not is_expected { problems.push(:unexpected_mark(name, evaluator)) }
+    invariant every problem: Problem {
+      problems.has(problem)
+        == (problem is :unexpected_mark(done, _)
+          and not _rest.has(done)
+          and has_problem(problem, rules, bid))
     }
+
+    problems.append(unexpected_marks_for(rules, name, marks))
+  }
+
+  problems
+}
+
+fn unexpected_marks_for(rules: Rules, name: Text, marks: Map<Text, Number?>) -> List<Problem> {
+  claim every problem: Problem {
+    result.has(problem)
+      == (problem is :unexpected_mark(marked, evaluator)
+        and marked == name
+        and marks.get(evaluator) is some(some(_))
+        and not is_asked_for(rules, name, evaluator))
+  }
+
+  is_published = rules.criteria.any(criterion => criterion.name == name)
+  var problems = List<Problem>()
+  for evaluator, mark in marks {
+    invariant every problem: Problem {
+      problems.has(problem)
+        == (problem is :unexpected_mark(marked, done)
+          and marked == name
+          and not _rest.has(done)
+          and marks.get(done) is some(some(_))
+          and not is_asked_for(rules, name, done))
+    }
+
+    is_expected = is_published and rules.evaluators.any(listed => listed == evaluator)
+    if mark is not none and not is_expected { problems.push(:unexpected_mark(name, evaluator)) }
   }
 
   problems
 }
 
 fn second_bids(eligible: [Bid]) -> List<Obstacle> {
+  claim every obstacle: Obstacle {
+    result.has(obstacle)
+      == (obstacle.problem is :second_bid and bids_again(obstacle.bidder, eligible))
+  }
+
   var seen = Set<Text>(), obstacles = List<Obstacle>()
-  for bid in eligible {
+  for at, bid in eligible {
+    invariant every key: Text {
+      seen.has(key) == any done in eligible[..at] { unicode.name_key(done.bidder) == key }
+    }
+
+    invariant every obstacle: Obstacle {
+      obstacles.has(obstacle)
+        == (obstacle.problem is :second_bid and bids_again(obstacle.bidder, eligible[..at]))
+    }
+
     if not seen.add(unicode.name_key(bid.bidder)) {
       obstacles.push(Obstacle { bidder: bid.bidder, problem: :second_bid })
     }

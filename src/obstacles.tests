@@ -45,3 +45,13 @@ test "a supplier can't have two eligible bids" {
   expect find(sample_rules(), [sample_bid("Acme", "1"), sample_bid("ACME ", "2")])
     == [Obstacle { bidder: "ACME ", problem: :second_bid }]
 }
+
+test "a null where no mark is asked for holds nothing up" {
+  expect problems(with_mark(sample_bid("A", "1"), each("Staff", "Charm"), "Eve", none)) == []
+}
+
+test "a supplier's later bids are found wherever they are in the file" {
+  bids = ["Café", "Cafe", "Bolt", "cafe\u{301}", "bolt"].map(name => sample_bid(name, "1"))
+  expect find(sample_rules(), bids[..3]) == []
+  expect find(sample_rules(), bids).map(obstacle => obstacle.bidder) == ["cafe\u{301}", "bolt"]
+}
