@@ -40,6 +40,27 @@ pub spec fn Fraction.exact(self) -> Ratio {
   Ratio { top: @numerator.value(), bottom: @denominator.value() }
 }
 
+spec fn are_digits(text: [u8]) -> Bool {
+  text.size > 0 and every c in text { '0' <= c <= '9' }
+}
+
+spec fn without_minus(text: [u8]) -> [u8] {
+  if text.size > 0 and text[0] == '-' { text[1..] } else { text }
+}
+
+// Returns what a plain decimal stands for, over a power of ten: "-12.50" is -1250 / 100.
+// Returns none for any other text.
+pub spec fn spelled_by(text: [u8]) -> Ratio? {
+  (signed_digits, after_point) = text.cut('.')
+  digits = without_minus(signed_digits)
+  if not are_digits(digits) { return none }
+  if after_point is some(given) and not are_digits(given) { return none }
+
+  decimals = after_point else []
+  size = value_of_digits(digits + decimals, 10)
+  Ratio { top: if text[0] == '-' { -size } else { size }, bottom: big.power(10, decimals.size) }
+}
+
 pub fn Fraction.of(n: Int) -> Fraction {
   claim result.exact() == whole(n)
 
@@ -49,12 +70,17 @@ pub fn Fraction.of(n: Int) -> Fraction {
 // Reads a plain decimal such as 12, -3 or 1250.50. An exponent isn't accepted, since a few
 // characters of one could ask for a number that fills the memory.
 pub fn Fraction.from_decimal(text: Str) -> Fraction? {
-  (whole_digits, after_point) = text.cut('.')
-  if not is_digits(whole_digits.trim_prefix("-")) { return none }
+  claim (result is none) == (spelled_by(text) is none)
+  claim if result is some(fraction) { spelled_by(text) == some(fraction.exact()) }
+
+  (signed_digits, after_point) = text.cut('.')
+  whole_digits = signed_digits.trim_prefix("-")
+  if not is_digits(whole_digits) { return none }
   if after_point is some(digits) and not is_digits(digits) { return none }
 
   decimals = after_point else ""
-  numerator = try big.Integer.parse_decimal("{whole_digits}{decimals}", system.no_limit)
+  magnitude = try big.Nat.parse_decimal("{whole_digits}{decimals}", system.no_limit)
+  numerator = big.Integer.from_sign_and_magnitude(text.starts_with("-"), magnitude)
   Fraction { numerator, denominator: power_of_ten(decimals.size) }
 }
 

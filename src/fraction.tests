@@ -10,8 +10,19 @@ test "decimals are read exactly" {
     == 1
 }
 
+test "a sign, and zeros at either end, are read as they're meant" {
+  expect parsed(each("-0", "000", "-0.00")).compare(Fraction.of(0)) == 0
+  expect parsed("-007.050").compare(ratio(-141, 20)) == 0
+}
+
+test "a decimal may have more digits than the library reads by default" {
+  tiny = "0.{"0".repeat(6000)}1"
+  expect parsed(tiny).is_positive() and parsed(tiny).rounded(6001) == tiny
+}
+
 test "only plain decimals are read" {
-  text = each("", "-", ".5", "5.", "1.2.3", "1e3", "+1", "--1", "1,000", " 1", "1.-2")
+  text =
+    each("", "-", ".5", "5.", "1.2.3", "1e3", "+1", "--1", "1,000", " 1", "1.-2", "-+1", "-.5", "٣")
   expect Fraction.from_decimal(text) is none
 }
 

@@ -1,7 +1,9 @@
-import ./fraction { Fraction }
+import ./fraction { Fraction, spelled_by }
 
 // A number from an input file. It keeps its spelling, so that the report shows 1250.50 as that.
 pub type Number { pub readonly written: Text, pub readonly value: Fraction }
+  // What the report shows is what the arithmetic uses.
+  claim spelled_by(@written) == some(@value.exact())
 
 pub Number is Shown, FromText {
   is_number = true
