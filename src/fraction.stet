@@ -153,16 +153,90 @@ pub fn Fraction.compare(self, other: Fraction) -> Int {
 
 // Returns true if `rounded(places)` loses nothing.
 pub fn Fraction.fits_in(self, places: Size) -> Bool {
+  claim result == ((@exact().top * big.power(10, places)) % @exact().bottom == 0)
+
   @numerator.mul(power_of_ten(places)).div_rem_truncated(@denominator) is some(division)
     and division.remainder.is_zero()
 }
 
+// `shown` is within half of its last place of `exact`, and a half goes away from zero.
+pub spec fn is_nearest(shown: Ratio, exact: Ratio) -> Bool {
+  twice_the_error = 2 * (shown.top * exact.bottom - exact.top * shown.bottom)
+  if exact.top < 0 {
+    -exact.bottom <= twice_the_error < exact.bottom
+  } else {
+    -exact.bottom < twice_the_error <= exact.bottom
+  }
+}
+
 // Writes this with `places` decimals. A half is rounded away from zero.
 pub fn Fraction.rounded(self, places: Size) -> Text {
+  claim spelled_by(result) is some(shown)
+    and shown.bottom == big.power(10, places)
+    and is_nearest(shown, @exact())
+
   units = @numerator.mul(power_of_ten(places)).div_rounded(@denominator, :half_up)
     else panic("a denominator is above zero")
-  digits = units.magnitude.decimal().pad_start(places + 1, '0')
+  with_point(units, places)
+}
+
+fn with_point(units: big.Integer, places: Size) -> Text {
+  claim spelled_by(result) == some(Ratio { top: units.value(), bottom: big.power(10, places) })
+
+  digits = padded_digits(units.magnitude, places + 1)
   sign = if units.negative { "-" } else { "" }
   point = digits.size - places
+  proof reads_back(sign, digits[..point], digits[point..])
+  prove digits.bytes[..point] + digits.bytes[point..] == digits.bytes
   if places == 0 { "{sign}{digits}" } else { "{sign}{digits[..point]}.{digits[point..]}" }
+}
+
+fn padded_digits(n: big.Nat, width: Int) -> Text {
+  claim are_digits(result) and result.size >= width and value_of_digits(result, 10) == n.value()
+
+  digits = n.decimal()
+  proof decimal_back(n.value())
+  proof leading_zeros_add_nothing(width - digits.bytes.char_count(), digits)
+  digits.pad_start(width, '0')
+}
+
+proof fn leading_zeros_add_nothing(count: Int, digits: [u8]) {
+  claim value_of_digits(repeated_byte('0', count) + digits, 10) == value_of_digits(digits, 10)
+  decreases digits.size
+
+  if digits.size > 0 {
+    leading_zeros_add_nothing(count, digits[..digits.size - 1])
+  } else {
+    zeros_are_zero(repeated_byte('0', count))
+  }
+}
+
+proof fn zeros_are_zero(zeros: [u8]) {
+  require every c in zeros { c == '0' }
+  claim value_of_digits(zeros, 10) == 0
+}
+
+proof fn reads_back(sign: [u8], digits: [u8], decimals: [u8]) {
+  require sign == "" or sign == "-", are_digits(digits), decimals.size == 0 or are_digits(decimals)
+
+  spec size = value_of_digits(digits + decimals, 10)
+  claim spelled_by(if decimals.size == 0 { sign + digits } else { sign + digits + "." + decimals })
+    == some(Ratio {
+      top: if sign.size > 0 { -size } else { size },
+      bottom: big.power(10, decimals.size),
+    })
+
+  prove (sign + digits).find('.') is none
+  prove (sign + digits + "." + decimals).find('.') == some(sign.size + digits.size)
+  prove without_minus(sign + digits) == digits
+}
+
+// The report writes "=" before a figure exactly when the figure is the whole value.
+pub proof fn fits_when_shown_in_full(fraction: Fraction, places: Size) {
+  claim if fraction.rounded(places) returns text {
+    if fraction.fits_in(places) returns fits {
+      spelled_by(text) is some(shown)
+        and fits == (not shown.is_below(fraction.exact()) and not fraction.exact().is_below(shown))
+    }
+  }
 }

@@ -45,3 +45,15 @@ test "a number fits in as many places as it needs" {
   expect ratio(1, 8).fits_in(3) and not ratio(1, 8).fits_in(2)
   expect ratio(6, 3).fits_in(0) and not ratio(1, 3).fits_in(30)
 }
+
+test "rounding and fitting agree with plain integers" {
+  for top in -130..=130 {
+    for bottom in 1..=16 {
+      hundredths = (200 * top.abs() + bottom) / (2 * bottom)
+      sign = if top < 0 and hundredths > 0 { "-" } else { "" }
+      expect ratio(top, bottom).rounded(2)
+        == "{sign}{hundredths / 100}.{(hundredths % 100).zero_pad(2)}"
+      expect ratio(top, bottom).fits_in(2) == (hundredths * bottom == 100 * top.abs())
+    }
+  }
+}
