@@ -5,6 +5,7 @@ import ./ranking { Standing, beats, is_ranking }
 import ./rules { Rules }
 import ./scoring
 import ./screening { Reason, is_eligible, reasons_to_reject }
+import ./spelling { Vocabulary, match_to_rules }
 
 pub data Rejection { bid: Bid, reasons: List<Reason> }
 
@@ -64,6 +65,33 @@ pub proof fn rejected_bid_has_no_effect(rules: Rules, earlier: [Bid], rejected: 
   }
 
   filter_join(earlier, later, bid => is_eligible(rules, bid))
+}
+
+// The same holds of the bids as the file spells them, before their names are matched to the rules.
+pub proof fn rejected_entry_has_no_effect(
+  rules: Rules,
+  earlier: [Bid],
+  rejected: Bid,
+  later: [Bid],
+) {
+  require earlier.size + later.size < Size.max_items()
+  require Vocabulary.of(rules).matched(rejected) returns bid and not is_eligible(rules, bid)
+  claim if match_to_rules(rules, earlier + [rejected] + later) returns with_it
+      and match_to_rules(rules, earlier + later) returns without_it
+      and evaluate(rules, with_it) returns submitted
+      and evaluate(rules, without_it) returns absent {
+    identical(submitted.outcome, absent.outcome)
+  }
+
+  if match_to_rules(rules, earlier + [rejected] + later) returns with_it
+      and match_to_rules(rules, earlier + later) returns without_it {
+    at = earlier.size
+    prove identical(with_it[..at], without_it[..at])
+    prove identical(with_it[at + 1..], without_it[at..])
+    prove identical(with_it, without_it[..at] + [with_it[at]] + without_it[at..])
+    prove identical(without_it, without_it[..at] + without_it[at..])
+    rejected_bid_has_no_effect(rules, without_it[..at], with_it[at], without_it[at..])
+  }
 }
 
 // This never sees a rejected bid, which is why one can't affect the others.

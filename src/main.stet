@@ -48,12 +48,10 @@ fn read_rules(file: cli.File) -> rules.Rules {
 
 fn read_bids(file: cli.File, published: rules.Rules) -> List<bids.Bid> {
   source = read_file(file)
-  var found = bids.read(source) catch e { fail json_failure(file, source, e) }
-  spelling.match_to_rules(published, edit found) catch e {
+  found = bids.read(source) catch e { fail json_failure(file, source, e) }
+  spelling.match_to_rules(published, found) catch e {
     fail Failure.bad_input("{file.path()}: the bid from {e.bidder} gives \"{e.name}\" twice")
   }
-
-  found
 }
 
 fn run(options: Options) -> u8 {

@@ -28,28 +28,68 @@ fn Spellings.respell_keys<V: Copy>(self, entries: Map<Text, V>, bidder: Name) ->
   respelled
 }
 
-pub fn match_to_rules(rules: Rules, edit bids: List<Bid>) {
-  documents = Spellings.of(rules.required_documents)
-  facts = Spellings.of(rules.conditions.keys())
-  criteria = Spellings.of(rules.criteria.map(criterion => criterion.name))
-  evaluators = Spellings.of(rules.evaluators)
+// Every name that the rules use. `options` has those of each `one_of`, by the name of its fact.
+pub type Vocabulary {
+  documents: Spellings,
+  facts: Spellings,
+  criteria: Spellings,
+  evaluators: Spellings,
+  options: Map<Text, Spellings>,
+}
 
-  for edit bid in bids {
-    bid.documents = bid.documents.map(name => documents.respell(name))
-    bid.facts = facts.respell_keys(bid.facts, bid.bidder)
-    bid.marks = criteria.respell_keys(bid.marks, bid.bidder)
-    for _, edit marks in bid.marks { marks = evaluators.respell_keys(marks, bid.bidder) }
+pub fn Vocabulary.of(rules: Rules) -> Vocabulary {
+  var options = Map<Text, Spellings>()
+  for name, condition in rules.conditions {
+    if condition is :one_of(listed) { options[name] = Spellings.of(listed) }
   }
 
-  for name, condition in rules.conditions {
-    if condition is :one_of(options) { match_to_options(name, Spellings.of(options), edit bids) }
+  Vocabulary {
+    documents: Spellings.of(rules.required_documents),
+    facts: Spellings.of(rules.conditions.keys()),
+    criteria: Spellings.of(rules.criteria.map(criterion => criterion.name)),
+    evaluators: Spellings.of(rules.evaluators),
+    options,
   }
 }
 
-fn match_to_options(name: Name, options: Spellings, edit bids: List<Bid>) {
-  for edit bid in bids {
+pub fn Vocabulary.matched(self, take bid: Bid) -> Bid {
+  // The bidder, the time, the price and the officer's grounds are left alone.
+  claim if succeeds {
+    identical(result, Bid {
+      ..old bid,
+      documents: result.documents,
+      facts: result.facts,
+      marks: result.marks,
+    })
+  }
+
+  bid.documents = bid.documents.map(name => @documents.respell(name))
+  bid.facts = @facts.respell_keys(bid.facts, bid.bidder)
+  bid.marks = @criteria.respell_keys(bid.marks, bid.bidder)
+  for _, edit marks in bid.marks { marks = @evaluators.respell_keys(marks, bid.bidder) }
+  for name, options in @options {
     if bid.facts.get(name) is some(:text(text)) {
       bid.facts[name] = Fact.text(options.respell(text))
     }
   }
+
+  bid
+}
+
+pub fn match_to_rules(rules: Rules, take bids: List<Bid>) -> List<Bid> {
+  // Each bid is matched to the rules alone, so one bid's spelling can't reach another.
+  claim if succeeds {
+    result.size == (old bids).size and every at, bid in old bids {
+      Vocabulary.of(rules).matched(bid) returns alone and identical(result[at], alone)
+    }
+  }
+
+  claim if fails {
+    any bid in old bids { not (Vocabulary.of(rules).matched(bid) returns _) }
+  }
+
+  vocabulary = Vocabulary.of(rules)
+  var matched = List<Bid>()
+  for bid in take bids { matched.push(vocabulary.matched(bid)) }
+  matched
 }

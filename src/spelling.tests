@@ -2,10 +2,9 @@ import ./conditions { Condition }
 import ./samples { number, sample_bid, sample_rules, with_mark }
 
 fn matched(bid: Bid) -> Bid {
-  var rules = sample_rules(), bids: List<Bid> = [bid]
+  var rules = sample_rules()
   rules.conditions["Région"] = Condition.one_of(["North", "South"])
-  match_to_rules(rules, edit bids)
-  bids[0]
+  match_to_rules(rules, [bid])[0]
 }
 
 test "case, outer spaces and the way an accent is typed don't matter" {
