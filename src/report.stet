@@ -2,7 +2,7 @@
 import printf
 import unicode
 import ./bids { Bid }
-import ./evaluation { Evaluation, Rejection }
+import ./evaluation { Evaluation, Outcome, Rejection }
 import ./fraction { Fraction }
 import ./number { Number }
 import ./obstacles { Obstacle, Problem }
@@ -14,10 +14,12 @@ import ./screening { Reason }
 type Page { text: Text = "" }
 
 // Names come from suppliers, so one mustn't be able to forge a line or control the terminal.
-fn Page.line(edit self, line: Str) { @text.add("{printf.replace_control_chars(line)}\n") }
+fn safe(text: Str) -> Text { printf.replace_control_chars(text) }
+
+fn Page.line(edit self, line: Str) { @text.add("{safe(line)}\n") }
 
 fn Page.heading(edit self, title: Str) {
-  @line("")
+  if not @text.is_empty() { @line("") }
   @line(title)
 }
 
@@ -25,25 +27,74 @@ fn Page.columns(edit self, indent: Str, rows: [List<Text>], alignments: [unicode
   for line in unicode.format_table(rows, alignments).lines() { @line("{indent}{line}") }
 }
 
+// What the report has to say of each outcome, in the paragraph below its title.
+spec fn announcement_of(rules: Rules, outcome: Outcome) -> [u8] {
+  match outcome {
+    :no_eligible_bid => "NO WINNER: no bid is eligible.\n".bytes
+    :withheld(obstacles) => "NO WINNER YET: nothing is scored until these are put right.\n".bytes
+      + obstacles.flat_map(obstacle => obstacle_item(rules, obstacle).bytes)
+    :tied(standings) => "NO WINNER: first place is a tie between these bids.\n".bytes
+      + standings
+        .filter(standing => standing.place == 1)
+        .flat_map(leader => item(leader.score.bid.bidder).bytes)
+    :won(standings) =>
+      "WINNER: ".bytes + printf.replace_control_chars(standings[0].score.bid.bidder).bytes + ['\n']
+  }
+}
+
 pub fn write(rules: Rules, evaluated: Evaluation) -> Text {
-  var page = Page {}
-  page.line(rules.title)
-  match evaluated.outcome {
-    :no_eligible_bid => page.heading("NO WINNER: no bid is eligible.")
+  claim result.bytes.starts_with(
+    printf.replace_control_chars(rules.title).bytes
+      + "\n\n".bytes
+      + announcement_of(rules, evaluated.outcome)
+      + ['\n']
+  )
+
+  "{safe(rules.title)}\n\n{announce(rules, evaluated.outcome)}\n{details(rules, evaluated)}"
+}
+
+fn announce(rules: Rules, outcome: Outcome) -> Text {
+  claim result.bytes == announcement_of(rules, outcome)
+
+  match outcome {
+    :no_eligible_bid => "NO WINNER: no bid is eligible.\n"
     :withheld(obstacles) => {
-      page.add_obstacles(rules, obstacles)
-      page.add_eligible(rules, evaluated.eligible)
+      var text: Text = "NO WINNER YET: nothing is scored until these are put right.\n"
+      for obstacle in obstacles { text.add(obstacle_item(rules, obstacle)) }
+      text
     }
     :tied(standings) => {
-      leaders = standings.filter(standing => standing.place == 1)
-      page.heading("NO WINNER: first place is a tie between these bids.")
-      for leader in leaders { page.line("  - {leader.score.bid.bidder}") }
-      page.add_standings(rules, standings)
+      var text: Text = "NO WINNER: first place is a tie between these bids.\n"
+      for standing in standings {
+        if standing.place == 1 { text.add(item(standing.score.bid.bidder)) }
+      }
+
+      text
     }
-    :won(standings) => {
-      page.heading("WINNER: {standings[0].score.bid.bidder}")
-      page.add_standings(rules, standings)
-    }
+    :won(standings) => "WINNER: {safe(standings[0].score.bid.bidder)}\n"
+  }
+}
+
+fn item(text: Str) -> Text {
+  claim result == "  - {printf.replace_control_chars(text)}\n"
+
+  "  - {safe(text)}\n"
+}
+
+fn obstacle_item(rules: Rules, obstacle: Obstacle) -> Text {
+  claim if obstacle.problem is :missing_mark(criterion, evaluator) {
+    result == item("{obstacle.bidder}: no mark for {criterion} from {evaluator}")
+  }
+
+  item("{obstacle.bidder}: {describe_problem(rules, obstacle.problem)}")
+}
+
+fn details(rules: Rules, evaluated: Evaluation) -> Text {
+  var page = Page {}
+  match evaluated.outcome {
+    :no_eligible_bid => {}
+    :withheld(_) => page.add_eligible(rules, evaluated.eligible)
+    :tied(standings) | :won(standings) => page.add_standings(rules, standings)
   }
 
   page.add_rejections(rules, evaluated.rejections)
@@ -57,13 +108,6 @@ fn received(rules: Rules, bid: Bid) -> Text {
 
 fn money(rules: Rules, amount: Number?) -> Text {
   if amount is some(number) { "{number.with_commas()} {rules.currency}" } else { "no price" }
-}
-
-fn Page.add_obstacles(edit self, rules: Rules, obstacles: [Obstacle]) {
-  @heading("NO WINNER YET: nothing is scored until these are put right.")
-  for obstacle in obstacles {
-    @line("  - {obstacle.bidder}: {describe_problem(rules, obstacle.problem)}")
-  }
 }
 
 fn describe_problem(rules: Rules, problem: Problem) -> Text {
