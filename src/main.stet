@@ -47,6 +47,13 @@ fn read_rules(file: cli.File) -> rules.Rules {
 }
 
 fn read_bids(file: cli.File, published: rules.Rules) -> List<bids.Bid> {
+  // Matching the names is all that happens to the bids between the file and their evaluation.
+  claim if succeeds {
+    any bids.read(_) returned written {
+      spelling.match_to_rules(published, written) returns matched and identical(result, matched)
+    }
+  }
+
   source = read_file(file)
   found = bids.read(source) catch e { fail json_failure(file, source, e) }
   spelling.match_to_rules(published, found) catch e {
@@ -55,6 +62,18 @@ fn read_bids(file: cli.File, published: rules.Rules) -> List<bids.Bid> {
 }
 
 fn run(options: Options) -> u8 {
+  // All that's printed is the report of these files' evaluation, and only a winner gives 0.
+  claim if succeeds {
+    any read_rules(rules_file) returned read {
+      rules_file == options.rules and any read_bids(bids_file, matched_to) returned submitted {
+        bids_file == options.bids
+          and identical(matched_to, read)
+          and io.printed() == report.write(read, evaluation.evaluate(read, submitted)).bytes
+          and result == if evaluation.evaluate(read, submitted).outcome is :won(_) { 0 } else { 1 }
+      }
+    }
+  }
+
   published = read_rules(options.rules)
   evaluated = evaluation.evaluate(published, read_bids(options.bids, published))
   text = report.write(published, evaluated)
@@ -70,6 +89,9 @@ fn report_error(exit_code: u8, message: Str) -> u8 {
 }
 
 fn main() -> u8 {
+  claim every run(_) returned exit_code { result == exit_code }
+  claim if run failed _ { result >= 2 }
+
   options = cli.read<Options>("sealed-bids") catch e { return cli.report(e) }
   run(options) catch failure {
     match failure {

@@ -30,5 +30,11 @@ expect_text out 'Brightway Ltd: no mark for Method from Chidi'
 expect_exit 2 "$PROGRAM" missing missing
 expect_text err 'no such file or folder'
 
+# A report that was lost mustn't look like one that names a winner.
+if [ -w /dev/full ]; then
+  expect_exit 3 sh -c '"$@" > /dev/full' sh "$PROGRAM" "$example/rules.json" "$example/bids.json"
+  expect_text err 'the report is incomplete'
+fi
+
 expect_exit 0 "$PROGRAM" --help
 expect_text out usage
