@@ -1,5 +1,6 @@
 // These tests run the real main on a simulated machine.
 import server/scenarios { CommandResult, run_command, start_command, write_file }
+import ./model { Entry, Expected, Offer, Tie }
 
 const example_rules: Str = embed "../example/rules.json"
 const example_bids: Str = embed "../example/bids.json"
@@ -274,4 +275,38 @@ test "a reader that goes away ends the tool with 141" with scenarios {
     process.close_output()
     expect process.wait_for_exit(1m) == 141
   })
+}
+
+fn run_tender(entries: [Text], ties: [Tie]) -> CommandResult {
+  write_file("r.json", model.rules_file(ties))
+  write_file("b.json", "[{entries.join(",\n")}]")
+  run_command("r.json b.json")
+}
+
+fn expect_as_modeled(entries: [Entry], ties: List<Tie>) {
+  run = run_tender(entries.map(entry => entry.json()), ties)
+  expect run.stderr == ""
+  lines = run.stdout.cut_text("\nPUBLISHED RULES\n").0
+    .lines()
+    .filter(line => not line.is_empty())
+    .map(line => line.words().list().join(" "))
+  expect Expected { exit_code: run.exit_code, lines } == model.expected_for(entries, ties)
+}
+
+type Offers = List<Offer> where it.size <= 12
+type Ties = List<Tie> where it.size <= 4
+
+test "the report and the exit code match a plain model" (offers: Offers, ties: Ties)
+    with scenarios {
+  with_tool(() => expect_as_modeled(model.named(offers), ties))
+}
+
+// Drawn bids don't always tie, so this tries a crowded first place under every pair of tie-breaks.
+test "ties are reported and broken as the model says" with scenarios {
+  cheap = Offer { price: :low, method: :four, is_early: false, is_shouted: false, flaws: none }
+  dear = Offer { ..cheap, price: :high, method: :eight }
+  nearly = Offer { ..cheap, price: :near_low }
+  offers = [nearly, dear, cheap, Offer { ..cheap, is_early: true }, nearly, dear]
+  ties: List<Tie> = [each(Tie.all), each(Tie.all)]
+  with_tool(() => expect_as_modeled(model.named(offers), ties.first_items(each(0..=2))))
 }

@@ -1,0 +1,235 @@
+// A plain model of the whole command, for one small tender. It writes the two files, and works out
+// the report in plain integers. It imports none of the program, so that no slip can be in both.
+
+// There are few values of each kind, so that ties are common. 82.5 against 100 costs the same
+// seven points as four marks for Method from Ana, and 82.501 nearly ties with 82.5.
+pub table Price | text: Str | thousandths: Int {
+  low           | "82.5"    | 82_500
+  high          | "100.00"  | 100_000
+  near_low      | "82.501"  | 82_501
+  lowest        | "66"      | 66_000
+}
+
+pub table Mark | value: Int {
+  four         | 4
+  eight        | 8
+  zero         | 0
+}
+
+pub table Tie | written: Str                | shown: Str {
+  price       | `"lower_price"`             | "lower price"
+  method      | `{"higher_mark": "Method"}` | "higher average mark for Method"
+  time        | `"earlier_receipt"`         | "received earlier"
+}
+
+// Each is made by replacing a piece of an eligible bid's entry. They're in the report's order.
+pub table Flaw | from: Str     | to: Str         | reason: Str {
+  late         | "2027-01-05"  | "2027-01-06"    | "Late: the deadline was 2027-01-05T12:00:00Z"
+  no_bond      | `, "Bond"`    | ""              | "Missing document: Bond"
+  many_claims  | `"Claims": 2` | `"Claims": 2.5` | "Condition not met: Claims must be at most 2, but is 2.5"
+  abroad       | `"FR"`        | `"US"`          | `Condition not met: Country must be "DE" or "FR", but is "US"`
+  debarred     | "false"       | "true"          | "Condition not met: Debarred must be false, but is true"
+  collusion    | "[]"          | `["collusion"]` | "Disqualified: collusion"
+}
+
+pub data Offer {
+  price: Price,
+  method: Mark,
+  is_early: Bool,
+  is_shouted: Bool,
+  flaws: (Flaw, Flaw)?,
+}
+
+pub data Entry { bidder: Text, offer: Offer }
+
+pub fn named(offers: [Offer]) -> List<Entry> {
+  List.filled_by(offers.size, at => Entry { bidder: "B{at}", offer: offers[at] })
+}
+
+fn Entry.flaws(self) -> List<Flaw> {
+  Flaw.all.filter(
+    flaw => @offer.flaws is some((first, second)) and (flaw == first or flaw == second)
+  )
+}
+
+fn Entry.received(self) -> Text {
+  "2027-01-{if @flaws().has(:late) { "06" } else { "05" }}T{if @offer.is_early { "09" } else { "12" }}:00:00Z"
+}
+
+fn Entry.heading(self) -> Text { "{@bidder}, received {@received()}" }
+
+pub fn rules_file(ties: [Tie]) -> Text {
+  `{"title": "Test", "currency": "EUR", "deadline": "2027-01-05T12:00:00Z", "max_price": 100, `
+    + `"required_documents": ["Form", "Bond"], "conditions": {"Claims": {"at_most": 2}, `
+    + `"Country": {"one_of": ["DE", "FR"]}, "Debarred": {"must_be": false}}, "price_weight": 40, `
+    + `"criteria": [{"name": "Method", "weight": 35, "max_mark": 10}, `
+    + `{"name": "Staff", "weight": 25, "max_mark": 5}], "evaluators": ["Ana", "Ben"], `
+    + `"tie_breaks": [`
+    + ties.map(tie => "{tie.written}").join(", ")
+    + "]}"
+}
+
+pub fn Entry.json(self) -> Text {
+  var text = `{"bidder": "`
+    + @bidder
+    + `", "received": "`
+    + @received()
+    + `", "price": `
+    + @offer.price.text
+    + `, "documents": ["Form", "Bond"], "disqualified": [], `
+    + `"facts": {"Claims": 2, "Country": "FR", "Debarred": false}, `
+    + `"marks": {"Staff": {"Ben": 5, "Ana": 3}, "Method": {"Ben": 4, "Ana": `
+    + "{@offer.method.value}"
+    + "}}}"
+  for flaw in @flaws() { text = text.replace(flaw.from, flaw.to) }
+  if @offer.is_shouted {
+    for name in ["Bond", "Country", "Method", "Ana"] {
+      text = text.replace("\"{name}\"", "\" {name.upper_ascii()}\"")
+    }
+
+    text = text.replace(`"FR"`, `"fr"`)
+  }
+
+  text
+}
+
+data Points { top: Int, bottom: Int }
+
+fn Points.minus(self, other: Points) -> Int { @top * other.bottom - other.top * @bottom }
+
+fn Points.rounded(self, places: Int) -> Text {
+  scale = Int(10).pow(places)
+  units = (2 * @top * scale + @bottom) / (2 * @bottom)
+  "{units / scale}.{(units % scale).zero_pad(places)}"
+}
+
+fn Points.equation(self, places: Int) -> Text {
+  "{if @top * Int(10).pow(places) % @bottom == 0 { "=" } else { "≈" }} {@rounded(places)}"
+}
+
+data Contest { eligible: List<Entry>, ties: List<Tie>, lowest: Price }
+
+fn Contest.price_points(self, entry: Entry) -> Points {
+  Points { top: 40 * @lowest.thousandths, bottom: entry.offer.price.thousandths }
+}
+
+fn method_points(entry: Entry) -> Points {
+  Points { top: 35 * (entry.offer.method.value + 4), bottom: 2 * 10 }
+}
+
+// Staff always earns 20 points.
+fn Contest.total(self, entry: Entry) -> Points {
+  price = @price_points(entry)
+  method = method_points(entry)
+  bottom = price.bottom * method.bottom
+  Points { top: price.top * method.bottom + method.top * price.bottom + 20 * bottom, bottom }
+}
+
+// Returns how far `a` is ahead of `b` by its total, and then by each tie-break.
+fn Contest.leads(self, a: Entry, b: Entry) -> List<Int> {
+  [@total(a).minus(@total(b))] + @ties.map(tie => match tie {
+    :price => b.offer.price.thousandths - a.offer.price.thousandths
+    :method => a.offer.method.value - b.offer.method.value
+    :time => Int(a.offer.is_early) - Int(b.offer.is_early)
+  })
+}
+
+fn Contest.place(self, entry: Entry) -> Int {
+  1 + @eligible.count(
+    other => @leads(other, entry).first_where(lead => lead != 0) is some(lead) and lead > 0
+  )
+}
+
+fn Contest.places_to_show(self) -> Int {
+  totals = @eligible.map(entry => @total(entry))
+  var places = 2
+  while totals.any(
+    a => totals.any(b => a.minus(b) != 0 and a.rounded(places) == b.rounded(places))
+  ) {
+    places += 1
+  }
+
+  places
+}
+
+fn Contest.equal_totals(self, ranked: [Entry]) -> List<Text> {
+  var lines = List<Text>()
+  for at in 1..ranked.size {
+    (above, below) = (ranked[at - 1].bidder, ranked[at].bidder)
+    match @leads(ranked[at - 1], ranked[at]).find_where(lead => lead != 0) {
+      some(0) => {}
+      some(n) => lines.push("{above} is ahead of {below} by tie-break {n}: {@ties[n - 1].shown}")
+      none => lines.push("{above} ties with {below}: no published rule separates them")
+    }
+  }
+
+  if not lines.is_empty() { lines.insert(0, "EXACTLY EQUAL TOTALS") }
+  lines
+}
+
+fn Contest.workings(self, entry: Entry, places: Int) -> List<Text> {
+  offer = entry.offer
+  [
+    entry.heading(),
+    "Price 40 × {@lowest.text} / {offer.price.text} {@price_points(entry).equation(places)}",
+    "Method 35 × ({offer.method.value} + 4) / 2 / 10 {method_points(entry).equation(places)}",
+    "Staff 25 × (3 + 5) / 2 / 5 = 20.{"0".repeat(places)}",
+    "Total {@total(entry).equation(places)}",
+  ]
+}
+
+// The lines are the report's from its title to its last rejection, with no blank ones or padding.
+pub data Expected { exit_code: Int, lines: List<Text> }
+
+fn Contest.result(self) -> Expected {
+  ranked = @eligible.sorted_by(entry => @place(entry))
+  leaders = ranked.filter(entry => @place(entry) == 1)
+  var lines = List<Text>()
+  if leaders.size == 1 {
+    lines.push("WINNER: {leaders[0].bidder}")
+  } else {
+    lines.push("NO WINNER: first place is a tie between these bids.")
+    for leader in leaders { lines.push("- {leader.bidder}") }
+  }
+
+  places = @places_to_show()
+  lines.append(["RANKING", "Place Bidder Price Total"])
+  for entry in ranked {
+    place = @place(entry)
+    tie = if ranked.count(other => @place(other) == place) > 1 { " (tie)" } else { "" }
+    lines.push(
+      "{place}{tie} {entry.bidder} {entry.offer.price.text} EUR {@total(entry).rounded(places)}"
+    )
+  }
+
+  lines.append(@equal_totals(ranked))
+  lines.append([
+    "ARITHMETIC",
+    "Price points = weight × lowest eligible price / price",
+    "Other points = weight × average mark / maximum mark",
+    "Marks are from Ana, Ben, in that order.",
+    "≈ marks a figure that's rounded for display. Bids are compared by exact values.",
+  ])
+  for entry in ranked { lines.append(@workings(entry, places)) }
+  Expected { exit_code: if leaders.size == 1 { 0 } else { 1 }, lines }
+}
+
+fn result_for(eligible: List<Entry>, ties: List<Tie>) -> Expected {
+  cheapest = eligible.min_by(entry => entry.offer.price.thousandths)
+    else return Expected { exit_code: 1, lines: ["NO WINNER: no bid is eligible."] }
+  Contest { eligible, ties, lowest: cheapest.offer.price }.result()
+}
+
+pub fn expected_for(entries: [Entry], ties: List<Tie>) -> Expected {
+  var expected = result_for(entries.filter(entry => entry.flaws().is_empty()), ties)
+  expected.lines.insert(0, "Test")
+  expected.lines.push("REJECTED BIDS")
+  rejected = entries.filter(entry => not entry.flaws().is_empty())
+  if rejected.is_empty() { expected.lines.push("None.") }
+  for entry in rejected {
+    expected.lines.push(entry.heading())
+    for flaw in entry.flaws() { expected.lines.push("- {flaw.reason}") }
+  }
+
+  expected
+}
