@@ -1,6 +1,6 @@
 // These tests run the real main on a simulated machine.
 import server/scenarios { CommandResult, run_command, start_command, write_file }
-import ./model { Entry, Expected, Offer, Tie }
+import ./model { Entry, Expected, Flaw, Offer, Tie }
 
 const example_rules: Str = embed "../example/rules.json"
 const example_bids: Str = embed "../example/bids.json"
@@ -309,4 +309,67 @@ test "ties are reported and broken as the model says" with scenarios {
   offers = [nearly, dear, cheap, Offer { ..cheap, is_early: true }, nearly, dear]
   ties: List<Tie> = [each(Tie.all), each(Tie.all)]
   with_tool(() => expect_as_modeled(model.named(offers), ties.first_items(each(0..=2))))
+}
+
+// What a rejected bid might hold that would matter if it were eligible.
+table Bait       | from: Str      | to: Str {
+  missing_mark   | `"Ben": 4`     | `"Ben": null`
+  mark_off_scale | `"Ben": 5`     | `"Ben": 99`
+  extra_mark     | `"Staff": {`   | `"Charm": {"Eve": 1}, "Staff": {"Eve": 1, `
+  unclear_fact   | `"Claims": 2,` | `"Claims": "two",`
+  other_spelling | `"Form"`       | `"FORM", "form", "Brochure"`
+}
+
+table BaitPrice | text: Str {
+  tiny          | "0.000000001"
+  free          | "0"
+  negative      | "-1"
+  unknown       | "null"
+  nearly_same   | "82.50000001"
+  too_high      | "100.01"
+}
+
+// Returns the run with the report's list of rejected bids cut out.
+fn without_rejections(run: CommandResult) -> CommandResult {
+  (above, some(rest)) =
+    run.stdout.cut_text("\nREJECTED BIDS\n") else panic("no report: {run.stderr}")
+  CommandResult {
+    ..run,
+    stdout: above + (rest.cut_text("\nPUBLISHED RULES\n").1 else panic("no rules")),
+  }
+}
+
+test "taking a rejected bid out of the file changes nothing but the list of rejections" (
+  offers: Offers,
+  ties: Ties,
+  offer: Offer,
+  flaw: Flaw,
+  price: BaitPrice,
+  baits: Set<Bait>,
+  position: u8,
+) with scenarios {
+  // It has the name of a rival, if there is one.
+  var rejected = Entry { bidder: "b0", offer: Offer { ..offer, flaws: (flaw, flaw) } }.json()
+  rejected = rejected.replace("\"price\": {offer.price.text}", "\"price\": {price.text}")
+  for bait in baits { rejected = rejected.replace(bait.from, bait.to) }
+
+  absent = model.named(offers).map(entry => entry.json())
+  var submitted = copy absent
+  submitted.insert(Int(position) % (absent.size + 1), rejected)
+  with_tool(() => {
+    run = run_tender(submitted, ties)
+    expect run.stdout.contains("\n  b0, received ") and run.stdout.contains("- {flaw.reason}\n")
+    expect without_rejections(run) == without_rejections(run_tender(absent, ties))
+  })
+}
+
+test "a rejected bid whose entry can't be read gives a refusal, and never another result"
+    with scenarios {
+  with_tool(() => {
+    expect run_with_bids(`"Insurance cover": 250000`, `"Insurance cover": 1, "insurance cover": 2`)
+      == refusal(`changed.json: the bid from Cheap & Cheerful gives "Insurance cover" twice`)
+    expect run_with_bids("41000.00", `"n/a"`) == refusal(
+      `changed.json, line 16: "[1].price": must be a plain decimal number, such as 1250.50`
+    )
+  })
 }
