@@ -1,6 +1,6 @@
 // These tests run the real main on a simulated machine.
 import server/scenarios { CommandResult, run_command, start_command, write_file }
-import ./model { Entry, Expected, Flaw, Offer, Tie }
+import ./model { Entry, Expected, Flaw, Gap, Offer, Tie }
 
 const example_rules: Str = embed "../example/rules.json"
 const example_bids: Str = embed "../example/bids.json"
@@ -299,6 +299,25 @@ type Ties = List<Tie> where it.size <= 4
 test "the report and the exit code match a plain model" (offers: Offers, ties: Ties)
     with scenarios {
   with_tool(() => expect_as_modeled(model.named(offers), ties))
+}
+
+type Supplier = acme | bolt | crane | delta | eagle
+data Draft { supplier: Supplier, offer: Offer, gaps: (Gap, Gap)? }
+type Drafts = List<Draft> where it.size <= 6
+
+test "the officer is told of each problem in an eligible bid, and of no other" (drafts: Drafts)
+    with scenarios {
+  entries = drafts.map(draft => Entry {
+    bidder: if draft.offer.is_shouted {
+      draft.supplier.name.upper_ascii()
+    } else {
+      "{draft.supplier.name}"
+    },
+    offer: draft.offer,
+    gaps: if draft.gaps is some((first, second)) { [first, second] } else { [] },
+  })
+
+  with_tool(() => expect_as_modeled(entries, []))
 }
 
 // Drawn bids don't always tie, so this tries a crowded first place under every pair of tie-breaks.

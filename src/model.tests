@@ -32,6 +32,16 @@ pub table Flaw | from: Str     | to: Str         | reason: Str {
   collusion    | "[]"          | `["collusion"]` | "Disqualified: collusion"
 }
 
+// These are made in the same way, and hold up the result if the bid is eligible.
+pub table Gap | from: Str    | to: Str                | problem: Str {
+  bad_price   | `"price": `  | `"price": -`           | "needs a price above zero, or grounds to disqualify it"
+  unclear     | `"FR"`       | "true"                 | `Country must be "DE" or "FR", but the bid gives another kind of value`
+  null_mark   | `"Ben": 4`   | `"Ben": null`          | "no mark for Method from Ben"
+  left_out    | `, "Ana": 3` | ""                     | "no mark for Staff from Ana"
+  off_scale   | `"Ben": 5`   | `"Ben": 5.01`          | "the mark for Staff from Ben must be from 0 to 5"
+  extra_mark  | `"Staff": {` | `"Staff": {"Eve": 1, ` | "the rules don't ask for a mark for Staff from Eve"
+}
+
 pub data Offer {
   price: Price,
   method: Mark,
@@ -40,7 +50,7 @@ pub data Offer {
   flaws: (Flaw, Flaw)?,
 }
 
-pub data Entry { bidder: Text, offer: Offer }
+pub data Entry { bidder: Text, offer: Offer, gaps: List<Gap> = [] }
 
 pub fn named(offers: [Offer]) -> List<Entry> {
   List.filled_by(offers.size, at => Entry { bidder: "B{at}", offer: offers[at] })
@@ -82,6 +92,10 @@ pub fn Entry.json(self) -> Text {
     + "{@offer.method.value}"
     + "}}}"
   for flaw in @flaws() { text = text.replace(flaw.from, flaw.to) }
+  for gap in Gap.all {
+    if @gaps.has(gap) { text = text.replace(gap.from, gap.to) }
+  }
+
   if @offer.is_shouted {
     for name in ["Bond", "Country", "Method", "Ana"] {
       text = text.replace("\"{name}\"", "\" {name.upper_ascii()}\"")
@@ -214,7 +228,32 @@ fn Contest.result(self) -> Expected {
   Expected { exit_code: if leaders.size == 1 { 0 } else { 1 }, lines }
 }
 
+fn obstacles(eligible: [Entry]) -> List<Text> {
+  var lines = List<Text>()
+  for entry in eligible {
+    for gap in Gap.all {
+      if entry.gaps.has(gap) { lines.push("- {entry.bidder}: {gap.problem}") }
+    }
+  }
+
+  for at, entry in eligible {
+    if eligible[..at].any(earlier => earlier.bidder.equals_no_case_ascii(entry.bidder)) {
+      lines.push("- {entry.bidder}: has more than one eligible bid")
+    }
+  }
+
+  lines
+}
+
 fn result_for(eligible: List<Entry>, ties: List<Tie>) -> Expected {
+  var lines = obstacles(eligible)
+  if not lines.is_empty() {
+    lines.insert(0, "NO WINNER YET: nothing is scored until these are put right.")
+    lines.push("ELIGIBLE BIDS")
+    for entry in eligible { lines.push(entry.heading()) }
+    return Expected { exit_code: 1, lines }
+  }
+
   cheapest = eligible.min_by(entry => entry.offer.price.thousandths)
     else return Expected { exit_code: 1, lines: ["NO WINNER: no bid is eligible."] }
   Contest { eligible, ties, lowest: cheapest.offer.price }.result()
