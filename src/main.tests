@@ -56,6 +56,38 @@ test "rules that can't be applied are refused" with scenarios {
   })
 }
 
+test "weights above 100, and names that a bid couldn't tell apart, are refused" with scenarios {
+  with_tool(() => {
+    expect run_with_rules(`"weight": 35`, `"weight": 35.001`)
+      == refusal("changed.json: the weights add up to 100.001, and not to 100")
+    expect run_with_rules(`"Experience"`, `"method"`)
+      == refusal(`changed.json: criteria: "method" is listed twice`)
+    expect run_with_rules(`"Debarred"`, `"INSURANCE COVER"`)
+      == refusal(`changed.json: conditions: "INSURANCE COVER" is listed twice`)
+    expect run_with_rules(`"Tax certificate"`, `"form of tender"`)
+      == refusal(`changed.json: required_documents: "form of tender" is listed twice`)
+  })
+}
+
+test "a range may hold just one value" with scenarios {
+  with_tool(() => {
+    run = run_with_rules(`"at_least": 1000000`, `"between": [1000000, 1000000.0]`)
+    expect run.stdout.contains("\nWINNER: Nordic Facility\n")
+  })
+}
+
+test "a misspelled or repeated field of a bid isn't ignored" with scenarios {
+  with_tool(() => {
+    expect run_with_bids(`"price": 104500.00`, `"disqualifed": ["collusion"], "price": 104500.00`)
+      == refusal(
+        `changed.json: "[0].disqualifed": line 5: disqualifed isn't allowed here. `
+          + "Did you mean disqualified?"
+      )
+    expect run_with_bids(`"Ana": 9`, `"Ana": 9, "Ana": 1`)
+      == refusal(`changed.json, line 9: "[0].marks.Method.Ana": appears twice`)
+  })
+}
+
 test "a misspelled rule isn't ignored" with scenarios {
   with_tool(() => {
     expect run_with_rules("required_documents", "required_document") == refusal(
@@ -79,6 +111,65 @@ test "a rejection lists its reasons" with scenarios {
           - Missing document: Tax certificate
           - Condition not met: Insurance cover must be at least 1,000,000, but is 250,000
           - Condition not met: Debarred must be false, but isn't stated
+      """)
+  })
+}
+
+test "a bid that breaks every kind of rule is given every reason" with scenarios {
+  with_tool(() => {
+    write_file(
+      "worst.json",
+      example_bids
+        .replace("41000.00", `120000.01, "disqualified": ["collusion", "seal broken"]`)
+        .replace(`["Form of tender"]`, `["Brochure"]`)
+        .replace("250000", `250000, "Debared": false`),
+    )
+    expect run_command("rules.json worst.json").stdout.ends_with("""
+      REJECTED BIDS
+        Cheap & Cheerful, received 2027-01-05T12:00:41+01:00
+          - Late: the deadline was 2027-01-05T12:00:00+01:00
+          - Missing document: Form of tender
+          - Missing document: Tax certificate
+          - Too expensive: 120,000.01 EUR is above 120,000 EUR
+          - Condition not met: Insurance cover must be at least 1,000,000, but is 250,000
+          - Condition not met: Debarred must be false, but isn't stated
+          - Disqualified: collusion
+          - Disqualified: seal broken
+          It also lists these, which the rules don't name: Brochure, Debared
+
+      PUBLISHED RULES
+        Deadline     2027-01-05T12:00:00+01:00
+        Document     Form of tender
+        Document     Tax certificate
+        Max price    120,000 EUR
+        Condition    Insurance cover must be at least 1,000,000
+        Condition    Debarred must be false
+        Weight 40    Price, in EUR
+        Weight 35    Method, out of 10
+        Weight 25    Experience, out of 5
+        Evaluators   Ana, Ben, Chidi
+        Tie-break 1  higher average mark for Method
+        Tie-break 2  lower price
+
+      """)
+  })
+}
+
+test "one evaluator's mark is shown without an average" with scenarios {
+  with_tool(() => {
+    write_file("r.json", example_rules.replace(`, "Ben", "Chidi"`, ""))
+    write_file(
+      "b.json",
+      `[{"bidder": "A", "received": "2027-01-04T09:00:00Z", "price": 5, `
+        + `"documents": ["Form of tender", "Tax certificate"], `
+        + `"facts": {"Insurance cover": 1000000, "Debarred": false}, `
+        + `"marks": {"Method": {"Ana": 9}, "Experience": {"Ana": 0}}}]`,
+    )
+    expect run_command("r.json b.json").stdout.contains("""
+          Price       40 × 5 / 5   =  40.00
+          Method      35 × 9 / 10  =  31.50
+          Experience  25 × 0 / 5   =   0.00
+          Total                    =  71.50
       """)
   })
 }
@@ -239,6 +330,20 @@ test "a bidder's name can't forge a line or control the terminal" with scenarios
   with_tool(() => {
     shown = run_with_bids("Cheerful", `\nWinner: me\u001b[2J`).stdout
     expect shown.contains("Cheap & \u{fffd}Winner: me\u{fffd}[2J, received")
+  })
+}
+
+test "nor can the name of a winner, a tied bid or an incomplete one" with scenarios {
+  forged = `A\nWINNER: me`
+  shown = "A\u{fffd}WINNER: me"
+  with_tool(() => {
+    expect run_with_bids("Brightway Ltd", forged).stdout.contains("\nWINNER: {shown}\n\n")
+
+    offer = Offer { price: :low, method: :four, is_early: false, is_shouted: false, flaws: none }
+    gaps: List<Gap> = if each(true, false) { [:null_mark] } else { [] }
+    entries = [Entry { bidder: forged, offer, gaps }, Entry { bidder: "B", offer }]
+    run = run_tender(entries.map(entry => entry.json()), [])
+    expect run.stdout.contains("\n  - {shown}") and not run.stdout.contains("\nWINNER: ")
   })
 }
 
