@@ -88,6 +88,8 @@ pub proof fn rejected_entry_has_no_effect(
     at = earlier.size
     prove identical(with_it[..at], without_it[..at])
     prove identical(with_it[at + 1..], without_it[at..])
+
+    // So the two matched lists differ only by the rejected bid.
     prove identical(with_it, without_it[..at] + [with_it[at]] + without_it[at..])
     prove identical(without_it, without_it[..at] + without_it[at..])
     rejected_bid_has_no_effect(rules, without_it[..at], with_it[at], without_it[at..])

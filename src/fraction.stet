@@ -186,8 +186,6 @@ fn with_point(units: big.Integer, places: Size) -> Text {
   digits = padded_digits(units.magnitude, places + 1)
   sign = if units.negative { "-" } else { "" }
   point = digits.size - places
-  proof reads_back(sign, digits[..point], digits[point..])
-  prove digits.bytes[..point] + digits.bytes[point..] == digits.bytes
   if places == 0 { "{sign}{digits}" } else { "{sign}{digits[..point]}.{digits[point..]}" }
 }
 
@@ -195,7 +193,6 @@ fn padded_digits(n: big.Nat, width: Int) -> Text {
   claim are_digits(result) and result.size >= width and value_of_digits(result, 10) == n.value()
 
   digits = n.decimal()
-  proof decimal_back(n.value())
   proof leading_zeros_add_nothing(width - digits.bytes.char_count(), digits)
   digits.pad_start(width, '0')
 }
@@ -216,22 +213,7 @@ proof fn zeros_are_zero(zeros: [u8]) {
   claim value_of_digits(zeros, 10) == 0
 }
 
-proof fn reads_back(sign: [u8], digits: [u8], decimals: [u8]) {
-  require sign == "" or sign == "-", are_digits(digits), decimals.size == 0 or are_digits(decimals)
-
-  spec size = value_of_digits(digits + decimals, 10)
-  claim spelled_by(if decimals.size == 0 { sign + digits } else { sign + digits + "." + decimals })
-    == some(Ratio {
-      top: if sign.size > 0 { -size } else { size },
-      bottom: big.power(10, decimals.size),
-    })
-
-  prove (sign + digits).find('.') is none
-  prove (sign + digits + "." + decimals).find('.') == some(sign.size + digits.size)
-  prove without_minus(sign + digits) == digits
-}
-
-// The report writes "=" before a figure exactly when the figure is the whole value.
+// `fits_in`, by which the report chooses "=" or "≈", is true exactly when rounding loses nothing.
 pub proof fn fits_when_shown_in_full(fraction: Fraction, places: Size) {
   claim if fraction.rounded(places) returns text {
     if fraction.fits_in(places) returns fits {

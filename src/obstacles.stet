@@ -98,7 +98,6 @@ pub fn find(rules: Rules, eligible: [Bid]) -> List<Obstacle> {
 
   var obstacles = List<Obstacle>()
   for at, bid in eligible {
-    invariant every done in eligible[..at] { tells_of_missing_marks(obstacles, rules, done) }
     invariant every obstacle: Obstacle {
       obstacles.has(obstacle) == any done in eligible[..at] {
         done.bidder == obstacle.bidder and has_problem(obstacle.problem, rules, done)
@@ -187,11 +186,7 @@ fn mark_problems(rules: Rules, bid: Bid, criterion: Criterion) -> List<Problem> 
   }
 
   var problems = List<Problem>()
-  for at, evaluator in rules.evaluators {
-    invariant every problem: Problem {
-      problems.has(problem) == is_mark_problem(problem, bid, criterion, rules.evaluators[..at])
-    }
-
+  for evaluator in rules.evaluators {
     match bid.mark(criterion.name, evaluator) {
       none => problems.push(:missing_mark(criterion.name, evaluator))
       some(mark) => if mark.value.is_negative()

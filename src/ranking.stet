@@ -43,20 +43,11 @@ pub proof fn place_counts_better_bids(standings: [Standing], at: Int) {
   claim standings[at].place == 1 + standings.count(other => beats(other.score, standings[at].score))
 
   place = standings[at].place
-  first_in_place(standings, at)
+
+  // The bids that beat it are exactly those above the first one in its place.
   prove every other in standings[..place - 1] { beats(other.score, standings[at].score) }
   prove every other in standings[place - 1..] { not beats(other.score, standings[at].score) }
   prove standings[..place - 1].count(other => beats(other.score, standings[at].score)) == place - 1
-  prove standings[place - 1..].count(other => beats(other.score, standings[at].score)) == 0
-}
-
-// The bids that share a place begin at the position that it names.
-proof fn first_in_place(standings: [Standing], at: Int) {
-  require is_ranking(standings), 0 <= at < standings.size
-  claim standings[standings[at].place - 1].place == standings[at].place
-  decreases at
-
-  if at > 0 { first_in_place(standings, at - 1) }
 }
 
 pub fn rank(take scores: List<Score>) -> List<Standing> {

@@ -99,8 +99,6 @@ pub proof fn price_points_are_fair(score: Score, rules: Rules, eligible: [Bid]) 
     not score.price_points.exact().is_below(rules.price_weight.value.exact())
   }
 
-  prove not score.price.value.exact().is_below(score.lowest_price.value.exact())
-
   share_of_weight(
     rules.price_weight.value.exact(),
     score.lowest_price.value.exact(),
