@@ -62,12 +62,21 @@ The **bids** file is a list with an object for each bid.
 [NOTES.md](NOTES.md) has the decisions that the spec left open, and the smaller rules.
 
 ## What's proved, and what's only tested
-These are proved for any rules and bids, from after the files are read until before the report is written, for every run that finishes:
+These are proved for any rules and bids, and for every run that finishes. They start from the rules and bids as they were read, with the bids' names matched to the rules, unless they say otherwise.
 
-- A bid is rejected exactly when a reason applies to it, and its rejection holds every such reason and no other. Only the other bids are ranked.
-- Taking a rejected bid away changes no score, place or winner.
-- Each ranked bid's total is exactly what the formula gives, with the lowest price among the eligible bids.
-- One bid has a better place than another exactly when its exact total is higher, or the totals are equal and it wins the first tie-break that separates them. A winner beats every other eligible bid, and a tie is only declared when two bids share first place.
-- If an eligible bid lacks a mark, nothing is ranked, and the result lists that mark. Nor is anything ranked while an eligible bid has a mark off its scale, no price above zero, or a fact of the wrong kind.
+- **Rejections.** A bid is rejected exactly when a reason applies to it, and its rejection holds every such reason and no other. Only the other bids are ranked.
+- **No effect on others.** Taking a rejected bid away changes no score, place or winner. That also holds from before the names are matched. It doesn't cover a bids file that's refused, which one malformed entry can cause even in a bid that would be rejected.
+- **Scores.** Each ranked bid's total is exactly what the formula gives, with the lowest price among the eligible bids. So are its price points and each criterion's points, and the price and marks that are kept for the report are the bid's own. No price earns more than the price's weight, and the cheapest earns all of it.
+- **Places.** One bid has a better place than another exactly when its exact total is higher, or the totals are equal and it wins the first tie-break that separates them. A place is one more than the number of better bids, as in 1, 1, 3. A winner beats every other eligible bid, and a tie is only declared when two bids share first place.
+- **Withholding.** The result is withheld exactly when an eligible bid lacks a mark, has a mark that's off its scale or wasn't asked for, has no price above zero, has a fact of the wrong kind, or is a supplier's second. Every such problem is listed under its bidder's name, and no other is. A mark is the number that's recorded under its criterion and evaluator.
+- **What's announced.** The command prints the report of that evaluation. The paragraph below the title names the winner, or exactly the bids in first place, or has a line for each problem, which for a missing mark gives the bidder, the criterion and the evaluator. Once the report is written, the exit code is 0 if there's a winner and 1 if there isn't. If a file is refused or the report is lost, it's 2 or more.
+- **Numbers.** A number's text is accepted exactly when it's a plain decimal, and its value is exactly what it spells. Rounding a value gives the nearest figure with that many places, with halves away from zero, and the test that chooses between = and ≈ says whether anything was lost. The number of places that's chosen makes different totals on neighboring rows look different.
 
-These are only tested: reading the files, with their numbers and times; checking the rules file; matching names and looking up a mark; finding a supplier's second bid or a mark that wasn't asked for; that places are numbered 1, 1, 3; that a run doesn't crash; and the report, with its rounding and the exit code. The tests compare results with a plain model, and a tender of 10,000 bids with Python's exact fractions. That one takes under a second, and about 500 MB.
+These are only tested:
+
+- Reading the files as JSON, with their times, and checking the rules file.
+- Which names count as the same, both for a bid's names against the rules and for two bids from one supplier.
+- The report below its first paragraph: that the ranking, the arithmetic and the reasons for each rejection show the proved values in the right spots. So is the wording of any problem other than a missing mark.
+- That tied bids keep the file's order, that each problem is listed once, which failure gives 2 and which 3, and that a run ends and doesn't crash.
+
+The tests run the whole command on generated tenders. They compare its exit code and its report, down to the last rejection, with a plain model (src/model.tests), and run it with and without a rejected bid. A tender of 10,000 bids is compared with Python's exact fractions. That one takes under a second, and about 500 MB.
