@@ -74,6 +74,8 @@ fn run(options: Options) -> u8 {
     }
   }
 
+  claim if succeeds { io.with_stdout never failed }
+
   published = read_rules(options.rules)
   evaluated = evaluation.evaluate(published, read_bids(options.bids, published))
   text = report.write(published, evaluated)
