@@ -497,3 +497,10 @@ test "a rejected bid whose entry can't be read gives a refusal, and never anothe
     )
   })
 }
+
+test "a no-break space in a document's name doesn't cost a bid the contract" with scenarios {
+  with_tool(() => {
+    expect run_with_bids("Tax certificate", "Tax\u{a0}certificate")
+      == run_command("rules.json bids.json")
+  })
+}
