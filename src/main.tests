@@ -504,3 +504,46 @@ test "a no-break space in a document's name doesn't cost a bid the contract" wit
       == run_command("rules.json bids.json")
   })
 }
+
+// Each looks like nothing, or like one space, in the report.
+table Unseen      | text: Str {
+  soft_hyphen     | "\u{ad}"
+  zero_width      | "\u{200b}"
+  joiner          | "\u{200d}"
+  word_joiner     | "\u{2060}"
+  direction_mark  | "\u{200e}"
+  byte_order_mark | "\u{feff}"
+  variation       | "\u{fe0f}"
+}
+
+table Space | text: Str {
+  plain     | " "
+  doubled   | "  "
+  no_break  | "\u{a0}"
+  narrow    | "\u{202f}"
+  wide      | "\u{3000}"
+}
+
+data Disguise { space: Space, unseen: Unseen?, position: u8 }
+
+fn Disguise.of(self, name: Str) -> Text {
+  at = Int(@position) % (name.size + 1)
+  "{name[..at]}{@unseen?.text else ""}{name[at..]}".replace(" ", @space.text)
+}
+
+test "names that look the same are the same, wherever they're compared" (disguise: Disguise)
+    with scenarios {
+  with_tool(() => {
+    plain = run_command("rules.json bids.json")
+    for name in ["Tax certificate", "Insurance cover", "Method", "Chidi"] {
+      expect run_with_bids(name, disguise.of(name)) == plain
+    }
+
+    twice = run_with_bids("Nordic Facility", disguise.of("Brightway Ltd"))
+    expect twice.exit_code == 1 and twice.stdout.contains(": has more than one eligible bid\n")
+
+    listed_twice = run_with_rules("Form of tender", disguise.of("Tax certificate"))
+    expect listed_twice
+      == refusal(`changed.json: required_documents: "Tax certificate" is listed twice`)
+  })
+}
