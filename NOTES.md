@@ -24,7 +24,7 @@ The spec doesn't settle these. Each is followed by what the program does until t
 - A mark of `null` is a missing mark.
 - These in an eligible bid also withhold the result: a mark below 0 or above its maximum, a mark for a criterion or from an evaluator that the rules don't name, and a fact of the wrong kind, such as "five" for a number. In a rejected bid, they're ignored.
 - The whole bids file has to be well formed. A price or a mark that isn't a number, a time that can't be read or a name that's given twice in one bid's facts or marks is refused with exit code 2, even in a bid that would be rejected. Two spellings, such as "Ana" and "ANA", are one name only if the rules have it. Leave out a price that isn't known.
-- A bid's documents, facts, text answers, criteria and evaluators are matched to the rules without regard to case or outer spaces, and bidders are compared in the same way. A tie-break has to spell its criterion exactly.
+- A bid's documents, facts, text answers, criteria and evaluators are matched to the rules without regard to case, outer spaces, the kind or number of spaces between words, or invisible characters such as a soft hyphen. Bidders are compared in the same way. A tie-break has to spell its criterion exactly.
 - A bid may list documents and facts that the rules don't name. If it's rejected, the report shows them, in case one is a misspelling.
 - A number may be in quotes. It may not have an exponent or thousands separators.
 - Totals are shown to two places, with halves rounded up, or to as many as it takes for different totals to look different. So rounded points may not add up to the rounded total.

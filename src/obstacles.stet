@@ -1,7 +1,7 @@
 // Finds what the officer has to put right in the eligible bids before any of them is scored.
-import unicode
 import ./bids { Bid }
 import ./conditions { is_unclear }
+import ./names
 import ./number { Number }
 import ./rules { Criterion, Name, Rules }
 
@@ -74,9 +74,8 @@ spec fn has_problem(problem: Problem, rules: Rules, bid: Bid) -> Bool {
 // A bid under this name comes after another from the same supplier.
 spec fn bids_again(bidder: Name, eligible: [Bid]) -> Bool {
   any at, bid in eligible {
-    bid.bidder == bidder and any earlier in eligible[..at] {
-      unicode.name_key(earlier.bidder) == unicode.name_key(bid.bidder)
-    }
+    bid.bidder == bidder
+      and any earlier in eligible[..at] { names.key(earlier.bidder) == names.key(bid.bidder) }
   }
 }
 
@@ -257,7 +256,7 @@ fn second_bids(eligible: [Bid]) -> List<Obstacle> {
   var seen = Set<Text>(), obstacles = List<Obstacle>()
   for at, bid in eligible {
     invariant every key: Text {
-      seen.has(key) == any done in eligible[..at] { unicode.name_key(done.bidder) == key }
+      seen.has(key) == any done in eligible[..at] { names.key(done.bidder) == key }
     }
 
     invariant every obstacle: Obstacle {
@@ -265,7 +264,7 @@ fn second_bids(eligible: [Bid]) -> List<Obstacle> {
         == (obstacle.problem is :second_bid and bids_again(obstacle.bidder, eligible[..at]))
     }
 
-    if not seen.add(unicode.name_key(bid.bidder)) {
+    if not seen.add(names.key(bid.bidder)) {
       obstacles.push(Obstacle { bidder: bid.bidder, problem: :second_bid })
     }
   }

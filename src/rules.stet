@@ -1,9 +1,9 @@
 // The rules that were published before bidding, and how they're read.
 import json { Json }
 import time
-import unicode
 import ./conditions { Condition }
 import ./fraction { Fraction }
+import ./names
 import ./number { Number }
 
 pub type Name = Text where not it.is_blank(), "can't be blank"
@@ -89,10 +89,10 @@ fn check_tie_breaks(rules: Rules) {
   }
 }
 
-fn check_distinct(field: Str, names: [Name]) {
+fn check_distinct(field: Str, listed: [Name]) {
   var seen = Set<Text>()
-  for name in names {
-    if not seen.add(unicode.name_key(name)) {
+  for name in listed {
+    if not seen.add(names.key(name)) {
       fail Mistake { message: "{field}: \"{name}\" is listed twice" }
     }
   }

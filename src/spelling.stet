@@ -1,8 +1,8 @@
 // Gives the names in a bid the spelling that the rules use, so that nobody is rejected over a
 // capital letter, and the rest of the program can compare names exactly.
-import unicode
 import ./bids { Bid }
 import ./conditions { Fact }
+import ./names
 import ./rules { Name, Rules }
 
 // A bid has two entries under one name, such as "Ana" and "ana", so it's unclear which is meant.
@@ -10,12 +10,12 @@ pub data GivenTwice { bidder: Text, name: Text }
 
 type Spellings { by_key: Map<Text, Text> }
 
-fn Spellings.of<T: Shown>(names: [T]) -> Spellings {
-  Spellings { by_key: Map.of(names, name => (unicode.name_key("{name}"), "{name}")) }
+fn Spellings.of<T: Shown>(known: [T]) -> Spellings {
+  Spellings { by_key: Map.of(known, name => (names.key("{name}"), "{name}")) }
 }
 
 // A name that the rules don't have is left as it is.
-fn Spellings.respell(self, name: Str) -> Text { @by_key.get(unicode.name_key(name)) else name }
+fn Spellings.respell(self, name: Str) -> Text { @by_key.get(names.key(name)) else name }
 
 fn Spellings.respell_keys<V: Copy>(self, entries: Map<Text, V>, bidder: Name) -> Map<Text, V> {
   var respelled = Map<Text, V>()
