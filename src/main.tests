@@ -547,3 +547,21 @@ test "names that look the same are the same, wherever they're compared" (disguis
       == refusal(`changed.json: required_documents: "Tax certificate" is listed twice`)
   })
 }
+
+// Runs the example with the question "Standard", and the same answer in every bid. Both are JSON.
+fn run_with_answer(option: Str, answer: Str) -> CommandResult {
+  condition = `"conditions": {"Standard": {"one_of": [` + option + "]},"
+  write_file("r.json", example_rules.replace(`"conditions": {`, condition))
+  write_file("b.json", example_bids.replace(`"facts": {`, `"facts": {"Standard": ` + answer + ","))
+  run_command("r.json b.json")
+}
+
+test "an answer that's made of digits is matched and quoted like any other" with scenarios {
+  with_tool(() => {
+    if each(true, false) {
+      expect run_with_answer(`"9001 "`, `"9001"`).exit_code == 0
+    } else {
+      expect run_with_answer(`"9001"`, `"01234"`).stdout.contains(`be "9001", but is "01234"`)
+    }
+  })
+}
