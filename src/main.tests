@@ -565,3 +565,30 @@ test "an answer that's made of digits is matched and quoted like any other" with
     }
   })
 }
+
+table Letter | text: Str {
+  zero       | "0"
+  one        | "1"
+  nine       | "9"
+  point      | "."
+  minus      | "-"
+  letter     | "x"
+}
+
+type Letters = List<Letter> where 1 <= it.size <= 6
+
+test "an answer meets the option that it spells, and is otherwise quoted as it was written" (
+  letters: Letters,
+  has_space_before: Bool,
+  has_space_after: Bool,
+  is_bare: Bool,
+) with scenarios {
+  answer = letters.map(letter => letter.text).join("")
+  is_json_number = json.try_decode<F64>(answer) is not none
+  written = if is_bare and is_json_number { answer } else { "\"{answer}\"" }
+  option = "\"{" ".repeat(Int(has_space_before))}{answer}{" ".repeat(Int(has_space_after))}\""
+  with_tool(() => {
+    expect run_with_answer(option, written).exit_code == 0
+    expect run_with_answer(`"other"`, written).stdout.contains(", but is \"{answer}\"\n")
+  })
+}
