@@ -68,9 +68,13 @@ pub fn Vocabulary.matched(self, take bid: Bid) -> Bid {
   bid.marks = @criteria.respell_keys(bid.marks, bid.bidder)
   for _, edit marks in bid.marks { marks = @evaluators.respell_keys(marks, bid.bidder) }
   for name, options in @options {
-    if bid.facts.get(name) is some(:text(text)) {
-      bid.facts[name] = Fact.text(options.respell(text))
+    answer = match bid.facts.get(name) {
+      some(:text(text)) => options.respell(text)
+      some(:number(code)) => options.respell(code.written)  // Such as 9001, which isn't an amount.
+      else => continue
     }
+
+    bid.facts[name] = Fact.text(answer)
   }
 
   bid
