@@ -1,0 +1,35 @@
+#!/usr/bin/env python3
+# Runs the built program on two bids whose totals only differ far beyond the point.
+import json
+import os
+import re
+import subprocess
+
+ZEROS = "0" * 100_000
+
+
+def run(price="5", mark="5", price_weight="40", weight="60", max_mark="10"):
+    rules = {
+        "title": "Long",
+        "currency": "EUR",
+        "deadline": "2027-01-05T12:00:00Z",
+        "price_weight": price_weight,
+        "criteria": [{"name": "Method", "weight": weight, "max_mark": max_mark}],
+        "evaluators": ["Ana"],
+    }
+    bids = [
+        {"bidder": b, "received": rules["deadline"], "price": p, "marks": {"Method": {"Ana": m}}}
+        for b, p, m in [("Behind", price, mark), ("Ahead", "5", "5")]
+    ]
+    for name, content in [("rules.json", rules), ("bids.json", bids)]:
+        with open(name, "w") as file:
+            json.dump(content, file)
+
+    command = [os.environ["PROGRAM"], "rules.json", "bids.json"]
+    report = subprocess.run(command, capture_output=True, encoding="utf-8", timeout=30).stdout
+    assert "\nWINNER: Ahead\n" in report
+    first, second = re.findall(r" EUR +([\d.]+)$", report, re.M)
+    assert first != second and len(first) < 1.2 * len(ZEROS)
+
+
+run(price=f"5.{ZEROS}1")
