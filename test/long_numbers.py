@@ -1,11 +1,13 @@
 #!/usr/bin/env python3
-# Runs the built program on two bids whose totals only differ far beyond the point.
+# Runs the built program with each kind of number very long. Where that leaves two totals that only
+# differ far beyond the point, the report still has to tell them apart, and in good time.
 import json
 import os
 import re
 import subprocess
 
 ZEROS = "0" * 100_000
+NINES = "9" * len(ZEROS)
 
 
 def run(price="5", mark="5", price_weight="40", weight="60", max_mark="10"):
@@ -33,3 +35,7 @@ def run(price="5", mark="5", price_weight="40", weight="60", max_mark="10"):
 
 
 run(price=f"5.{ZEROS}1")
+run(mark=f"4.{NINES}")
+run(mark="4", max_mark=f"1{ZEROS}")
+run(mark="4", price_weight=f"99.{NINES}9", weight=f"0.{ZEROS}1")
+run(price="6", price_weight=f"0.{ZEROS}1", weight=f"99.{NINES}9")
