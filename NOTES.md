@@ -27,7 +27,7 @@ The spec doesn't settle these. Each is followed by what the program does until t
 - A bid's documents, facts, text answers, criteria and evaluators are matched to the rules without regard to case, outer spaces, the kind or number of spaces between words, or invisible characters such as a soft hyphen. Bidders are compared in the same way. A tie-break has to spell its criterion exactly.
 - A bid may list documents and facts that the rules don't name. If it's rejected, the report shows them, in case one is a misspelling.
 - A number may be in quotes. It may not have an exponent or thousands separators.
-- Totals are shown to two places, with halves rounded up, or to as many as it takes for different totals to look different. So rounded points may not add up to the rounded total.
+- Totals are shown to two places, with halves rounded up, or to as many as it takes for different totals to look different. Past 20 places, up to about a tenth more than that may be shown. Rounded points may not add up to the rounded total.
 - Bids that share a place are listed in the order of the file, and the next place is skipped. A tie below first place doesn't stop a winner from being named.
 - Times are read to the nanosecond, and any further digits are dropped. They're shown in the deadline's offset from UTC.
 - A control character in a name is shown as U+FFFD.

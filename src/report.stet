@@ -149,7 +149,11 @@ fn places_to_show(standings: [Standing]) -> Size {
   claim result >= 2 and shows_every_difference(standings, result)
 
   var places: Size = 2
-  while hides_a_difference(standings, places) { places += 1 }
+  while hides_a_difference(standings, places) {
+    // Each try rounds the totals afresh, so thousands of places can't be tried one at a time.
+    places += max(1, places / 10)
+  }
+
   places
 }
 
