@@ -487,14 +487,16 @@ test "taking a rejected bid out of the file changes nothing but the list of reje
   })
 }
 
-test "a rejected bid whose entry can't be read gives a refusal, and never another result"
-    with scenarios {
+test "a value that can't be read in a rejected bid doesn't hold up the others" with scenarios {
   with_tool(() => {
-    expect run_with_bids(`"Insurance cover": 250000`, `"Insurance cover": 1, "insurance cover": 2`)
-      == refusal(`changed.json: the bid from Cheap & Cheerful gives "Insurance cover" twice`)
-    expect run_with_bids("41000.00", `"n/a"`) == refusal(
-      `changed.json, line 16: "[1].price": must be a plain decimal number, such as 1250.50`
-    )
+    run = if each(true, false) {
+      run_with_bids("41000.00", `"n/a"`)
+    } else {
+      run_with_bids(`"Insurance cover": 250000`, `"Insurance cover": 1, "insurance cover": 2`)
+    }
+
+    expect run.exit_code == 0
+    expect without_rejections(run) == without_rejections(run_command("rules.json bids.json"))
   })
 }
 
