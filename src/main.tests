@@ -500,6 +500,63 @@ test "a value that can't be read in a rejected bid doesn't hold up the others" w
   })
 }
 
+// Where a model's entry has a value, with the text that comes before and after it.
+table Slot   | from: Str           | before: Str              | after: Str {
+  price      | `"price": 66`       | `"price": `              | ""
+  fact       | `"Debarred": false` | `"Debarred": `           | ""
+  other_fact | `"facts": {`        | `"facts": {"Note": `     | ", "
+  mark       | `"Ben": 5`          | `"Ben": `                | ""
+  criterion  | `"Staff": {`        | `"Staff": `              | `, "Charm": {`
+  fact_again | `"facts": {`        | `"facts": {"DEBARRED": ` | ", "
+  mark_again | `"Ana": 3`          | `"ANA": `                | `, "Ana": 3`
+}
+
+table Junk | text: Str {
+  null     | "null"
+  word     | `"n/a"`
+  empty    | `""`
+  commas   | `"41,000"`
+  exponent | "1e-9"
+  yes      | "true"
+  list     | "[1]"
+  object   | `{"Ana": {}}`
+}
+
+fn entry_with(bidder: Str, flaw: Flaw?, slot: Slot, junk: Junk) -> Text {
+  flaws = flaw.map(only => (only, only))
+  offer = Offer { price: :lowest, method: :eight, is_early: true, is_shouted: false, flaws }
+  entry = Entry { bidder, offer }.json()
+  expect entry.contains(slot.from)
+  entry.replace(slot.from, "{slot.before}{junk.text}{slot.after}")
+}
+
+test "a rejected bid changes nothing, whatever it gives as a price, a fact or a mark" (
+  offers: Offers,
+  flaw: Flaw,
+  slot: Slot,
+  junk: Junk,
+) with scenarios {
+  // The junk mustn't take the place of the one fact that the bid is rejected for.
+  if flaw == :debarred and slot is :fact | :fact_again { return }
+
+  absent = model.named(offers).map(entry => entry.json())
+  submitted = [entry_with("Out", flaw, slot, junk)] + absent
+  with_tool(() => {
+    run = run_tender(submitted, [])
+    expect run.stderr == "" and run.stdout.contains("- {flaw.reason}\n")
+    expect without_rejections(run) == without_rejections(run_tender(absent, []))
+  })
+}
+
+test "a value that can't be read never gets an eligible bid ranked or rejected" with scenarios {
+  slot = each(Slot.all)
+  junk = each(Junk.exponent, Junk.list, Junk.object)
+  with_tool(() => {
+    run = run_tender([entry_with("A", none, slot, junk)], [])
+    expect run.exit_code == 2 and run.stdout == ""
+  })
+}
+
 test "a no-break space in a document's name doesn't cost a bid the contract" with scenarios {
   with_tool(() => {
     expect run_with_bids("Tax certificate", "Tax\u{a0}certificate")
