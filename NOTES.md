@@ -9,7 +9,7 @@ The spec doesn't settle these. Each is followed by what the program does until t
 - **What if an otherwise eligible bid has no price, or one of zero or less?** The formula can't score it, and no published rule rejects it. So the officer is told, and no winner is named until the price is corrected or the bid is disqualified.
 - **What if a bid doesn't state a fact that a condition asks about?** It's rejected, as it is for a missing document.
 - **May a supplier have two bids?** Only one of them may be eligible. With two, no winner is named. A rejected bid doesn't count, so a late second bid can't harm the first.
-- **Should a malformed entry in a bid that would be rejected stop the whole run?** It does: the file is refused, and no result is given until the officer corrects the entry. It never changes a score.
+- **Should a bid that would be rejected stop the run if its entry's layout is broken?** It does, if the entry has an unknown field, repeats a JSON key, has facts that aren't an object, or has a bidder, time, documents or grounds that can't be read. Most of these could hide whether or why it's rejected, so the file is refused until the entry is corrected.
 
 ## Rules that must always hold
 1. A bid is rejected only for breaking a published rule or on grounds that the officer recorded, and every reason is given. A bid that breaks a rule is never ranked.
@@ -23,7 +23,7 @@ The spec doesn't settle these. Each is followed by what the program does until t
 - While an eligible bid is incomplete, no scores are shown at all, since a partial ranking could sway the evaluator who has yet to mark. Rejections are still listed.
 - A mark of `null` is a missing mark.
 - These in an eligible bid also withhold the result: a mark below 0 or above its maximum, a mark for a criterion or from an evaluator that the rules don't name, and a fact of the wrong kind, such as "five" for a number. In a rejected bid, they're ignored.
-- The whole bids file has to be well formed. A price or a mark that isn't a number, a time that can't be read or a name that's given twice in one bid's facts or marks is refused with exit code 2, even in a bid that would be rejected. Two spellings, such as "Ana" and "ANA", are one name only if the rules have it. Leave out a price that isn't known.
+- In an eligible bid, a price, a fact or marks that can't be read refuse the file with exit code 2. So does a name that's given in two spellings, such as "Ana" and "ANA", which are one name only if the rules have it. None of these is a reason to reject a bid. In a bid that's rejected on other grounds, they're listed below its reasons, and hold nothing up. Leave out a price that isn't known.
 - A bid's documents, facts, text answers, criteria and evaluators are matched to the rules without regard to case, outer spaces, the kind or number of spaces between words, or invisible characters such as a soft hyphen. Bidders are compared in the same way. A tie-break has to spell its criterion exactly.
 - A bid may list documents and facts that the rules don't name. If it's rejected, the report shows them, in case one is a misspelling.
 - A number may be in quotes. It may not have an exponent or thousands separators.

@@ -65,7 +65,7 @@ The **bids** file is a list with an object for each bid.
 These are proved for any rules and bids, and for every run that finishes. They start from the rules and bids as they were read, with the bids' names matched to the rules, unless they say otherwise.
 
 - **Rejections.** A bid is rejected exactly when a reason applies to it, and its rejection holds every such reason and no other. Only the other bids are ranked.
-- **No effect on others.** Taking a rejected bid away changes no score, place or winner. That also holds from before the names are matched. It doesn't cover a bids file that's refused, which one malformed entry can cause even in a bid that would be rejected.
+- **No effect on others.** Taking a rejected bid away changes no score, place or winner. That also holds from before the names are matched. Once the bids file has been read, it's refused exactly when an eligible bid has a slip noted against it, such as a price that can't be read. That reading notes such slips, and doesn't stop at them, is only tested. A broken layout refuses the file even in a bid that would be rejected.
 - **Scores.** Each ranked bid's total is exactly what the formula gives, with the lowest price among the eligible bids. So are its price points and each criterion's points, and the price and marks that are kept for the report are the bid's own. No price earns more than the price's weight, and the cheapest earns all of it.
 - **Places.** One bid has a better place than another exactly when its exact total is higher, or the totals are equal and it wins the first tie-break that separates them. A place is one more than the number of better bids, as in 1, 1, 3. A winner beats every other eligible bid, and a tie is only declared when two bids share first place.
 - **Withholding.** The result is withheld exactly when an eligible bid lacks a mark, has a mark that's off its scale or wasn't asked for, has no price above zero, has a fact of the wrong kind, or is a supplier's second. Every such problem is listed under its bidder's name, and no other is. A mark is the number that's recorded under its criterion and evaluator.

@@ -5,8 +5,23 @@ import ./conditions { Fact }
 import ./number { Number }
 import ./rules { Name }
 
-// Only the form of a bid is checked as it's read. Its values are judged after screening, so that
-// something odd in a rejected bid, such as a price of 0, can't hold up the others.
+// Something in a bid's entry that the officer has to correct, unless the bid is rejected anyway.
+pub type Slip =
+  | unreadable(path: Text, reason: Text)
+  | given_twice(Text)  // Such as "Ana" and "ana", so it's unclear which is meant.
+
+// Returns the words that follow "the bid".
+pub fn Slip.describe(self) -> Text {
+  match self {
+    :unreadable(path, reason) => "can't be read at \"{path}\": {reason}"
+    :given_twice(name) => "gives \"{name}\" twice"
+  }
+}
+
+type Marks = Map<Text, Map<Text, Number?>>  // By criterion, and then by evaluator.
+
+// A bid's values are judged after screening, so that something odd in a rejected bid, such as a
+// price of 0 or "n/a", can't hold up the others.
 pub data Bid {
   bidder: Name,
   received: time.Timestamp,
@@ -14,10 +29,9 @@ pub data Bid {
   documents: List<Text> = [],
   facts: Map<Text, Fact> = Map(),
   disqualified: List<Name> = [],  // Grounds that the officer found, such as collusion.
-  marks: Map<Text, Map<Text, Number?>> = Map(),  // By criterion, and then by evaluator.
+  marks: Marks = Map(),
+  slips: List<Slip> = [],  // A price or marks that can't be read are left out, and noted here.
 }
-
-pub Bid is Json
 
 pub fn Bid.mark(self, criterion: Str, evaluator: Str) -> Number? {
   // A mark is the number that's recorded under both names, and is missing if there isn't one.
@@ -32,4 +46,69 @@ pub fn Bid.mark(self, criterion: Str, evaluator: Str) -> Number? {
   try by_evaluator.get(evaluator)
 }
 
-pub fn read(source: [u8]) -> List<Bid> { json.decode_strict<List<Bid>>(source) }
+// A bid as the file has it.
+data Entry {
+  bidder: Name,
+  received: time.Timestamp,
+  price: json.RawJson?,
+  documents: List<Text> = [],
+  facts: Map<Text, json.RawJson> = Map(),
+  disqualified: List<Name> = [],
+  marks: json.RawJson?,
+}
+
+Entry is Json
+
+pub fn read(source: [u8]) -> List<Bid> {
+  entries = json.decode_strict<List<Entry>>(source) catch e {
+    fail if e.cause is :duplicate_name and e.offset is none {
+      find_repeated_mark(source) else e
+    } else {
+      e
+    }
+  }
+
+  entries.map(entry => entry.to_bid())
+}
+
+data MarkNames { marks: Map<Text, Map<Text, json.RawJson>> = Map() }
+
+MarkNames is Json
+
+// The library refuses a repeated name inside a RawJson, but doesn't say where it is.
+fn find_repeated_mark(source: [u8]) -> json.Error? {
+  found = try json.find_read_error<List<MarkNames>>(source)
+  if found.cause is :duplicate_name { found } else { none }
+}
+
+// This can't fail, since it isn't yet known whether the bid is eligible.
+fn Entry.to_bid(self) -> Bid {
+  var bid = Bid {
+    bidder: @bidder,
+    received: @received,
+    price: none,
+    documents: @documents,
+    disqualified: @disqualified,
+  }
+
+  if @price is some(raw) and raw.text() != "null" {
+    bid.price = read_value<Number>(raw, "price", edit bid.slips)
+  }
+
+  for name, raw in @facts {
+    bid.facts[name] = read_value<Fact>(raw, "facts.{name}", edit bid.slips) else :unreadable
+  }
+
+  if @marks is some(raw) {
+    bid.marks = read_value<Marks>(raw, "marks", edit bid.slips) else Map()
+  }
+
+  bid
+}
+
+fn read_value<T: Json + Owned>(raw: json.RawJson, path: Str, edit slips: List<Slip>) -> T? {
+  json.decode_strict<T>(raw.text()) catch e {
+    slips.push(:unreadable(if e.path.is_empty() { path } else { "{path}.{e.path}" }, "{e.reason}"))
+    return none
+  }
+}

@@ -2,7 +2,8 @@
 import json { Json }
 import ./number { Number }
 
-pub type Fact = yes_or_no(Bool) | number(Number) | text(Text)
+// An `unreadable` fact was stated, but what it says isn't known, so it can't reject the bid.
+pub type Fact = yes_or_no(Bool) | number(Number) | text(Text) | unreadable
 
 pub Fact is StandIn {
   rejection = "must be true, false, a text or a plain decimal number"
@@ -12,6 +13,7 @@ pub Fact is StandIn {
       :yes_or_no(answer) => json.encode_raw(answer)
       :number(n) => json.encode_raw(n)
       :text(text) => json.encode_raw(text)
+      :unreadable => json.encode_raw<Text?>(none)
     }
   }
 
@@ -57,7 +59,7 @@ pub spec fn is_unclear(condition: Condition, fact: Fact?) -> Bool {
   match condition {
     :at_least(_) | :at_most(_) | :between(_, _) => stated is not :number(_)
     :must_be(_) => stated is not :yes_or_no(_)
-    :one_of(_) => stated is :yes_or_no(_)
+    :one_of(_) => stated is :yes_or_no(_) | :unreadable
   }
 }
 
@@ -100,5 +102,6 @@ pub fn Fact.describe(self) -> Text {
     :yes_or_no(answer) => "{answer}"
     :number(n) => n.with_commas()
     :text(text) => "\"{text}\""
+    :unreadable => "unreadable"
   }
 }

@@ -75,7 +75,7 @@ pub proof fn rejected_entry_has_no_effect(
   later: [Bid],
 ) {
   require earlier.size + later.size < Size.max_items()
-  require Vocabulary.of(rules).matched(rejected) returns bid and not is_eligible(rules, bid)
+  require not is_eligible(rules, Vocabulary.of(rules).matched(rejected))
   claim if match_to_rules(rules, earlier + [rejected] + later) returns with_it
       and match_to_rules(rules, earlier + later) returns without_it
       and evaluate(rules, with_it) returns submitted

@@ -7,6 +7,7 @@ import ./bids
 import ./evaluation
 import ./report
 import ./rules
+import ./screening
 import ./spelling
 
 // Ranks sealed bids by the rules that were published for the tender.
@@ -50,15 +51,34 @@ fn read_bids(file: cli.File, published: rules.Rules) -> List<bids.Bid> {
   // Matching the names is all that happens to the bids between the file and their evaluation.
   claim if succeeds {
     any bids.read(_) returned written {
-      spelling.match_to_rules(published, written) returns matched and identical(result, matched)
+      identical(result, spelling.match_to_rules(published, written))
+    }
+  }
+
+  // No eligible bid is evaluated with a slip in it.
+  claim if succeeds {
+    every bid in result {
+      bid.slips.is_empty() or not screening.is_eligible(published, bid)
+    }
+  }
+
+  // Once the file is read, only a slip in an eligible bid can refuse it.
+  claim if fails {
+    every bids.read(_) returned written {
+      any bid in spelling.match_to_rules(published, written) {
+        bid.slips.size > 0 and screening.is_eligible(published, bid)
+      }
     }
   }
 
   source = read_file(file)
   found = bids.read(source) catch e { fail json_failure(file, source, e) }
-  spelling.match_to_rules(published, found) catch e {
-    fail Failure.bad_input("{file.path()}: the bid from {e.bidder} gives \"{e.name}\" twice")
+  submitted = spelling.match_to_rules(published, found)
+  if screening.first_to_correct(published, submitted) is some(bid) {
+    fail Failure.bad_input("{file.path()}: the bid from {bid.bidder} {bid.slips[0].describe()}")
   }
+
+  submitted
 }
 
 fn run(options: Options) -> u8 {

@@ -321,7 +321,12 @@ test "a capital letter changes nothing, and a misspelled name is pointed out" wi
 test "a bid that can't be read is pointed out" with scenarios {
   with_tool(() => {
     expect run_with_bids("104500.00", `"104,500"`) == refusal(
-      `changed.json, line 5: "[0].price": must be a plain decimal number, such as 1250.50`
+      `changed.json: the bid from Brightway Ltd can't be read at "price": `
+        + "must be a plain decimal number, such as 1250.50"
+    )
+    expect run_with_bids("8.5", `"8,5"`) == refusal(
+      `changed.json: the bid from Brightway Ltd can't be read at "marks.Method.Chidi": `
+        + "must be a plain decimal number, such as 1250.50"
     )
   })
 }
@@ -554,6 +559,27 @@ test "a value that can't be read never gets an eligible bid ranked or rejected" 
   with_tool(() => {
     run = run_tender([entry_with("A", none, slot, junk)], [])
     expect run.exit_code == 2 and run.stdout == ""
+  })
+}
+
+test "a fact that's null, or given both ways, doesn't reject a bid" with scenarios {
+  with_tool(() => {
+    expect run_with_bids("false", "null") == refusal(
+      `changed.json: the bid from Brightway Ltd can't be read at "facts.Debarred": `
+        + "must be true, false, a text or a plain decimal number"
+    )
+    expect run_with_bids("false", each(`true, "debarred": false`, `false, "debarred": true`))
+      == refusal(`changed.json: the bid from Brightway Ltd gives "Debarred" twice`)
+  })
+}
+
+test "a rejection shows what couldn't be read, since that may hide a reason" with scenarios {
+  with_tool(() => {
+    expect run_with_bids("41000.00", `"n/a", "marks": null`).stdout.contains("""
+          - Condition not met: Debarred must be false, but isn't stated
+          It also can't be read at "price": must be a plain decimal number, such as 1250.50
+          It also can't be read at "marks": is null
+      """)
   })
 }
 

@@ -266,6 +266,7 @@ fn Page.add_rejections(edit self, rules: Rules, rejections: [Rejection]) {
     }
 
     @add_unmatched(rules, rejection.bid)
+    for slip in rejection.bid.slips { @line("    It also {slip.describe()}") }
   }
 }
 

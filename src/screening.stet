@@ -45,6 +45,14 @@ pub fn reasons_to_reject(rules: Rules, bid: Bid) -> List<Reason> {
   reasons
 }
 
+// Returns the first bid with a slip that has to be corrected before there can be a result.
+pub fn first_to_correct(rules: Rules, bids: [Bid]) -> read Bid? {
+  claim (result is not none) == any bid in bids { bid.slips.size > 0 and is_eligible(rules, bid) }
+  claim if result is some(bid) { bid.slips.size > 0 and is_eligible(rules, bid) }
+
+  bids.first_where(bid => bid.slips.size > 0 and reasons_to_reject(rules, bid).is_empty())
+}
+
 fn missing_documents(rules: Rules, bid: Bid) -> List<Reason> {
   claim every reason: Reason {
     result.has(reason) == (reason is :missing_document(_) and applies(reason, rules, bid))

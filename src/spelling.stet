@@ -1,12 +1,9 @@
 // Gives the names in a bid the spelling that the rules use, so that nobody is rejected over a
 // capital letter, and the rest of the program can compare names exactly.
-import ./bids { Bid }
+import ./bids { Bid, Slip }
 import ./conditions { Fact }
 import ./names
-import ./rules { Name, Rules }
-
-// A bid has two entries under one name, such as "Ana" and "ana", so it's unclear which is meant.
-pub data GivenTwice { bidder: Text, name: Text }
+import ./rules { Rules }
 
 type Spellings { by_key: Map<Text, Text> }
 
@@ -17,12 +14,22 @@ fn Spellings.of<T: Shown>(known: [T]) -> Spellings {
 // A name that the rules don't have is left as it is.
 fn Spellings.respell(self, name: Str) -> Text { @by_key.get(names.key(name)) else name }
 
-fn Spellings.respell_keys<V: Copy>(self, entries: Map<Text, V>, bidder: Name) -> Map<Text, V> {
+// A name that's given twice is noted as a slip, and has `unknown` in place of either value.
+fn Spellings.respell_keys<V: Copy>(
+  self,
+  entries: Map<Text, V>,
+  unknown: V,
+  edit slips: List<Slip>,
+) -> Map<Text, V> {
   var respelled = Map<Text, V>()
   for written, value in entries {
     name = @respell(written)
-    if respelled.has(name) { fail GivenTwice { bidder, name } }
-    respelled[name] = value
+    if respelled.has(name) {
+      slips.push_unique(:given_twice(name))
+      respelled[name] = unknown
+    } else {
+      respelled[name] = value
+    }
   }
 
   respelled
@@ -54,19 +61,21 @@ pub fn Vocabulary.of(rules: Rules) -> Vocabulary {
 
 pub fn Vocabulary.matched(self, take bid: Bid) -> Bid {
   // The bidder, the time, the price and the officer's grounds are left alone.
-  claim if succeeds {
-    identical(result, Bid {
-      ..old bid,
-      documents: result.documents,
-      facts: result.facts,
-      marks: result.marks,
-    })
-  }
+  claim identical(result, Bid {
+    ..old bid,
+    documents: result.documents,
+    facts: result.facts,
+    marks: result.marks,
+    slips: result.slips,
+  })
 
   bid.documents = bid.documents.map(name => @documents.respell(name))
-  bid.facts = @facts.respell_keys(bid.facts, bid.bidder)
-  bid.marks = @criteria.respell_keys(bid.marks, bid.bidder)
-  for _, edit marks in bid.marks { marks = @evaluators.respell_keys(marks, bid.bidder) }
+  bid.facts = @facts.respell_keys(bid.facts, Fact.unreadable, edit bid.slips)
+  bid.marks = @criteria.respell_keys(bid.marks, Map(), edit bid.slips)
+  for _, edit marks in bid.marks {
+    marks = @evaluators.respell_keys(marks, none, edit bid.slips)
+  }
+
   for name, options in @options {
     answer = match bid.facts.get(name) {
       some(:text(text)) => options.respell(text)
@@ -82,15 +91,8 @@ pub fn Vocabulary.matched(self, take bid: Bid) -> Bid {
 
 pub fn match_to_rules(rules: Rules, take bids: List<Bid>) -> List<Bid> {
   // Each bid is matched to the rules alone, so one bid's spelling can't reach another.
-  claim if succeeds {
-    result.size == (old bids).size and every at, bid in old bids {
-      Vocabulary.of(rules).matched(bid) returns alone and identical(result[at], alone)
-    }
-  }
-
-  claim if fails {
-    any bid in old bids { not (Vocabulary.of(rules).matched(bid) returns _) }
-  }
+  claim result.size == (old bids).size
+    and every at, bid in old bids { identical(result[at], Vocabulary.of(rules).matched(bid)) }
 
   vocabulary = Vocabulary.of(rules)
   var matched = List<Bid>()
