@@ -12,6 +12,9 @@ pub Number is Shown, FromText {
   fn text(self) -> Text { @written }
 
   fn read(text: Str) -> Number? {
+    claim (result is none) == (spelled_by(text) is none)
+    claim if result is some(number) { number.written == text }
+
     Number { written: text, value: try Fraction.from_decimal(text) }
   }
 }
