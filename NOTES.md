@@ -7,7 +7,9 @@ The spec doesn't settle these. Each is followed by what the program does until t
 - **How are several evaluators' marks combined?** By their plain average. Every evaluator that the rules name has to mark every criterion.
 - **Is a bid that arrives exactly at the deadline late?** No.
 - **What if an otherwise eligible bid has no price, or one of zero or less?** The formula can't score it, and no published rule rejects it. So the officer is told, and no winner is named until the price is corrected or the bid is disqualified.
-- **What if a bid doesn't state a fact that a condition asks about?** It's rejected, as it is for a missing document.
+- **What if a bid doesn't state a fact that a condition asks about?** It's rejected, as it is for a missing document. So a misspelled name rejects a bid too, and another may be named the winner. The report shows the name that wasn't matched.
+- **Does the answer 2.0 meet a `one_of` that lists "2"?** No. Options are codes, such as "1.10" or "01234", and are compared by their spelling and not their value.
+- **Can a time be finer than a nanosecond?** Further digits are dropped, so a bid that's less than a nanosecond late is on time. A leap second is read as the second after it.
 - **May a supplier have two bids?** Only one of them may be eligible. With two, no winner is named. A rejected bid doesn't count, so a late second bid can't harm the first.
 - **Should a bid that would be rejected stop the run if its entry's layout is broken?** It does, if the entry has an unknown field, repeats a JSON key, has facts that aren't an object, or has a bidder, time, documents or grounds that can't be read. Most of these could hide whether or why it's rejected, so the file is refused until the entry is corrected.
 
@@ -29,5 +31,5 @@ The spec doesn't settle these. Each is followed by what the program does until t
 - A number may be in quotes. It may not have an exponent or thousands separators.
 - Totals are shown to two places, with halves rounded up, or to as many as it takes for different totals to look different. Past 20 places, up to about a tenth more than that may be shown. Rounded points may not add up to the rounded total.
 - Bids that share a place are listed in the order of the file, and the next place is skipped. A tie below first place doesn't stop a winner from being named.
-- Times are read to the nanosecond, and any further digits are dropped. They're shown in the deadline's offset from UTC.
+- Times are shown in the deadline's offset from UTC.
 - A control character in a name is shown as U+FFFD.

@@ -21,7 +21,7 @@ The report begins like this:
 | 0 | A winner is named. |
 | 1 | No winner is named: first place is a tie, an eligible bid is incomplete, or no bid is eligible. |
 | 2 | A file or the command line can't be used. The message says why. |
-| 3 | The report couldn't be written. |
+| 3 | The report couldn't be written. If it was piped to a reader that went away, the code is 141. |
 
 ## Scoring
 A bid's total, out of 100, is the sum of its points:
@@ -75,8 +75,8 @@ These are proved for any rules and bids, and for every run that finishes. They s
 These are only tested:
 
 - Reading the files as JSON, with their times, and checking the rules file.
-- Which names count as the same, both for a bid's names against the rules and for two bids from one supplier.
+- Which names count as the same, both for a bid's names against the rules and for two bids from one supplier, and that matching keeps a bid's documents, facts and marks.
 - The report below its first paragraph: that the ranking, the arithmetic and the reasons for each rejection show the proved values in the right spots. So is the wording of any problem other than a missing mark.
 - That tied bids keep the file's order, that each problem is listed once, which failure gives 2 and which 3, and that a run ends and doesn't crash.
 
-The tests run the whole command on generated tenders. They compare its exit code and its report, down to the last rejection, with a plain model (src/model.tests), and run it with and without a rejected bid. A tender of 10,000 bids is compared with Python's exact fractions. That one takes under a second, and about 500 MB.
+The tests run the whole command on generated tenders. They compare its exit code and its report, down to the last rejection, with a plain model (src/model.tests), and run it with and without a rejected bid. A tender of 10,000 bids is compared with Python's exact fractions. That one takes under a second, and about 500 MB. Numbers with 100,000 decimals are run against a time limit.
