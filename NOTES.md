@@ -1,17 +1,7 @@
 # Notes
 
 ## Open questions about the spec
-The spec doesn't settle these. Each is followed by what the program does until the owner says otherwise.
-
-- **Which price formula?** Price points are the price's weight × the lowest eligible price ÷ the bid's price.
-- **How are several evaluators' marks combined?** By their plain average. Every evaluator that the rules name has to mark every criterion.
-- **Is a bid that arrives exactly at the deadline late?** No.
-- **What if an otherwise eligible bid has no price, or one of zero or less?** The formula can't score it, and no published rule rejects it. So the officer is told, and no winner is named until the price is corrected or the bid is disqualified.
-- **What if a bid doesn't state a fact that a condition asks about?** It's rejected, as it is for a missing document. So a misspelled name rejects a bid too, and another may be named the winner. The report shows the name that wasn't matched.
-- **Does the answer 2.0 meet a `one_of` that lists "2"?** No. Options are codes, such as "1.10" or "01234", and are compared by their spelling and not their value.
-- **Can a time be finer than a nanosecond?** Further digits are dropped, so a bid that's less than a nanosecond late is on time. A leap second is read as the second after it.
-- **May a supplier have two bids?** Only one of them may be eligible. With two, no winner is named. A rejected bid doesn't count, so a late second bid can't harm the first.
-- **Should a bid that would be rejected stop the run if its entry's layout is broken?** It does, if the entry has an unknown field, repeats a JSON key, has facts that aren't an object, or has a bidder, time, documents or grounds that can't be read. Most of these could hide whether or why it's rejected, so the file is refused until the entry is corrected.
+- **Should the quality stage refuse an entry that has the field `price` twice?** It does, with exit code 2, like any entry that repeats a field. That's taken to be a broken layout and not a price. Whatever a single `price` field holds is ignored, so long as the file is still JSON.
 
 ## Rules that must always hold
 1. A bid is rejected only for breaking a published rule or on grounds that the officer recorded, and every reason is given. A bid that breaks a rule is never ranked.
@@ -20,11 +10,24 @@ The spec doesn't settle these. Each is followed by what the program does until t
 4. Rounding never decides anything. A higher exact total always takes a better place.
 5. A true tie is reported as a tie, unless a published tie-break separates the bids.
 6. If an eligible bid lacks a mark, the officer is told which, and no winner is named.
+7. The quality stage's report and exit code are the same whatever prices the bids give. So it never rejects a bid for its price.
+8. A bid that falls short is never ranked, and the others' scores and places are as if it had never been submitted.
+9. A bid falls short exactly when its marks are all in order and an exact value is below a published minimum.
 
 ## Other rules that a user would notice
-- While an eligible bid is incomplete, no scores are shown at all, since a partial ranking could sway the evaluator who has yet to mark. Rejections are still listed.
+- Every evaluator that the rules name has to mark every criterion, and their marks are combined by their plain average.
+- A bid that arrives exactly at the deadline is on time. Digits past the nanosecond are dropped, and a leap second is read as the second after it.
+- In a full run, an otherwise eligible bid with no price, or one of zero or less, withholds the result until the price is corrected or the bid is disqualified.
+- A bid that doesn't state a fact that a condition asks about is rejected, as it is for a missing document. So a misspelled name rejects a bid too, and another may win.
+- The options of a `one_of` are compared by their spelling and not their value, so the answer 2.0 doesn't meet "2".
+- Only one of a supplier's bids may be eligible. With two, no winner is named, and the quality stage isn't ready. A rejected bid doesn't count.
+- A broken layout refuses the file, even in a bid that would be rejected: an unknown field, a repeated JSON key, facts that aren't an object, or a bidder, time, documents or grounds that can't be read.
+- A bid's marks are in order unless one is missing, off its scale, not asked for, unreadable or given twice. Nothing wrong with its price or its facts keeps it from falling short.
+- Shortfalls are listed after a bid's other reasons, criteria first, in the rules' order. Each figure has two places, or the fewest beyond that at which it looks below its minimum. The bid's entry ends with its working, always to two places.
+- The quality stage makes every check that isn't about a price. A bid that qualifies may still be rejected for its price in the full run.
+- While an eligible bid is incomplete, no eligible bid's points are shown, since a partial ranking could sway the evaluator who has yet to mark. Rejections are still listed, with their shortfalls and working.
 - A mark of `null` is a missing mark.
-- These in an eligible bid also withhold the result: a mark below 0 or above its maximum, a mark for a criterion or from an evaluator that the rules don't name, and a fact of the wrong kind, such as "five" for a number. In a rejected bid, they're ignored.
+- These in an eligible bid also withhold the result: a mark below 0 or above its maximum, a mark for a criterion or from an evaluator that the rules don't name, and a fact of the wrong kind, such as "five" for a number. In a bid that's rejected on other grounds, they hold nothing up.
 - In an eligible bid, a price, a fact or marks that can't be read refuse the file with exit code 2. So does a name that's given in two spellings, such as "Ana" and "ANA", which are one name only if the rules have it. None of these is a reason to reject a bid. In a bid that's rejected on other grounds, they're listed below its reasons, and hold nothing up. Leave out a price that isn't known.
 - A bid's documents, facts, text answers, criteria and evaluators are matched to the rules without regard to case, outer spaces, the kind or number of spaces between words, or invisible characters such as a soft hyphen. Bidders are compared in the same way. A tie-break has to spell its criterion exactly.
 - A bid may list documents and facts that the rules don't name. If it's rejected, the report shows them, in case one is a misspelling.
