@@ -677,3 +677,40 @@ test "an answer meets the option that it spells, and is otherwise quoted as it w
     expect run_with_answer(`"other"`, written).stdout.contains(", but is \"{answer}\"\n")
   })
 }
+
+fn run_with_min_mark(least: Str) -> CommandResult {
+  run_with_rules(`"max_mark": 5`, "\"max_mark\": 5, \"min_mark\": {least}")
+}
+
+fn run_with_min_quality(least: Str) -> CommandResult {
+  run_with_rules(`"evaluators"`, "\"min_quality\": {least}, \"evaluators\"")
+}
+
+test "a minimum may be anywhere in its range, and is shown after the weights" with scenarios {
+  with_tool(() => {
+    for least in ["0", "2.50", "5.0"] {
+      expect run_with_min_mark(least).stdout
+        .contains("out of 5\n  Minimum      average mark of {least} for Experience\n  Evaluators")
+    }
+
+    for least in ["0", "36.5", "60.00"] {
+      expect run_with_min_quality(least).stdout
+        .contains("out of 5\n  Minimum      {least} quality points\n  Evaluators")
+    }
+  })
+}
+
+test "a minimum outside its range is refused" with scenarios {
+  with_tool(() => {
+    for least in ["-0.01", "5.001"] {
+      expect run_with_min_mark(least)
+        == refusal(`changed.json: criteria: min_mark for "Experience" must be from 0 to 5`)
+    }
+
+    for least in ["-0.01", "60.01"] {
+      expect run_with_min_quality(least) == refusal(
+        "changed.json: min_quality must be from 0 to 60, the sum of the criteria's weights"
+      )
+    }
+  })
+}

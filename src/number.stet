@@ -23,3 +23,7 @@ pub fn Number.with_commas(self) -> Text { @written.with_commas() }
 
 // Returns how many digits were written after the point.
 pub fn Number.places(self) -> Size { (@written.cut('.').1 else "").size }
+
+pub fn Number.is_from_zero_to(self, most: Fraction) -> Bool {
+  not @value.is_negative() and @value.compare(most) <= 0
+}

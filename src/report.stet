@@ -316,6 +316,13 @@ fn Page.add_rules(edit self, rules: Rules) {
     rows.push(["Weight {criterion.weight}", "{criterion.name}, out of {criterion.max_mark}"])
   }
 
+  for criterion in rules.criteria {
+    if criterion.min_mark is some(least) {
+      rows.push(["Minimum", "average mark of {least} for {criterion.name}"])
+    }
+  }
+
+  if rules.min_quality is some(least) { rows.push(["Minimum", "{least} quality points"]) }
   if not rules.evaluators.is_empty() { rows.push(["Evaluators", rules.evaluators.join(", ")]) }
   for at, tie_break in rules.tie_breaks {
     rows.push(["Tie-break {at + 1}", describe_tie_break(tie_break)])

@@ -25,7 +25,12 @@ pub Deadline is Shown, FromText {
 }
 
 // Something other than price that the evaluators mark, from 0 to `max_mark`.
-pub data Criterion { name: Name, weight: Weight, max_mark: Positive }
+pub data Criterion {
+  name: Name,
+  weight: Weight,
+  max_mark: Positive,
+  min_mark: Number? = none,  // The least average mark that passes.
+}
 
 // Separates bids whose totals are exactly equal. `higher_mark` names a criterion.
 pub type TieBreak = lower_price | higher_mark(Name) | earlier_receipt
@@ -39,6 +44,7 @@ pub data Rules {
   conditions: Map<Name, Condition> = Map(),  // By the name of the fact that each is about.
   price_weight: Weight,
   criteria: List<Criterion> = [],
+  min_quality: Number? = none,  // The least that the criteria's points may add up to.
   evaluators: List<Name> = [],
   tie_breaks: List<TieBreak> = [],  // Each is only used if those before it leave a tie.
 } where evaluators.size > 0 or criteria.size == 0, "the criteria need at least one evaluator"
@@ -57,6 +63,7 @@ pub fn read(source: [u8]) -> Rules {
   check_distinct("conditions", rules.conditions.keys())
   check_distinct("criteria", rules.criteria.map(criterion => criterion.name))
   check_distinct("evaluators", rules.evaluators)
+  check_minimums(rules)
   rules
 }
 
@@ -76,6 +83,27 @@ fn check_ranges(rules: Rules) {
   for name, condition in rules.conditions {
     if condition is :between(low, high) and low.value.compare(high.value) > 0 {
       fail Mistake { message: "conditions: \"{name}\" can't be {condition.describe()}" }
+    }
+  }
+}
+
+fn check_minimums(rules: Rules) {
+  var weights = Fraction.of(0), places: Size = 0
+  for criterion in rules.criteria {
+    if criterion.min_mark is some(least) and not least.is_from_zero_to(criterion.max_mark.value) {
+      fail Mistake {
+        message: "criteria: min_mark for \"{criterion.name}\" must be from 0 to {criterion.max_mark}",
+      }
+    }
+
+    weights = weights.add(criterion.weight.value)
+    places = max(places, criterion.weight.places())
+  }
+
+  if rules.min_quality is some(least) and not least.is_from_zero_to(weights) {
+    fail Mistake {
+      message: "min_quality must be from 0 to {weights.rounded(places)}, "
+        + "the sum of the criteria's weights",
     }
   }
 }
