@@ -5,14 +5,18 @@ import ./conditions { Fact }
 import ./number { Number }
 import ./rules { Name }
 
-// Something in a bid's entry that the officer has to correct, unless the bid is rejected anyway.
-pub type Slip =
+pub type Part = price | facts | marks
+
+pub type Fault =
   | unreadable(path: Text, reason: Text)
   | given_twice(Text)  // Such as "Ana" and "ana", so it's unclear which is meant.
 
+// Something in a bid's entry that the officer has to correct, unless the bid is rejected anyway.
+pub data Slip { part: Part, fault: Fault }
+
 // Returns the words that follow "the bid".
 pub fn Slip.describe(self) -> Text {
-  match self {
+  match @fault {
     :unreadable(path, reason) => "can't be read at \"{path}\": {reason}"
     :given_twice(name) => "gives \"{name}\" twice"
   }
@@ -92,23 +96,29 @@ fn Entry.to_bid(self) -> Bid {
   }
 
   if @price is some(raw) and raw.text() != "null" {
-    bid.price = read_value<Number>(raw, "price", edit bid.slips)
+    bid.price = read_value<Number>(raw, :price, "price", edit bid.slips)
   }
 
   for name, raw in @facts {
-    bid.facts[name] = read_value<Fact>(raw, "facts.{name}", edit bid.slips) else :unreadable
+    bid.facts[name] = read_value<Fact>(raw, :facts, "facts.{name}", edit bid.slips) else :unreadable
   }
 
   if @marks is some(raw) {
-    bid.marks = read_value<Marks>(raw, "marks", edit bid.slips) else Map()
+    bid.marks = read_value<Marks>(raw, :marks, "marks", edit bid.slips) else Map()
   }
 
   bid
 }
 
-fn read_value<T: Json + Owned>(raw: json.RawJson, path: Str, edit slips: List<Slip>) -> T? {
+fn read_value<T: Json + Owned>(
+  raw: json.RawJson,
+  part: Part,
+  path: Str,
+  edit slips: List<Slip>,
+) -> T? {
   json.decode_strict<T>(raw.text()) catch e {
-    slips.push(:unreadable(if e.path.is_empty() { path } else { "{path}.{e.path}" }, "{e.reason}"))
+    full_path = if e.path.is_empty() { path } else { "{path}.{e.path}" }
+    slips.push(Slip { part, fault: :unreadable(full_path, "{e.reason}") })
     return none
   }
 }

@@ -714,3 +714,15 @@ test "a minimum outside its range is refused" with scenarios {
     }
   })
 }
+
+test "a name that's given twice as a fact and as a criterion is pointed out once" with scenarios {
+  with_tool(() => {
+    write_file("r.json", example_rules.replace("Debarred", "Method"))
+    write_file(
+      "b.json",
+      `[{"bidder": "A", "received": "2028-01-01T00:00:00Z", `
+        + `"facts": {"Method": true, "METHOD": true}, "marks": {"Method": {}, "METHOD": {}}}]`,
+    )
+    expect run_command("r.json b.json").stdout.count(`It also gives "Method" twice`) == 1
+  })
+}

@@ -266,7 +266,11 @@ fn Page.add_rejections(edit self, rules: Rules, rejections: [Rejection]) {
     }
 
     @add_unmatched(rules, rejection.bid)
-    for slip in rejection.bid.slips { @line("    It also {slip.describe()}") }
+
+    // A fact and a criterion may share a name, and then their slips read the same.
+    for slip in Set.of(rejection.bid.slips.map(slip => slip.describe())) {
+      @line("    It also {slip}")
+    }
   }
 }
 

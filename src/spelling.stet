@@ -1,6 +1,6 @@
 // Gives the names in a bid the spelling that the rules use, so that nobody is rejected over a
 // capital letter, and the rest of the program can compare names exactly.
-import ./bids { Bid, Slip }
+import ./bids { Bid, Part, Slip }
 import ./conditions { Fact }
 import ./names
 import ./rules { Rules }
@@ -19,13 +19,14 @@ fn Spellings.respell_keys<V: Copy>(
   self,
   entries: Map<Text, V>,
   unknown: V,
+  part: Part,
   edit slips: List<Slip>,
 ) -> Map<Text, V> {
   var respelled = Map<Text, V>()
   for written, value in entries {
     name = @respell(written)
     if respelled.has(name) {
-      slips.push_unique(:given_twice(name))
+      slips.push_unique(Slip { part, fault: :given_twice(name) })
       respelled[name] = unknown
     } else {
       respelled[name] = value
@@ -70,10 +71,10 @@ pub fn Vocabulary.matched(self, take bid: Bid) -> Bid {
   })
 
   bid.documents = bid.documents.map(name => @documents.respell(name))
-  bid.facts = @facts.respell_keys(bid.facts, Fact.unreadable, edit bid.slips)
-  bid.marks = @criteria.respell_keys(bid.marks, Map(), edit bid.slips)
+  bid.facts = @facts.respell_keys(bid.facts, Fact.unreadable, :facts, edit bid.slips)
+  bid.marks = @criteria.respell_keys(bid.marks, Map(), :marks, edit bid.slips)
   for _, edit marks in bid.marks {
-    marks = @evaluators.respell_keys(marks, none, edit bid.slips)
+    marks = @evaluators.respell_keys(marks, none, :marks, edit bid.slips)
   }
 
   for name, options in @options {

@@ -18,5 +18,6 @@ test "case, outer spaces and the way an accent is typed don't matter" {
 
 test "one mark can't replace another by its spelling" {
   found = matched(with_mark(sample_bid("A", "1"), "Method", "ana", "7"))
-  expect found.slips == [:given_twice("Ana")] and found.mark("Method", "Ana") is none
+  expect found.slips == [Slip { part: :marks, fault: :given_twice("Ana") }]
+  expect found.mark("Method", "Ana") is none
 }
