@@ -180,6 +180,40 @@ pub fn Fraction.rounded(self, places: Size) -> Text {
   with_point(units, places)
 }
 
+// Writes this with the fewest places, from `least_places` up, at which it looks below `limit`.
+pub fn Fraction.rounded_below(self, limit: Fraction, least_places: Size) -> Text {
+  require not @is_negative(), @compare(limit) < 0
+
+  var enough = least_places
+  while not @looks_below(limit, enough) { enough = 2 * enough + 1 }
+
+  // Rounding at each place in turn is too slow for a long number, and more places don't always
+  // help. So this compares digits with the highest figure that's below the limit.
+  scale = power_of_ten(enough)
+  highest =
+    padded_digits(quotient(limit.numerator.mul(scale).sub_int(1), limit.denominator), enough + 1)
+  digits = padded_digits(quotient(@numerator.mul(scale), @denominator), highest.size)
+  point = digits.size - enough
+  var has_room_to_round_up = false
+  for at, digit in digits.bytes {
+    places = at - point  // This digit is the first that they'd drop.
+    if places >= least_places and (digit < '5' or has_room_to_round_up) { return @rounded(places) }
+    if digit != highest[at] { has_room_to_round_up = true }
+  }
+
+  @rounded(enough)
+}
+
+fn Fraction.looks_below(self, limit: Fraction, places: Size) -> Bool {
+  shown = Fraction.from_decimal(@rounded(places)) else panic("a rounded figure is a decimal")
+  shown.compare(limit) < 0
+}
+
+fn quotient(dividend: big.Integer, denominator: big.Integer) -> big.Nat {
+  division = dividend.div_rem_truncated(denominator) else panic("a denominator is above zero")
+  division.quotient.magnitude
+}
+
 fn with_point(units: big.Integer, places: Size) -> Text {
   claim spelled_by(result) == some(Ratio { top: units.value(), bottom: big.power(10, places) })
 

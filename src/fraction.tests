@@ -57,3 +57,43 @@ test "rounding and fitting agree with plain integers" {
     }
   }
 }
+
+test "a figure takes as many places as it needs to look below a limit" {
+  expect ratio(17, 3).rounded_below(parsed("6"), 2) == "5.67"
+  expect ratio(17, 3).rounded_below(parsed("5.67"), 2) == "5.667"
+  expect ratio(17, 3).rounded_below(parsed("5.667"), 2) == "5.6667"
+  expect parsed("9.9995").rounded_below(parsed("10"), 2) == "9.9995"
+  expect parsed("0").rounded_below(parsed("0.00001"), 2) == "0.00"
+
+  // With three places, this would look equal to the limit.
+  expect parsed("5.6749").rounded_below(parsed("5.675"), 2) == "5.67"
+  for count in 2..50 {
+    nines = "5.{"9".repeat(count)}"
+    expect parsed("{nines}4").rounded_below(parsed("6"), 2) == nines
+  }
+}
+
+// These are the digits at which rounding turns.
+table Digit | text: Str {
+  zero      | "0"
+  four      | "4"
+  five      | "5"
+  eight     | "8"
+  nine      | "9"
+}
+
+type Digits = List<Digit> where it.size <= 12
+
+fn with_decimals(digits: [Digit]) -> Fraction {
+  parsed("9.{digits.map(digit => digit.text).join("")}0")
+}
+
+test "those are the places that trying each in turn finds" (common: Digits, a: Digits, b: Digits) {
+  value = with_decimals(common + a).add(ratio(each(0, 1), 3_000_000_000_000))
+  limit = each(with_decimals(common + b), Fraction.of(10))
+  if value.compare(limit) >= 0 { return }
+
+  var places: Size = 2
+  while parsed(value.rounded(places)).compare(limit) >= 0 { places += 1 }
+  expect value.rounded_below(limit, 2) == value.rounded(places)
+}
