@@ -53,6 +53,19 @@ spec fn is_asked_for(rules: Rules, criterion: Text, evaluator: Text) -> Bool {
     and any listed in rules.evaluators { listed == evaluator }
 }
 
+// No mark is missing, off its scale, not asked for, unreadable or given twice.
+pub spec fn are_marks_in_order(rules: Rules, bid: Bid) -> Bool {
+  is_fully_marked(rules, bid)
+    and has_only_marks_asked_for(rules, bid)
+    and every slip in bid.slips { slip.part != :marks }
+}
+
+spec fn has_only_marks_asked_for(rules: Rules, bid: Bid) -> Bool {
+  every criterion, marks in bid.marks {
+    every evaluator, mark in marks { mark is none or is_asked_for(rules, criterion, evaluator) }
+  }
+}
+
 // The problems that a bid has by itself. Whether it's a second bid depends on the others.
 spec fn has_problem(problem: Problem, rules: Rules, bid: Bid) -> Bool {
   match problem {
@@ -134,6 +147,14 @@ fn problems_in(rules: Rules, bid: Bid) -> List<Problem> {
   problems.append(rules.criteria.flat_map(criterion => mark_problems(rules, bid, criterion)))
   problems.append(unexpected_marks(rules, bid))
   problems
+}
+
+pub fn has_marks_in_order(rules: Rules, bid: Bid) -> Bool {
+  claim result == are_marks_in_order(rules, bid)
+
+  rules.criteria.all(criterion => mark_problems(rules, bid, criterion).is_empty())
+    and unexpected_marks(rules, bid).is_empty()
+    and bid.slips.all(slip => slip.part != :marks)
 }
 
 fn unclear_facts(rules: Rules, bid: Bid) -> List<Problem> {

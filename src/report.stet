@@ -239,7 +239,7 @@ fn workings(rules: Rules, score: Score, places: Size) -> List<List<Text>> {
   price = "{rules.price_weight} × {score.lowest_price.with_commas()} / {score.price.with_commas()}"
   var rows: List<List<Text>> = [equation("Price", price, score.price_points, places)]
   for at, criterion in rules.criteria {
-    part = score.criteria[at]
+    part = score.quality.criteria[at]
     marks = part.marks.map(mark => "{mark}").join(" + ")
     average = if part.marks.size == 1 { marks } else { "({marks}) / {part.marks.size}" }
     rows.push(

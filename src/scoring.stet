@@ -6,17 +6,20 @@ import ./rules { Criterion, Name, Rules, TieBreak }
 
 pub data CriterionScore { marks: List<Number>, points: Fraction }
 
+// What a bid earns by its marks alone. The criteria are in the order of the rules.
+pub data Quality { criteria: List<CriterionScore>, points: Fraction }
+
 pub data Score {
   bid: Bid,
   price: Number,
   lowest_price: Number,
   price_points: Fraction,
-  criteria: List<CriterionScore>,  // In the order of the rules.
+  quality: Quality,
   total: Fraction,
   merits: List<Fraction>,  // One for each tie-break, where more is better.
 }
 
-// Only complete bids are scored, so the 0 is never used.
+// Only prices and marks that are there are scored, so the 0 is never used.
 pub spec fn value_of(number: Number?) -> Ratio {
   if number is some(given) { given.value.exact() } else { whole(0) }
 }
@@ -32,14 +35,17 @@ spec fn points_for(rules: Rules, bid: Bid, criterion: Criterion) -> Ratio {
     .over(criterion.max_mark.value.exact())
 }
 
+pub spec fn quality_for(rules: Rules, bid: Bid) -> Ratio {
+  sum_of(rules.criteria.map(criterion => points_for(rules, bid, criterion)))
+}
+
 spec fn price_points_for(rules: Rules, bid: Bid, lowest_price: Number) -> Ratio {
   rules.price_weight.value.exact().times(lowest_price.value.exact()).over(value_of(bid.price))
 }
 
 // The published formula.
 pub spec fn total_for(rules: Rules, bid: Bid, lowest_price: Number) -> Ratio {
-  price_points_for(rules, bid, lowest_price)
-    .plus(sum_of(rules.criteria.map(criterion => points_for(rules, bid, criterion))))
+  price_points_for(rules, bid, lowest_price).plus(quality_for(rules, bid))
 }
 
 // These are the bid's own marks, one from each evaluator, in the order of the rules.
@@ -49,15 +55,20 @@ spec fn are_marks_for(marks: [Number], rules: Rules, bid: Bid, criterion: Name) 
   }
 }
 
+spec fn is_quality_of(quality: Quality, rules: Rules, bid: Bid) -> Bool {
+  quality.points.exact() == quality_for(rules, bid)
+    and quality.criteria.size == rules.criteria.size
+    and every at, criterion in rules.criteria {
+      are_marks_for(quality.criteria[at].marks, rules, bid, criterion.name)
+        and quality.criteria[at].points.exact() == points_for(rules, bid, criterion)
+    }
+}
+
 // Each step that the report prints on the way to the total is the formula's.
 spec fn has_right_workings(score: Score, rules: Rules) -> Bool {
   score.bid.price == some(score.price)
     and score.price_points.exact() == price_points_for(rules, score.bid, score.lowest_price)
-    and score.criteria.size == rules.criteria.size
-    and every at, criterion in rules.criteria {
-      are_marks_for(score.criteria[at].marks, rules, score.bid, criterion.name)
-        and score.criteria[at].points.exact() == points_for(rules, score.bid, criterion)
-    }
+    and is_quality_of(score.quality, rules, score.bid)
 }
 
 spec fn merit_for(rules: Rules, bid: Bid, tie_break: TieBreak) -> Ratio {
@@ -149,10 +160,19 @@ fn score_bid(rules: Rules, bid: Bid, lowest_price: Number) -> Score {
 
   price = price_of(bid)
   price_points = rules.price_weight.value.mul(lowest_price.value).div(price.value)
-  criteria = rules.criteria.map(criterion => score_criterion(rules, bid, criterion))
-  total = price_points.add(fraction.sum(criteria.map(score => score.points)))
+  quality = score_quality(rules, bid)
+  total = price_points.add(quality.points)
   merits = rules.tie_breaks.map(tie_break => measure(rules, bid, tie_break))
-  Score { bid, price, lowest_price, price_points, criteria, total, merits }
+  Score { bid, price, lowest_price, price_points, quality, total, merits }
+}
+
+// The bid needs all its marks, but no price.
+pub fn score_quality(rules: Rules, bid: Bid) -> Quality {
+  claim is_quality_of(result, rules, bid)
+
+  criteria = rules.criteria.map(criterion => score_criterion(rules, bid, criterion))
+  points = fraction.sum(criteria.map(score => score.points))
+  Quality { criteria, points }
 }
 
 fn score_criterion(rules: Rules, bid: Bid, criterion: Criterion) -> CriterionScore {
@@ -166,7 +186,7 @@ fn score_criterion(rules: Rules, bid: Bid, criterion: Criterion) -> CriterionSco
   }
 }
 
-fn marks_and_average(rules: Rules, bid: Bid, criterion: Name) -> (List<Number>, Fraction) {
+pub fn marks_and_average(rules: Rules, bid: Bid, criterion: Name) -> (List<Number>, Fraction) {
   claim are_marks_for(result.0, rules, bid, criterion)
   claim result.1.exact() == average_mark(rules, bid, criterion)
 

@@ -10,6 +10,6 @@ test "marks are averaged, and scaled to their weight" {
   score = score_all(sample_rules(), [bid])[0]
   expect marks_and_average(sample_rules(), bid, "Method").1.rounded(3) == "6.750"
   expect marks_and_average(sample_rules(), bid, "Staff").1.rounded(3) == "2.000"
-  expect score.criteria.map(part => part.points.rounded(3)) == ["23.625", "10.000"]
+  expect score.quality.criteria.map(part => part.points.rounded(3)) == ["23.625", "10.000"]
   expect score.total.rounded(3) == "73.625"
 }
