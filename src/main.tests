@@ -726,3 +726,220 @@ test "a name that's given twice as a fact and as a criterion is pointed out once
     expect run_command("r.json b.json").stdout.count(`It also gives "Method" twice`) == 1
   })
 }
+
+const depot_rules = `{"title": "Depot cleaning", "currency": "EUR", `
+  + `"deadline": "2027-01-05T12:00:00Z", "max_price": 120000, "price_weight": 40, `
+  + `"criteria": [{"name": "Method", "weight": 35, "max_mark": 10, "min_mark": 6}, `
+  + `{"name": "Experience", "weight": 25, "max_mark": 5}], "min_quality": 36, `
+  + `"evaluators": ["Ana", "Ben", "Chidi"]}`
+
+// The price and the marks are JSON. A criterion with no marks is left out.
+fn depot_bid(
+  bidder: Str,
+  price: Str?,
+  method: [Str],
+  experience: [Str],
+  is_late: Bool = false,
+) -> Text {
+  var marks = List<Text>()
+  for (name, given) in [("Method", method), ("Experience", experience)] {
+    if given is [ana, ben, chidi] {
+      marks.push("\"{name}\": \{\"Ana\": {ana}, \"Ben\": {ben}, \"Chidi\": {chidi}}")
+    }
+  }
+
+  received = if is_late { "2027-01-05T12:00:01Z" } else { "2027-01-05T10:00:00Z" }
+  priced = if price is some(amount) { "\"price\": {amount}, " } else { "" }
+  "\{\"bidder\": \"{bidder}\", \"received\": \"{received}\", {priced}"
+    + "\"marks\": \{{marks.join(", ")}}}"
+}
+
+fn run_depot(option: Str, entries: [Text]) -> CommandResult {
+  write_file("r.json", depot_rules)
+  write_file("b.json", "[{entries.join(",\n")}]")
+  run_command("{option} r.json b.json".trim())
+}
+
+fn depot_report(exit_code: Int, above_the_rules: Str) -> CommandResult {
+  published = """
+
+    PUBLISHED RULES
+      Deadline    2027-01-05T12:00:00Z
+      Max price   120,000 EUR
+      Weight 40   Price, in EUR
+      Weight 35   Method, out of 10
+      Weight 25   Experience, out of 5
+      Minimum     average mark of 6 for Method
+      Minimum     36 quality points
+      Evaluators  Ana, Ben, Chidi
+
+    """
+  CommandResult { exit_code, stdout: above_the_rules + published }
+}
+
+test "a bid that falls short is rejected with its working, and sets no lowest price"
+    with scenarios {
+  bids = [
+    depot_bid("Nordic", "98000", ["6", "6", "6"], ["3", "3", "3"]),
+    depot_bid("Mop & Go", "40000", ["5", "6", "6"], ["2", "2", "2"]),
+    depot_bid("Brightway", "104500", ["9", "8", "8.5"], ["4", "5", "4"]),
+  ]
+  with_tool(() => {
+    expect run_depot("", bids) == depot_report(0, """
+      Depot cleaning
+
+      WINNER: Brightway
+
+      RANKING
+        Place  Bidder           Price  Total
+        1      Brightway  104,500 EUR  88.93
+        2      Nordic      98,000 EUR  76.00
+
+      ARITHMETIC
+        Price points = weight × lowest eligible price / price
+        Other points = weight × average mark / maximum mark
+        Marks are from Ana, Ben, Chidi, in that order.
+        ≈ marks a figure that's rounded for display. Bids are compared by exact values.
+
+        Brightway, received 2027-01-05T10:00:00Z
+          Price       40 × 98,000 / 104,500        ≈  37.51
+          Method      35 × (9 + 8 + 8.5) / 3 / 10  =  29.75
+          Experience  25 × (4 + 5 + 4) / 3 / 5     ≈  21.67
+          Total                                    ≈  88.93
+
+        Nordic, received 2027-01-05T10:00:00Z
+          Price       40 × 98,000 / 98,000       =  40.00
+          Method      35 × (6 + 6 + 6) / 3 / 10  =  21.00
+          Experience  25 × (3 + 3 + 3) / 3 / 5   =  15.00
+          Total                                  =  76.00
+
+      REJECTED BIDS
+        Mop & Go, received 2027-01-05T10:00:00Z
+          - Below the minimum: the average mark for Method is 5.67, and must be at least 6
+          - Below the minimum: the quality points are 29.83, and must be at least 36
+          Method      35 × (5 + 6 + 6) / 3 / 10  ≈  19.83
+          Experience  25 × (2 + 2 + 2) / 3 / 5   =  10.00
+          Quality                                ≈  29.83
+
+      """)
+  })
+}
+
+test "a bid that's just short looks it, needs no price and isn't a second bid" with scenarios {
+  bids = [
+    depot_bid("Brightway", none, ["6", "6", "5.99"], ["5", "5", "5"]),
+    depot_bid("Brightway", "104500", ["9", "8", "8.5"], ["4", "5", "4"]),
+    depot_bid("Orbit", "50000", ["6", "6", "6"], ["3", "3", "2.999"], is_late: true),
+  ]
+  with_tool(() => {
+    expect run_depot("", bids) == depot_report(0, """
+      Depot cleaning
+
+      WINNER: Brightway
+
+      RANKING
+        Place  Bidder           Price  Total
+        1      Brightway  104,500 EUR  91.42
+
+      ARITHMETIC
+        Price points = weight × lowest eligible price / price
+        Other points = weight × average mark / maximum mark
+        Marks are from Ana, Ben, Chidi, in that order.
+        ≈ marks a figure that's rounded for display. Bids are compared by exact values.
+
+        Brightway, received 2027-01-05T10:00:00Z
+          Price       40 × 104,500 / 104,500       =  40.00
+          Method      35 × (9 + 8 + 8.5) / 3 / 10  =  29.75
+          Experience  25 × (4 + 5 + 4) / 3 / 5     ≈  21.67
+          Total                                    ≈  91.42
+
+      REJECTED BIDS
+        Brightway, received 2027-01-05T10:00:00Z
+          - Below the minimum: the average mark for Method is 5.997, and must be at least 6
+          Method      35 × (6 + 6 + 5.99) / 3 / 10  ≈  20.99
+          Experience  25 × (5 + 5 + 5) / 3 / 5      =  25.00
+          Quality                                   ≈  45.99
+        Orbit, received 2027-01-05T12:00:01Z
+          - Late: the deadline was 2027-01-05T12:00:00Z
+          - Below the minimum: the quality points are 35.998, and must be at least 36
+          Method      35 × (6 + 6 + 6) / 3 / 10     =  21.00
+          Experience  25 × (3 + 3 + 2.999) / 3 / 5  ≈  15.00
+          Quality                                   ≈  36.00
+
+      """)
+  })
+}
+
+test "only marks that are in order fall short, even while the result is withheld" with scenarios {
+  bids = [
+    depot_bid("Nordic", "98000", ["1", "1", "1"], ["1", "null", "1"]),
+    depot_bid("Mop & Go", "40000", ["5", "6", "6"], ["5", "5", "5"]),
+    depot_bid("Orbit", "50000", ["0", "0", "0"], [], is_late: true),
+    depot_bid("Vega", "60000", ["-1", "2", "2"], ["1", "1", "1"]),
+  ]
+  with_tool(() => {
+    expect run_depot("", bids) == depot_report(1, """
+      Depot cleaning
+
+      NO WINNER YET: nothing is scored until these are put right.
+        - Nordic: no mark for Experience from Ben
+        - Vega: the mark for Method from Ana must be from 0 to 10
+
+      ELIGIBLE BIDS
+        Nordic, received 2027-01-05T10:00:00Z
+        Vega, received 2027-01-05T10:00:00Z
+
+      REJECTED BIDS
+        Mop & Go, received 2027-01-05T10:00:00Z
+          - Below the minimum: the average mark for Method is 5.67, and must be at least 6
+          Method      35 × (5 + 6 + 6) / 3 / 10  ≈  19.83
+          Experience  25 × (5 + 5 + 5) / 3 / 5   =  25.00
+          Quality                                ≈  44.83
+        Orbit, received 2027-01-05T12:00:01Z
+          - Late: the deadline was 2027-01-05T12:00:00Z
+
+      """)
+  })
+}
+
+test "a mark that's unreadable or given twice refuses the file, however poor the rest"
+    with scenarios {
+  // The last leaves every mark that the rules ask for as it was.
+  (from, to) = each(
+    (`"Ben": 2`, `"Ben": "two"`),
+    (`"Ben": 2`, `"Ben": 2, "BEN": 2`),
+    (`"marks": {`, `"marks": {"METHOD": {}, `),
+    (`"marks": {`, `"marks": {"Charm": {"Ana": 1, "ANA": 1}, `),
+  )
+  with_tool(() => {
+    poor = depot_bid("A", "5", ["1", "1", "1"], ["2", "2", "2"])
+    run = run_depot("", [poor.replace(from, to)])
+    expect run.exit_code == 2 and run.stderr.contains(": the bid from A ")
+
+    late = depot_bid("A", "5", ["1", "1", "1"], ["2", "2", "2"], is_late: true)
+    shown = run_depot("", [late.replace(from, to)]).stdout
+    expect shown.contains("- Late") and not shown.contains("Below the minimum")
+  })
+}
+
+test "a slip in a price or a fact doesn't save a bid, and comes before its working" with scenarios {
+  with_tool(() => {
+    poor = depot_bid("A", `"n/a", "facts": {"Note": []}`, ["5", "5", "5"], ["5", "5", "5"])
+    expect run_depot("", [poor]) == depot_report(1, """
+      Depot cleaning
+
+      NO WINNER: no bid is eligible.
+
+      REJECTED BIDS
+        A, received 2027-01-05T10:00:00Z
+          - Below the minimum: the average mark for Method is 5.00, and must be at least 6
+          It also lists these, which the rules don't name: Note
+          It also can't be read at "price": must be a plain decimal number, such as 1250.50
+          It also can't be read at "facts.Note": must be true, false, a text or a plain decimal number
+          Method      35 × (5 + 5 + 5) / 3 / 10  =  17.50
+          Experience  25 × (5 + 5 + 5) / 3 / 5   =  25.00
+          Quality                                =  42.50
+
+      """)
+  })
+}

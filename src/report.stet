@@ -4,11 +4,12 @@ import unicode
 import ./bids { Bid }
 import ./evaluation { Evaluation, Outcome, Rejection }
 import ./fraction { Fraction }
+import ./minimums { Shortfall }
 import ./number { Number }
 import ./obstacles { Obstacle, Problem }
 import ./ranking { Standing }
 import ./rules { Name, Rules, TieBreak }
-import ./scoring { Score }
+import ./scoring { Quality, Score }
 import ./screening { Reason }
 
 type Page { text: Text = "" }
@@ -231,15 +232,31 @@ fn Page.add_arithmetic(edit self, rules: Rules, standings: [Standing], places: S
     score = standing.score
     @line("")
     @line("  {score.bid.bidder}, received {received(rules, score.bid)}")
-    @columns("    ", workings(rules, score, places), [:left, :left, :left, :right])
+    @add_working(workings(rules, score, places))
   }
+}
+
+fn Page.add_working(edit self, rows: [List<Text>]) {
+  @columns("    ", rows, [:left, :left, :left, :right])
 }
 
 fn workings(rules: Rules, score: Score, places: Size) -> List<List<Text>> {
   price = "{rules.price_weight} × {score.lowest_price.with_commas()} / {score.price.with_commas()}"
   var rows: List<List<Text>> = [equation("Price", price, score.price_points, places)]
+  rows.append(criterion_rows(rules, score.quality, places))
+  rows.push(equation("Total", "", score.total, places))
+  rows
+}
+
+fn quality_workings(rules: Rules, bid: Bid) -> List<List<Text>> {
+  quality = scoring.score_quality(rules, bid)
+  criterion_rows(rules, quality, 2) + [equation("Quality", "", quality.points, 2)]
+}
+
+fn criterion_rows(rules: Rules, quality: Quality, places: Size) -> List<List<Text>> {
+  var rows = List<List<Text>>()
   for at, criterion in rules.criteria {
-    part = score.quality.criteria[at]
+    part = quality.criteria[at]
     marks = part.marks.map(mark => "{mark}").join(" + ")
     average = if part.marks.size == 1 { marks } else { "({marks}) / {part.marks.size}" }
     rows.push(
@@ -252,7 +269,6 @@ fn workings(rules: Rules, score: Score, places: Size) -> List<List<Text>> {
     )
   }
 
-  rows.push(equation("Total", "", score.total, places))
   rows
 }
 
@@ -270,6 +286,10 @@ fn Page.add_rejections(edit self, rules: Rules, rejections: [Rejection]) {
     // A fact and a criterion may share a name, and then their slips read the same.
     for slip in Set.of(rejection.bid.slips.map(slip => slip.describe())) {
       @line("    It also {slip}")
+    }
+
+    if rejection.reasons.any(reason => reason is :below_minimum(_)) {
+      @add_working(quality_workings(rules, rejection.bid))
     }
   }
 }
@@ -300,7 +320,26 @@ fn describe_reason(rules: Rules, bid: Bid, reason: Reason) -> Text {
       "Condition not met: {describe_condition(rules, name)}, but {stated}"
     }
     :disqualified(ground) => "Disqualified: {ground}"
+    :below_minimum(shortfall) => "Below the minimum: {describe_shortfall(rules, bid, shortfall)}"
   }
+}
+
+fn describe_shortfall(rules: Rules, bid: Bid, shortfall: Shortfall) -> Text {
+  match shortfall {
+    :low_mark(criterion) => {
+      (_, average) = scoring.marks_and_average(rules, bid, criterion.name)
+      "the average mark for {criterion.name} is {describe_gap(average, criterion.min_mark)}"
+    }
+    :low_quality => {
+      points = scoring.score_quality(rules, bid).points
+      "the quality points are {describe_gap(points, rules.min_quality)}"
+    }
+  }
+}
+
+fn describe_gap(value: Fraction, minimum: Number?) -> Text {
+  least = minimum else panic("a bid only falls short of a published minimum")
+  "{value.rounded_below(least.value, 2)}, and must be at least {least}"
 }
 
 fn describe_condition(rules: Rules, name: Name) -> Text {

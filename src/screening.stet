@@ -1,6 +1,7 @@
-// Decides which bids are eligible. A bid is judged alone, and never by its marks.
+// Decides which bids are eligible. A bid is judged alone.
 import ./bids { Bid }
 import ./conditions { is_unmet }
+import ./minimums { Shortfall, falls_short, has_shortfall }
 import ./rules { Name, Rules }
 
 pub type Reason =
@@ -9,6 +10,7 @@ pub type Reason =
   | above_max_price
   | unmet_condition(Name)
   | disqualified(Name)
+  | below_minimum(Shortfall)
 
 pub spec fn applies(reason: Reason, rules: Rules, bid: Bid) -> Bool {
   match reason {
@@ -20,6 +22,7 @@ pub spec fn applies(reason: Reason, rules: Rules, bid: Bid) -> Bool {
     :unmet_condition(name) =>
       rules.conditions.get(name) is some(condition) and is_unmet(condition, bid.facts.get(name))
     :disqualified(ground) => bid.disqualified.has(ground)
+    :below_minimum(shortfall) => has_shortfall(shortfall, rules, bid)
   }
 }
 
@@ -29,6 +32,7 @@ pub spec fn is_eligible(rules: Rules, bid: Bid) -> Bool {
     and not applies(:above_max_price, rules, bid)
     and (every name, condition in rules.conditions { not is_unmet(condition, bid.facts.get(name)) })
     and bid.disqualified.is_empty()
+    and not falls_short(rules, bid)
 }
 
 pub fn reasons_to_reject(rules: Rules, bid: Bid) -> List<Reason> {
@@ -42,6 +46,7 @@ pub fn reasons_to_reject(rules: Rules, bid: Bid) -> List<Reason> {
   if is_above_max_price(rules, bid) { reasons.push(:above_max_price) }
   reasons.append(unmet_conditions(rules, bid))
   reasons.append(recorded_grounds(bid))
+  reasons.append(unmet_minimums(rules, bid))
   reasons
 }
 
@@ -94,6 +99,16 @@ fn recorded_grounds(bid: Bid) -> List<Reason> {
   claim result.size == bid.disqualified.size
 
   bid.disqualified.map(ground => Reason.disqualified(ground))
+}
+
+fn unmet_minimums(rules: Rules, bid: Bid) -> List<Reason> {
+  claim every reason: Reason {
+    result.has(reason) == (reason is :below_minimum(_) and applies(reason, rules, bid))
+  }
+
+  claim result.is_empty() == not falls_short(rules, bid)
+
+  minimums.shortfalls(rules, bid).map(shortfall => Reason.below_minimum(shortfall))
 }
 
 fn is_above_max_price(rules: Rules, bid: Bid) -> Bool {
