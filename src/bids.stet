@@ -63,13 +63,24 @@ data Entry {
 
 Entry is Json
 
-pub fn read(source: [u8]) -> List<Bid> {
+pub type Prices = opened | sealed
+
+pub fn read(source: [u8], prices: Prices) -> List<Bid> {
   entries = json.decode_strict<List<Entry>>(source) catch e {
     fail if e.cause is :duplicate_name and e.offset is none {
       find_repeated_mark(source) else e
     } else {
       e
     }
+  }
+
+  to_bids(entries, prices)
+}
+
+// A sealed price is dropped unread, so nothing that follows can depend on it.
+fn to_bids(take entries: List<Entry>, prices: Prices) -> List<Bid> {
+  if prices is :sealed {
+    for edit entry in entries { entry.price = none }
   }
 
   entries.map(entry => entry.to_bid())

@@ -17,18 +17,43 @@ pub type Outcome =
 
 pub data Evaluation { eligible: List<Bid>, rejections: List<Rejection>, outcome: Outcome }
 
-pub fn evaluate(rules: Rules, bids: [Bid]) -> Evaluation {
-  claim identical(result.eligible, bids.filter(bid => is_eligible(rules, bid)))
-  claim identical(
-    result.rejections.map(rejection => rejection.bid),
-    bids.filter(bid => not is_eligible(rules, bid)),
-  )
-  claim every rejection in result.rejections {
-    every reason: Reason {
-      rejection.reasons.has(reason) == screening.applies(reason, rules, rejection.bid)
+pub spec fn is_screening_of(
+  eligible: [Bid],
+  rejections: [Rejection],
+  rules: Rules,
+  bids: [Bid],
+) -> Bool {
+  identical(eligible, bids.filter(bid => is_eligible(rules, bid)))
+    and identical(
+      rejections.map(rejection => rejection.bid),
+      bids.filter(bid => not is_eligible(rules, bid)),
+    )
+    and every rejection in rejections {
+      every reason: Reason {
+        rejection.reasons.has(reason) == screening.applies(reason, rules, rejection.bid)
+      }
+    }
+}
+
+// Returns the eligible bids and the rejected ones, each in the order that they were given.
+pub fn screen(rules: Rules, bids: [Bid]) -> (List<Bid>, List<Rejection>) {
+  claim is_screening_of(result.0, result.1, rules, bids)
+
+  var eligible = List<Bid>(), rejections = List<Rejection>()
+  for bid in bids {
+    reasons = reasons_to_reject(rules, bid)
+    if reasons.is_empty() {
+      eligible.push(bid)
+    } else {
+      rejections.push(Rejection { bid, reasons })
     }
   }
 
+  (eligible, rejections)
+}
+
+pub fn evaluate(rules: Rules, bids: [Bid]) -> Evaluation {
+  claim is_screening_of(result.eligible, result.rejections, rules, bids)
   claim identical(result.outcome, decide(rules, result.eligible))
 
   // The contract never goes to a bid that was late or disqualified, or that another outscored.
@@ -41,16 +66,7 @@ pub fn evaluate(rules: Rules, bids: [Bid]) -> Evaluation {
       }
   }
 
-  var eligible = List<Bid>(), rejections = List<Rejection>()
-  for bid in bids {
-    reasons = reasons_to_reject(rules, bid)
-    if reasons.is_empty() {
-      eligible.push(bid)
-    } else {
-      rejections.push(Rejection { bid, reasons })
-    }
-  }
-
+  (eligible, rejections) = screen(rules, bids)
   outcome = decide(rules, eligible)
   Evaluation { eligible, rejections, outcome }
 }

@@ -5,6 +5,7 @@ import scan
 import system
 import ./bids
 import ./evaluation
+import ./qualification
 import ./report
 import ./rules
 import ./screening
@@ -12,6 +13,7 @@ import ./spelling
 
 // Ranks sealed bids by the rules that were published for the tender.
 data Options {
+  quality: Bool,    // ignore the prices, and say whose to open
   rules: cli.File,  // the published rules, in JSON
   bids: cli.File,   // the bids and their marks, in JSON
 }
@@ -47,11 +49,11 @@ fn read_rules(file: cli.File) -> rules.Rules {
   }
 }
 
-fn read_bids(file: cli.File, published: rules.Rules) -> List<bids.Bid> {
+fn read_bids(file: cli.File, published: rules.Rules, prices: bids.Prices) -> List<bids.Bid> {
   // Matching the names is all that happens to the bids between the file and their evaluation.
   claim if succeeds {
-    any bids.read(_) returned written {
-      identical(result, spelling.match_to_rules(published, written))
+    any bids.read(_, read_as) returned written {
+      read_as == prices and identical(result, spelling.match_to_rules(published, written))
     }
   }
 
@@ -64,7 +66,7 @@ fn read_bids(file: cli.File, published: rules.Rules) -> List<bids.Bid> {
 
   // Once the file is read, only a slip in an eligible bid can refuse it.
   claim if fails {
-    every bids.read(_) returned written {
+    every bids.read(_, _) returned written {
       any bid in spelling.match_to_rules(published, written) {
         bid.slips.size > 0 and screening.is_eligible(published, bid)
       }
@@ -72,7 +74,7 @@ fn read_bids(file: cli.File, published: rules.Rules) -> List<bids.Bid> {
   }
 
   source = read_file(file)
-  found = bids.read(source) catch e { fail json_failure(file, source, e) }
+  found = bids.read(source, prices) catch e { fail json_failure(file, source, e) }
   submitted = spelling.match_to_rules(published, found)
   if screening.first_to_correct(published, submitted) is some(bid) {
     fail Failure.bad_input("{file.path()}: the bid from {bid.bidder} {bid.slips[0].describe()}")
@@ -81,29 +83,72 @@ fn read_bids(file: cli.File, published: rules.Rules) -> List<bids.Bid> {
   submitted
 }
 
-fn run(options: Options) -> u8 {
+fn print_report(text: Str) {
+  io.with_stdout(print => print(text)) catch e {
+    fail Failure.output_lost("the report is incomplete: {e.text()}")
+  }
+}
+
+fn run_in_full(options: Options) -> u8 {
   // All that's printed is the report of these files' evaluation, and only a winner gives 0.
   claim if succeeds {
     any read_rules(rules_file) returned read {
-      rules_file == options.rules and any read_bids(bids_file, matched_to) returned submitted {
-        bids_file == options.bids
-          and identical(matched_to, read)
-          and io.printed() == report.write(read, evaluation.evaluate(read, submitted)).bytes
-          and result == if evaluation.evaluate(read, submitted).outcome is :won(_) { 0 } else { 1 }
-      }
+      rules_file == options.rules
+        and any read_bids(bids_file, matched_to, prices) returned submitted {
+          bids_file == options.bids
+            and prices is :opened
+            and identical(matched_to, read)
+            and io.printed() == report.write(read, evaluation.evaluate(read, submitted)).bytes
+            and result
+              == if evaluation.evaluate(read, submitted).outcome is :won(_) { 0 } else { 1 }
+        }
     }
   }
 
   claim if succeeds { io.with_stdout never failed }
 
   published = read_rules(options.rules)
-  evaluated = evaluation.evaluate(published, read_bids(options.bids, published))
-  text = report.write(published, evaluated)
-  io.with_stdout(print => print(text)) catch e {
-    fail Failure.output_lost("the report is incomplete: {e.text()}")
+  evaluated = evaluation.evaluate(published, read_bids(options.bids, published, :opened))
+  print_report(report.write(published, evaluated))
+  if evaluated.outcome is :won(_) { 0 } else { 1 }
+}
+
+fn run_quality_stage(options: Options) -> u8 {
+  // The report and the exit code come from the rules and the bids without their prices.
+  claim if succeeds {
+    any read_rules(rules_file) returned read {
+      rules_file == options.rules
+        and any read_bids(bids_file, matched_to, prices) returned submitted {
+          bids_file == options.bids
+            and prices is :sealed
+            and identical(matched_to, read)
+            and io.printed()
+              == report.write_quality(read, qualification.qualify(read, submitted)).bytes
+            and result
+              == if qualification.qualify(read, submitted).finding is :qualified { 0 } else { 1 }
+        }
+    }
   }
 
-  if evaluated.outcome is :won(_) { 0 } else { 1 }
+  claim if succeeds { io.with_stdout never failed }
+
+  published = read_rules(options.rules)
+  judged = qualification.qualify(published, read_bids(options.bids, published, :sealed))
+  print_report(report.write_quality(published, judged))
+  if judged.finding is :qualified { 0 } else { 1 }
+}
+
+fn run(options: Options) -> u8 {
+  claim if options.quality { run_in_full never called } else { run_quality_stage never called }
+  claim if succeeds {
+    if options.quality {
+      run_quality_stage(options) returned result
+    } else {
+      run_in_full(options) returned result
+    }
+  }
+
+  if options.quality { run_quality_stage(options) } else { run_in_full(options) }
 }
 
 fn report_error(exit_code: u8, message: Str) -> u8 {

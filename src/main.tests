@@ -376,6 +376,7 @@ test "a missing file, and help" with scenarios {
   with_tool(() => {
     expect run_command("rules.json x") == refusal("x: no such file or folder")
     expect run_command("--help").stdout.contains("usage")
+    expect run_command("--help").stdout.contains("--quality")
   })
 }
 
@@ -941,5 +942,128 @@ test "a slip in a price or a fact doesn't save a bid, and comes before its worki
           Quality                                =  42.50
 
       """)
+  })
+}
+
+test "the quality stage says whose prices to open, and shows their working" with scenarios {
+  bids = [
+    depot_bid("Nordic", none, ["6", "6", "6"], ["3", "3", "3"]),
+    depot_bid("Mop & Go", `"n/a"`, ["5", "6", "6"], ["2", "2", "2"]),
+    depot_bid("Brightway", "130000", ["9", "8", "8.5"], ["4", "5", "4"]),
+    depot_bid("Orbit", `"sealed"`, ["7", "7", "7"], ["3", "3", "3"]),
+  ]
+  with_tool(() => {
+    expect run_depot("--quality", bids) == depot_report(0, """
+      Depot cleaning
+
+      QUALIFIED: open the prices of these bids.
+        - Nordic
+        - Brightway
+        - Orbit
+
+      ARITHMETIC
+        Points = weight × average mark / maximum mark
+        Marks are from Ana, Ben, Chidi, in that order.
+        ≈ marks a figure that's rounded for display. Bids are compared by exact values.
+
+        Nordic, received 2027-01-05T10:00:00Z
+          Method      35 × (6 + 6 + 6) / 3 / 10  =  21.00
+          Experience  25 × (3 + 3 + 3) / 3 / 5   =  15.00
+          Quality                                =  36.00
+
+        Brightway, received 2027-01-05T10:00:00Z
+          Method      35 × (9 + 8 + 8.5) / 3 / 10  =  29.75
+          Experience  25 × (4 + 5 + 4) / 3 / 5     ≈  21.67
+          Quality                                  ≈  51.42
+
+        Orbit, received 2027-01-05T10:00:00Z
+          Method      35 × (7 + 7 + 7) / 3 / 10  =  24.50
+          Experience  25 × (3 + 3 + 3) / 3 / 5   =  15.00
+          Quality                                =  39.50
+
+      REJECTED BIDS
+        Mop & Go, received 2027-01-05T10:00:00Z
+          - Below the minimum: the average mark for Method is 5.67, and must be at least 6
+          - Below the minimum: the quality points are 29.83, and must be at least 36
+          Method      35 × (5 + 6 + 6) / 3 / 10  ≈  19.83
+          Experience  25 × (2 + 2 + 2) / 3 / 5   =  10.00
+          Quality                                ≈  29.83
+
+      """)
+  })
+}
+
+test "the quality stage waits for a missing mark, but not for a price" with scenarios {
+  bids = [
+    depot_bid("Nordic", none, ["1", "1", "1"], ["1", "null", "1"]),
+    depot_bid("Brightway", "0", ["9", "8", "8.5"], ["4", "5", "4"]),
+  ]
+  with_tool(() => {
+    expect run_depot("--quality", bids) == depot_report(1, """
+      Depot cleaning
+
+      NOT READY: open no price until these are put right.
+        - Nordic: no mark for Experience from Ben
+
+      ELIGIBLE BIDS
+        Nordic, received 2027-01-05T10:00:00Z
+        Brightway, received 2027-01-05T10:00:00Z
+
+      REJECTED BIDS
+        None.
+
+      """)
+  })
+}
+
+test "the quality stage may find that no bid qualifies" with scenarios {
+  bids = [depot_bid("Mop & Go", `"sealed"`, ["6", "7", "6"], ["2", "2", "2"])]
+  with_tool(() => {
+    expect run_depot("--quality", bids) == depot_report(1, """
+      Depot cleaning
+
+      NO BID QUALIFIES.
+
+      REJECTED BIDS
+        Mop & Go, received 2027-01-05T10:00:00Z
+          - Below the minimum: the quality points are 32.17, and must be at least 36
+          Method      35 × (6 + 7 + 6) / 3 / 10  ≈  22.17
+          Experience  25 × (2 + 2 + 2) / 3 / 5   =  10.00
+          Quality                                ≈  32.17
+
+      """)
+  })
+}
+
+test "the quality stage needs no minimums and no criteria" with scenarios {
+  with_tool(() => {
+    write_file(
+      "r.json",
+      `{"title": "Road salt", "currency": "EUR", "deadline": "2027-01-05T12:00:00Z", `
+        + `"price_weight": 100}`,
+    )
+    write_file(
+      "b.json",
+      `[{"bidder": "Nordic", "received": "2027-01-05T10:00:00Z"}, `
+        + `{"bidder": "Orbit", "received": "2027-01-05T12:00:01Z", "price": 900}]`,
+    )
+    expect run_command("--quality r.json b.json") == CommandResult {
+      exit_code: 0,
+      stdout: """
+        Road salt
+
+        QUALIFIED: open the prices of these bids.
+          - Nordic
+
+        REJECTED BIDS
+          Orbit, received 2027-01-05T12:00:01Z
+            - Late: the deadline was 2027-01-05T12:00:00Z
+
+        PUBLISHED RULES
+          Deadline    2027-01-05T12:00:00Z
+          Weight 100  Price, in EUR
+
+        """,
+    }
   })
 }

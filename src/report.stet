@@ -7,6 +7,7 @@ import ./fraction { Fraction }
 import ./minimums { Shortfall }
 import ./number { Number }
 import ./obstacles { Obstacle, Problem }
+import ./qualification { Qualification }
 import ./ranking { Standing }
 import ./rules { Name, Rules, TieBreak }
 import ./scoring { Quality, Score }
@@ -99,6 +100,61 @@ fn details(rules: Rules, evaluated: Evaluation) -> Text {
   }
 
   page.add_rejections(rules, evaluated.rejections)
+  page.add_rules(rules)
+  page.text
+}
+
+// What the quality stage's report has to say, in the paragraph below its title.
+spec fn finding_of(rules: Rules, judged: Qualification) -> [u8] {
+  match judged.finding {
+    :none_qualifies => "NO BID QUALIFIES.\n".bytes
+    :not_ready(obstacles) => "NOT READY: open no price until these are put right.\n".bytes
+      + obstacles.flat_map(obstacle => obstacle_item(rules, obstacle).bytes)
+    :qualified => "QUALIFIED: open the prices of these bids.\n".bytes
+      + judged.eligible.flat_map(bid => item(bid.bidder).bytes)
+  }
+}
+
+pub fn write_quality(rules: Rules, judged: Qualification) -> Text {
+  claim result.bytes.starts_with(
+    printf.replace_control_chars(rules.title).bytes
+      + "\n\n".bytes
+      + finding_of(rules, judged)
+      + ['\n']
+  )
+
+  "{safe(rules.title)}\n\n{announce_finding(rules, judged)}\n{quality_details(rules, judged)}"
+}
+
+fn announce_finding(rules: Rules, judged: Qualification) -> Text {
+  claim result.bytes == finding_of(rules, judged)
+
+  match judged.finding {
+    :none_qualifies => "NO BID QUALIFIES.\n"
+    :not_ready(obstacles) => {
+      var text: Text = "NOT READY: open no price until these are put right.\n"
+      for obstacle in obstacles { text.add(obstacle_item(rules, obstacle)) }
+      text
+    }
+    :qualified => {
+      var text: Text = "QUALIFIED: open the prices of these bids.\n"
+      for bid in judged.eligible { text.add(item(bid.bidder)) }
+      text
+    }
+  }
+}
+
+fn quality_details(rules: Rules, judged: Qualification) -> Text {
+  var page = Page {}
+  match judged.finding {
+    :none_qualifies => {}
+    :not_ready(_) => page.add_eligible(rules, judged.eligible)
+    :qualified => if not rules.criteria.is_empty() {
+      page.add_quality_arithmetic(rules, judged.eligible)
+    }
+  }
+
+  page.add_rejections(rules, judged.rejections)
   page.add_rules(rules)
   page.text
 }
@@ -224,16 +280,34 @@ fn Page.add_arithmetic(edit self, rules: Rules, standings: [Standing], places: S
   @line("  Price points = weight × lowest eligible price / price")
   if not rules.criteria.is_empty() {
     @line("  Other points = weight × average mark / maximum mark")
-    @line("  Marks are from {rules.evaluators.join(", ")}, in that order.")
   }
 
-  @line("  ≈ marks a figure that's rounded for display. Bids are compared by exact values.")
+  @add_legend(rules)
   for standing in standings {
     score = standing.score
     @line("")
     @line("  {score.bid.bidder}, received {received(rules, score.bid)}")
     @add_working(workings(rules, score, places))
   }
+}
+
+fn Page.add_quality_arithmetic(edit self, rules: Rules, qualified: [Bid]) {
+  @heading("ARITHMETIC")
+  @line("  Points = weight × average mark / maximum mark")
+  @add_legend(rules)
+  for bid in qualified {
+    @line("")
+    @line("  {bid.bidder}, received {received(rules, bid)}")
+    @add_working(quality_workings(rules, bid))
+  }
+}
+
+fn Page.add_legend(edit self, rules: Rules) {
+  if not rules.criteria.is_empty() {
+    @line("  Marks are from {rules.evaluators.join(", ")}, in that order.")
+  }
+
+  @line("  ≈ marks a figure that's rounded for display. Bids are compared by exact values.")
 }
 
 fn Page.add_working(edit self, rows: [List<Text>]) {
