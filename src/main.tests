@@ -1,6 +1,6 @@
 // These tests run the real main on a simulated machine.
 import server/scenarios { CommandResult, run_command, start_command, write_file }
-import ./model { Entry, Expected, Flaw, Gap, Offer, Tie }
+import ./model { Entry, Expected, Flaw, Gap, Minimums, Offer, Stage, Tie }
 
 const example_rules: Str = embed "../example/rules.json"
 const example_bids: Str = embed "../example/bids.json"
@@ -388,20 +388,31 @@ test "a reader that goes away ends the tool with 141" with scenarios {
   })
 }
 
-fn run_tender(entries: [Text], ties: [Tie]) -> CommandResult {
-  write_file("r.json", model.rules_file(ties))
+fn run_tender(
+  entries: [Text],
+  ties: [Tie],
+  minimums: Minimums = Minimums {},
+  stage: Stage = :full,
+) -> CommandResult {
+  write_file("r.json", model.rules_file(ties, minimums))
   write_file("b.json", "[{entries.join(",\n")}]")
-  run_command("r.json b.json")
+  run_command(if stage is :quality { "--quality r.json b.json" } else { "r.json b.json" })
 }
 
-fn expect_as_modeled(entries: [Entry], ties: List<Tie>) {
-  run = run_tender(entries.map(entry => entry.json()), ties)
+fn expect_as_modeled(
+  entries: [Entry],
+  ties: List<Tie>,
+  minimums: Minimums = Minimums {},
+  stage: Stage = :full,
+) {
+  run = run_tender(entries.map(entry => entry.json()), ties, minimums, stage)
   expect run.stderr == ""
   lines = run.stdout.cut_text("\nPUBLISHED RULES\n").0
     .lines()
     .filter(line => not line.is_empty())
     .map(line => line.words().list().join(" "))
-  expect Expected { exit_code: run.exit_code, lines } == model.expected_for(entries, ties)
+  expect Expected { exit_code: run.exit_code, lines }
+    == model.expected_for(entries, ties, minimums, stage)
 }
 
 type Offers = List<Offer> where it.size <= 12
@@ -416,9 +427,8 @@ type Supplier = acme | bolt | crane | delta | eagle
 data Draft { supplier: Supplier, offer: Offer, gaps: (Gap, Gap)? }
 type Drafts = List<Draft> where it.size <= 6
 
-test "the officer is told of each problem in an eligible bid, and of no other" (drafts: Drafts)
-    with scenarios {
-  entries = drafts.map(draft => Entry {
+fn entries_of(drafts: [Draft]) -> List<Entry> {
+  drafts.map(draft => Entry {
     bidder: if draft.offer.is_shouted {
       draft.supplier.name.upper_ascii()
     } else {
@@ -427,8 +437,29 @@ test "the officer is told of each problem in an eligible bid, and of no other" (
     offer: draft.offer,
     gaps: if draft.gaps is some((first, second)) { [first, second] } else { [] },
   })
+}
 
-  with_tool(() => expect_as_modeled(entries, []))
+test "the officer is told of each problem in an eligible bid, and of no other" (drafts: Drafts)
+    with scenarios {
+  with_tool(() => expect_as_modeled(entries_of(drafts), []))
+}
+
+test "both stages match the model, with any minimums" (
+  offers: Offers,
+  ties: Ties,
+  minimums: Minimums,
+) with scenarios {
+  with_tool(
+    () => for stage in Stage.all {
+      expect_as_modeled(model.named(offers), ties, minimums, stage)
+    }
+  )
+}
+
+test "so do they when the bids have problems" (drafts: Drafts, minimums: Minimums) with scenarios {
+  with_tool(
+    () => for stage in Stage.all { expect_as_modeled(entries_of(drafts), [], minimums, stage) }
+  )
 }
 
 // Drawn bids don't always tie, so this tries a crowded first place under every pair of tie-breaks.
@@ -490,6 +521,27 @@ test "taking a rejected bid out of the file changes nothing but the list of reje
     run = run_tender(submitted, ties)
     expect run.stdout.contains("\n  b0, received ") and run.stdout.contains("- {flaw.reason}\n")
     expect without_rejections(run) == without_rejections(run_tender(absent, ties))
+  })
+}
+
+test "the others fare as if a bid that falls short had never been submitted" (
+  offers: Offers,
+  ties: Ties,
+  price: BaitPrice,
+  position: u8,
+  stage: Stage,
+) with scenarios {
+  // It has the name of a rival, if there is one.
+  offer = Offer { price: :lowest, method: :zero, is_early: true, is_shouted: false, flaws: none }
+  poor = Entry { bidder: "b0", offer }.json().replace(`"price": 66`, "\"price\": {price.text}")
+  minimums = each(Minimums { method: :four }, Minimums { quality: :middle })
+
+  absent = model.named(offers).map(entry => entry.json())
+  var submitted = copy absent
+  submitted.insert(Int(position) % (absent.size + 1), poor)
+  with_tool(() => {
+    expect without_rejections(run_tender(submitted, ties, minimums, stage))
+      == without_rejections(run_tender(absent, ties, minimums, stage))
   })
 }
 

@@ -42,6 +42,32 @@ pub table Gap | from: Str    | to: Str                | problem: Str {
   extra_mark  | `"Staff": {` | `"Staff": {"Eve": 1, ` | "the rules don't ask for a mark for Staff from Eve"
 }
 
+// Method averages 2, 4 or 6, and Staff 4, which makes 27, 34 or 41 quality points.
+pub table MethodMinimum | text: Str | thousandths: Int {
+  four                  | "4"       | 4_000
+  over_four             | "4.001"   | 4_001
+  six                   | "6.0"     | 6_000
+}
+
+pub table StaffMinimum | text: Str | thousandths: Int {
+  four                 | "4"       | 4_000
+  five                 | "5"       | 5_000
+}
+
+pub table QualityMinimum | text: Str | thousandths: Int {
+  zero                   | "0"       | 0
+  middle                 | "34"      | 34_000
+  over_middle            | "34.001"  | 34_001
+}
+
+pub data Minimums {
+  method: MethodMinimum? = none,
+  staff: StaffMinimum? = none,
+  quality: QualityMinimum? = none,
+}
+
+pub type Stage = full | quality
+
 pub data Offer {
   price: Price,
   method: Mark,
@@ -68,12 +94,20 @@ fn Entry.received(self) -> Text {
 
 fn Entry.heading(self) -> Text { "{@bidder}, received {@received()}" }
 
-pub fn rules_file(ties: [Tie]) -> Text {
+fn optional_field(name: Str, value: Str?) -> Text {
+  if value is some(text) { "\"{name}\": {text}, " } else { "" }
+}
+
+pub fn rules_file(ties: [Tie], minimums: Minimums) -> Text {
   `{"title": "Test", "currency": "EUR", "deadline": "2027-01-05T12:00:00Z", "max_price": 100, `
     + `"required_documents": ["Form", "Bond"], "conditions": {"Claims": {"at_most": 2}, `
     + `"Country": {"one_of": ["DE", "FR"]}, "Debarred": {"must_be": false}}, "price_weight": 40, `
-    + `"criteria": [{"name": "Method", "weight": 35, "max_mark": 10}, `
-    + `{"name": "Staff", "weight": 25, "max_mark": 5}], "evaluators": ["Ana", "Ben"], `
+    + optional_field("min_quality", minimums.quality?.text)
+    + `"criteria": [{`
+    + optional_field("min_mark", minimums.method?.text)
+    + `"name": "Method", "weight": 35, "max_mark": 10}, {`
+    + optional_field("min_mark", minimums.staff?.text)
+    + `"name": "Staff", "weight": 25, "max_mark": 5}], "evaluators": ["Ana", "Ben"], `
     + `"tie_breaks": [`
     + ties.map(tie => "{tie.written}").join(", ")
     + "]}"
@@ -129,6 +163,41 @@ fn Contest.price_points(self, entry: Entry) -> Points {
 
 fn method_points(entry: Entry) -> Points {
   Points { top: 35 * (entry.offer.method.value + 4), bottom: 2 * 10 }
+}
+
+fn quality_points(entry: Entry) -> Points {
+  method = method_points(entry)
+  Points { top: method.top + 20 * method.bottom, bottom: method.bottom }
+}
+
+// Every figure here is whole, so two places are always enough.
+fn shortfalls(entry: Entry, minimums: Minimums) -> List<Text> {
+  if entry.gaps.any(gap => gap is :null_mark | :left_out | :off_scale | :extra_mark) { return [] }
+
+  var lines = List<Text>()
+  average = (entry.offer.method.value + 4) / 2
+  if minimums.method is some(least) and 1000 * average < least.thousandths {
+    lines.push("the average mark for Method is {average}.00, and must be at least {least.text}")
+  }
+
+  if minimums.staff is some(least) and 4000 < least.thousandths {
+    lines.push("the average mark for Staff is 4.00, and must be at least {least.text}")
+  }
+
+  quality = quality_points(entry)
+  if minimums.quality is some(least) and 1000 * quality.top < least.thousandths * quality.bottom {
+    lines.push("the quality points are {quality.rounded(2)}, and must be at least {least.text}")
+  }
+
+  lines
+}
+
+fn quality_workings(entry: Entry) -> List<Text> {
+  [
+    "Method 35 × ({entry.offer.method.value} + 4) / 2 / 10 {method_points(entry).equation(2)}",
+    "Staff 25 × (3 + 5) / 2 / 5 = 20.00",
+    "Quality {quality_points(entry).equation(2)}",
+  ]
 }
 
 // Staff always earns 20 points.
@@ -259,15 +328,61 @@ fn result_for(eligible: List<Entry>, ties: List<Tie>) -> Expected {
   Contest { eligible, ties, lowest: cheapest.offer.price }.result()
 }
 
-pub fn expected_for(entries: [Entry], ties: List<Tie>) -> Expected {
-  var expected = result_for(entries.filter(entry => entry.flaws().is_empty()), ties)
+fn quality_result_for(eligible: List<Entry>) -> Expected {
+  if eligible.is_empty() {
+    return Expected { exit_code: 1, lines: ["NO BID QUALIFIES."] }
+  }
+
+  var lines = obstacles(eligible.map(entry => Entry {
+    ..entry,
+    gaps: entry.gaps.filter(gap => gap != :bad_price),
+  }))
+
+  if not lines.is_empty() {
+    lines.insert(0, "NOT READY: open no price until these are put right.")
+    lines.push("ELIGIBLE BIDS")
+    for entry in eligible { lines.push(entry.heading()) }
+    return Expected { exit_code: 1, lines }
+  }
+
+  lines.push("QUALIFIED: open the prices of these bids.")
+  for entry in eligible { lines.push("- {entry.bidder}") }
+  lines.append([
+    "ARITHMETIC",
+    "Points = weight × average mark / maximum mark",
+    "Marks are from Ana, Ben, in that order.",
+    "≈ marks a figure that's rounded for display. Bids are compared by exact values.",
+  ])
+  for entry in eligible { lines.append([entry.heading()] + quality_workings(entry)) }
+  Expected { exit_code: 0, lines }
+}
+
+pub fn Entry.is_eligible(self, minimums: Minimums) -> Bool {
+  @flaws().is_empty() and shortfalls(self, minimums).is_empty()
+}
+
+pub fn expected_for(
+  entries: [Entry],
+  ties: List<Tie>,
+  minimums: Minimums,
+  stage: Stage,
+) -> Expected {
+  eligible = entries.filter(entry => entry.is_eligible(minimums))
+  var expected = match stage {
+    :full => result_for(eligible, ties)
+    :quality => quality_result_for(eligible)
+  }
+
   expected.lines.insert(0, "Test")
   expected.lines.push("REJECTED BIDS")
-  rejected = entries.filter(entry => not entry.flaws().is_empty())
+  rejected = entries.filter(entry => not entry.is_eligible(minimums))
   if rejected.is_empty() { expected.lines.push("None.") }
   for entry in rejected {
     expected.lines.push(entry.heading())
     for flaw in entry.flaws() { expected.lines.push("- {flaw.reason}") }
+    short = shortfalls(entry, minimums)
+    for line in short { expected.lines.push("- Below the minimum: {line}") }
+    if not short.is_empty() { expected.lines.append(quality_workings(entry)) }
   }
 
   expected
