@@ -66,15 +66,26 @@ Entry is Json
 pub type Prices = opened | sealed
 
 pub fn read(source: [u8], prices: Prices) -> List<Bid> {
-  entries = json.decode_strict<List<Entry>>(source) catch e {
-    fail if e.cause is :duplicate_name and e.offset is none {
-      find_repeated_mark(source) else e
-    } else {
-      e
-    }
-  }
+  to_bids(read_entries(source, prices), prices)
+}
 
-  to_bids(entries, prices)
+fn read_entries(source: [u8], prices: Prices) -> List<Entry> {
+  json.decode_strict<List<Entry>>(source) catch e {
+    if e.cause is not :duplicate_name or e.offset is not none { fail e }
+    if find_repeated_mark(source) is some(found) { fail found }
+    if prices is :opened { fail e }
+
+    // The repeated name may be inside a price, where it mustn't matter.
+    read_entries_without_prices(source)
+  }
+}
+
+fn read_entries_without_prices(source: [u8]) -> List<Entry> {
+  var entries = json.decode<List<Map<Text, json.RawJson>>>(source)
+  for edit fields in entries { _ = fields.swap_remove("price") }
+  json.decode_strict<List<Entry>>(json.encode(entries)) catch e {
+    fail json.Error { ..e, offset: none }  // It isn't an offset in the file.
+  }
 }
 
 // A sealed price is dropped unread, so nothing that follows can depend on it.

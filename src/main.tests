@@ -1119,3 +1119,55 @@ test "the quality stage needs no minimums and no criteria" with scenarios {
     }
   })
 }
+
+// What an entry may have in place of its price field.
+table PriceField   | text: Str {
+  absent           | ""
+  null             | `"price": null, `
+  free             | `"price": 0, `
+  negative         | `"price": -1, `
+  too_high         | `"price": 100.01, `
+  word             | `"price": "sealed", `
+  exponent         | `"price": 1e999, `
+  yes              | `"price": true, `
+  half_a_character | `"price": "\ud800", `
+  repeated_name    | `"price": {"lot": 1, "lot": 2}, `
+}
+
+test "the quality stage is the same whatever prices the bids give" (
+  drafts: Drafts,
+  minimums: Minimums,
+  fields: [PriceField; 6],
+) with scenarios {
+  var priced = List<Text>(), changed = List<Text>()
+  for at, entry in entries_of(drafts) {
+    text = entry.json()
+    (before, some(rest)) = text.cut_text(`"price": `) else panic("an entry has a price")
+    (_, some(after)) = rest.cut_text(", ") else panic("other fields follow it")
+    changed.push("{before}{fields[at].text}{after}")
+    priced.push(text)
+  }
+
+  with_tool(() => {
+    run = run_tender(priced, [], minimums, :quality)
+    expect run.stderr == "" and run_tender(changed, [], minimums, :quality) == run
+  })
+}
+
+test "the quality stage refuses whatever else a full run does" with scenarios {
+  price = each("5", `{"lot": 1, "lot": 2}`)
+  (from, to) = each(
+    (`"Ben": 5`, `"Ben": "five"`),
+    (`"Ben": 5`, `"Ben": 5, "Ben": 5`),
+    (`"marks"`, `"facts": {"Note": {"a": 1, "a": 1}}, "marks"`),
+    (`"marks"`, `"disqualifed": [], "marks"`),
+    (`"marks"`, `"price": 6, "marks"`),
+  )
+  with_tool(() => {
+    good = ["9", "9", "9"]
+    full = run_depot("", [depot_bid("A", "5", good, ["5", "5", "5"]).replace(from, to)])
+    expect full.exit_code == 2
+    expect run_depot("--quality", [depot_bid("A", price, good, ["5", "5", "5"]).replace(from, to)])
+      == full
+  })
+}
