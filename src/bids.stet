@@ -66,6 +66,10 @@ Entry is Json
 pub type Prices = opened | sealed
 
 pub fn read(source: [u8], prices: Prices) -> List<Bid> {
+  claim if succeeds {
+    any read_entries(_, _) returned entries { identical(result, to_bids(entries, prices)) }
+  }
+
   to_bids(read_entries(source, prices), prices)
 }
 
@@ -90,11 +94,27 @@ fn read_entries_without_prices(source: [u8]) -> List<Entry> {
 
 // A sealed price is dropped unread, so nothing that follows can depend on it.
 fn to_bids(take entries: List<Entry>, prices: Prices) -> List<Bid> {
+  claim if prices is :sealed {
+    identical(result, (old entries).map(entry => Entry { ..entry, price: none }.to_bid()))
+  }
+
   if prices is :sealed {
     for edit entry in entries { entry.price = none }
   }
 
   entries.map(entry => entry.to_bid())
+}
+
+// Entries that differ only in their prices give the quality stage the very same bids.
+pub proof fn sealed_prices_have_no_effect(entries: List<Entry>, repriced: List<Entry>) {
+  require repriced.size == entries.size,
+    every at, entry in entries {
+      identical(repriced[at], Entry { ..entry, price: repriced[at].price })
+    }
+
+  claim if to_bids(entries, :sealed) returns first and to_bids(repriced, :sealed) returns second {
+    identical(first, second)
+  }
 }
 
 data MarkNames { marks: Map<Text, Map<Text, json.RawJson>> = Map() }

@@ -1,5 +1,6 @@
 // Takes the bids from screening to a result.
 import ./bids { Bid }
+import ./minimums { falls_short, reaches_every_minimum }
 import ./obstacles { Obstacle, is_complete }
 import ./ranking { Standing, beats, is_ranking }
 import ./rules { Rules }
@@ -52,6 +53,24 @@ pub fn screen(rules: Rules, bids: [Bid]) -> (List<Bid>, List<Rejection>) {
   (eligible, rejections)
 }
 
+// A slip in an eligible bid refuses the file before it gets this far.
+pub spec fn is_up_to_standard(rules: Rules, bid: Bid) -> Bool {
+  obstacles.is_fully_marked(rules, bid)
+    and not falls_short(rules, bid)
+    and if bid.slips.is_empty() { reaches_every_minimum(rules, bid) }
+}
+
+pub proof fn unhindered_bids_are_up_to_standard(rules: Rules, eligible: [Bid]) {
+  require every bid in eligible { is_eligible(rules, bid) }
+  require every obstacle: Obstacle {
+    obstacle.problem is :no_usable_price or not obstacles.is_real(obstacle, rules, eligible)
+  }
+
+  claim every bid in eligible { is_up_to_standard(rules, bid) } by {
+    obstacles.marks_are_in_order_or_reported(rules, eligible, bid)
+  }
+}
+
 pub fn evaluate(rules: Rules, bids: [Bid]) -> Evaluation {
   claim is_screening_of(result.eligible, result.rejections, rules, bids)
   claim identical(result.outcome, decide(rules, result.eligible))
@@ -66,8 +85,19 @@ pub fn evaluate(rules: Rules, bids: [Bid]) -> Evaluation {
       }
   }
 
+  // No bid gets ranked below a minimum, not even by having marks that couldn't be judged.
+  claim if result.outcome is :won(standings) | :tied(standings) {
+    every standing in standings { is_up_to_standard(rules, standing.score.bid) }
+  }
+
   (eligible, rejections) = screen(rules, bids)
   outcome = decide(rules, eligible)
+  if outcome is :won(standings) | :tied(standings) {
+    proof unhindered_bids_are_up_to_standard(rules, eligible)
+    spec ranked = standings.map(standing => standing.score.bid)
+    proof permutation_all(ranked, eligible, bid => is_up_to_standard(rules, bid))
+  }
+
   Evaluation { eligible, rejections, outcome }
 }
 

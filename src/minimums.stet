@@ -28,6 +28,12 @@ pub spec fn falls_short(rules: Rules, bid: Bid) -> Bool {
       or any criterion in rules.criteria { is_mark_low(rules, bid, criterion) })
 }
 
+// This makes no exception for marks that are out of order.
+pub spec fn reaches_every_minimum(rules: Rules, bid: Bid) -> Bool {
+  not is_quality_low(rules, bid)
+    and every criterion in rules.criteria { not is_mark_low(rules, bid, criterion) }
+}
+
 pub fn shortfalls(rules: Rules, bid: Bid) -> List<Shortfall> {
   claim every shortfall: Shortfall {
     result.has(shortfall) == has_shortfall(shortfall, rules, bid)

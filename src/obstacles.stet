@@ -99,6 +99,37 @@ pub spec fn is_real(obstacle: Obstacle, rules: Rules, eligible: [Bid]) -> Bool {
     }
 }
 
+// Whatever is wrong with an eligible bid's marks is either an obstacle or a slip.
+pub proof fn marks_are_in_order_or_reported(rules: Rules, eligible: [Bid], bid: Bid) {
+  require any listed in eligible { identical(listed, bid) }
+  require every obstacle: Obstacle {
+    obstacle.problem is :no_usable_price or not is_real(obstacle, rules, eligible)
+  }
+
+  claim is_fully_marked(rules, bid)
+  claim if bid.slips.is_empty() { are_marks_in_order(rules, bid) }
+
+  prove every problem: Problem {
+    problem is :no_usable_price or not has_problem(problem, rules, bid)
+  } by {
+    prove problem is :no_usable_price
+      or not is_real(Obstacle { bidder: bid.bidder, problem }, rules, eligible)
+  }
+
+  prove every criterion in rules.criteria {
+    every evaluator in rules.evaluators {
+      not has_problem(:missing_mark(criterion.name, evaluator), rules, bid)
+        and not has_problem(:mark_out_of_range(criterion, evaluator), rules, bid)
+    }
+  }
+
+  prove every criterion, marks in bid.marks {
+    every evaluator, _ in marks {
+      not has_problem(:unexpected_mark(criterion, evaluator), rules, bid)
+    }
+  }
+}
+
 pub fn find(rules: Rules, eligible: [Bid]) -> List<Obstacle> {
   claim if result.is_empty() {
     every bid in eligible { is_complete(rules, bid) }

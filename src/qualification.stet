@@ -24,8 +24,17 @@ pub fn qualify(rules: Rules, bids: [Bid]) -> Qualification {
 
   claim if result.finding is :not_ready(found) { found.size > 0 }
 
+  // No price is opened for a bid that's below a minimum, or that an evaluator has yet to mark.
+  claim if result.finding is :qualified {
+    every bid in result.eligible { evaluation.is_up_to_standard(rules, bid) }
+  }
+
   (eligible, rejections) = evaluation.screen(rules, bids)
   finding = decide(rules, eligible)
+  if finding is :qualified {
+    proof evaluation.unhindered_bids_are_up_to_standard(rules, eligible)
+  }
+
   Qualification { eligible, rejections, finding }
 }
 
