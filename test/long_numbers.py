@@ -10,13 +10,14 @@ ZEROS = "0" * 100_000
 NINES = "9" * len(ZEROS)
 
 
-def run(price="5", mark="5", price_weight="40", weight="60", max_mark="10"):
+def report_for(price="5", mark="5", price_weight="40", weight="60", max_mark="10", least=None):
     rules = {
         "title": "Long",
         "currency": "EUR",
         "deadline": "2027-01-05T12:00:00Z",
         "price_weight": price_weight,
-        "criteria": [{"name": "Method", "weight": weight, "max_mark": max_mark}],
+        "criteria": [{"name": "Method", "weight": weight, "max_mark": max_mark, "min_mark": least}],
+        "min_quality": least and "30",
         "evaluators": ["Ana"],
     }
     bids = [
@@ -28,7 +29,11 @@ def run(price="5", mark="5", price_weight="40", weight="60", max_mark="10"):
             json.dump(content, file)
 
     command = [os.environ["PROGRAM"], "rules.json", "bids.json"]
-    report = subprocess.run(command, capture_output=True, encoding="utf-8", timeout=30).stdout
+    return subprocess.run(command, capture_output=True, encoding="utf-8", timeout=30).stdout
+
+
+def run(**numbers):
+    report = report_for(**numbers)
     assert "\nWINNER: Ahead\n" in report
     first, second = re.findall(r" EUR +([\d.]+)$", report, re.M)
     assert first != second and len(first) < 1.2 * len(ZEROS)
@@ -39,3 +44,9 @@ run(mark=f"4.{NINES}")
 run(mark="4", max_mark=f"1{ZEROS}")
 run(mark="4", price_weight=f"99.{NINES}9", weight=f"0.{ZEROS}1")
 run(price="6", price_weight=f"0.{ZEROS}1", weight=f"99.{NINES}9")
+
+# So does a figure that only falls short of its minimum far beyond the point.
+SIXES = "6" * len(ZEROS)
+report = report_for(mark=f"4.{NINES}", least="5")
+assert f"Method is 4.{NINES}, and" in report and f"points are 29.{NINES[1:]}, and" in report
+assert f"Method is 4.{SIXES}, and" in report_for(mark=f"4.{SIXES}", least=f"4.{SIXES}1")

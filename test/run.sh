@@ -23,6 +23,9 @@ example=$(dirname "$0")/../example
 expect_exit 0 "$PROGRAM" "$example/rules.json" "$example/bids.json"
 expect_text out 'WINNER: Brightway Ltd'
 
+expect_exit 0 "$PROGRAM" --quality "$example/rules.json" "$example/bids.json"
+expect_text out 'QUALIFIED: open the prices of these bids.'
+
 sed 's/, "Chidi": 8.5//' "$example/bids.json" > unmarked.json
 expect_exit 1 "$PROGRAM" "$example/rules.json" unmarked.json
 expect_text out 'Brightway Ltd: no mark for Method from Chidi'
