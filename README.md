@@ -16,10 +16,36 @@ The report begins like this:
       1      Brightway Ltd    104,500.00 EUR  88.93
       2      Nordic Facility   98,000.00 EUR  85.67
 
+## Judging quality first
+If the prices are to stay sealed until the marks are in, run the tender in two stages. The first says whose prices to open:
+
+    tmp/sealed-bids --quality example/rules.json example/bids.json
+
+Its report begins like this, and has no ranking or winner:
+
+    Cleaning of the bus depot, 2027
+
+    QUALIFIED: open the prices of these bids.
+      - Brightway Ltd
+      - Nordic Facility
+
+It ignores any prices in the file, and makes every other check. If something has to be put right first, it says `NOT READY`, and if every bid is rejected, `NO BID QUALIFIES.` For the second stage, enter the prices of the bids that qualified, and run the command without the option, as at the top of this page.
+
+The rules may publish minimums, which apply in both stages. A bid that's below one is rejected, so it needs no price and sets no lowest price. With `"min_mark": 7.5` for Method, the example's report has this:
+
+      Nordic Facility, received 2027-01-05T11:58:00+01:00
+        - Below the minimum: the average mark for Method is 7.33, and must be at least 7.5
+        Method      35 × (7 + 8 + 7) / 3 / 10  ≈  25.67
+        Experience  25 × (4 + 4 + 4) / 3 / 5   =  20.00
+        Quality                                ≈  45.67
+
+Exact values are compared, and reaching a minimum passes. A bid is only judged against the minimums once all its marks are in order.
+
+## Exit codes
 | Exit code | Meaning |
 |-|-|
-| 0 | A winner is named. |
-| 1 | No winner is named: first place is a tie, an eligible bid is incomplete, or no bid is eligible. |
+| 0 | A winner is named. With `--quality`, there are prices to open. |
+| 1 | No winner is named: first place is a tie, an eligible bid is incomplete, or no bid is eligible. With `--quality`, it isn't ready, or no bid qualifies. |
 | 2 | A file or the command line can't be used. The message says why. |
 | 3 | The report couldn't be written. If it was piped to a reader that went away, the code is 141. |
 
@@ -29,7 +55,7 @@ A bid's total, out of 100, is the sum of its points:
     price points         = weight × lowest eligible price / price
     a criterion's points = weight × average mark / maximum mark
 
-The higher total wins. Exactly equal totals go to the tie-breaks, in order, and bids that are still level share a place.
+Its quality points are the sum of its criteria's points. The higher total wins. Exactly equal totals go to the tie-breaks, in order, and bids that are still level share a place.
 
 ## The files
 Both are JSON, and it's easiest to start from a copy of those in [example/](example). Numbers are plain decimals of any length, such as `1250.50`. Times need their offset from UTC, as in `2027-01-05T12:00:00+01:00`. An unknown field is refused, so a misspelled rule can't go unnoticed. Fields in **bold** are required.
@@ -44,7 +70,8 @@ The **rules** file is one object.
 | max_price | The highest price that's allowed. |
 | conditions | For the name of each fact, one of `{"at_least": 3}`, `{"at_most": 9}`, `{"between": [5, 250]}`, `{"must_be": false}` and `{"one_of": ["DE", "FR"]}`. Bounds include their ends. |
 | **price_weight** | With the criteria's weights, it has to add up to 100. |
-| criteria | A list such as `[{"name": "Method", "weight": 35, "max_mark": 10}]`. |
+| criteria | A list such as `[{"name": "Method", "weight": 35, "max_mark": 10}]`. Each may have a `min_mark`, from 0 to its `max_mark`: the least average mark that passes. |
+| min_quality | The least quality points that pass, from 0 to the sum of the criteria's weights. |
 | evaluators | The names of the people who each mark every criterion. Required if there are criteria. |
 | tie_breaks | A list of `"lower_price"`, `{"higher_mark": "Method"}` and `"earlier_receipt"`, in the order that they apply. |
 
@@ -53,30 +80,32 @@ The **bids** file is a list with an object for each bid.
 | Field | What it holds |
 |-|-|
 | **bidder**, **received** | The supplier, and when its bid arrived. |
-| price | Needed for an eligible bid. |
+| price | Needed for an eligible bid, except with `--quality`. |
 | documents | The names of the documents that it includes. |
 | facts | What the conditions ask about, such as `{"Insurance cover": 2000000, "Debarred": false}`. |
 | disqualified | Any grounds that the officer found to reject it, such as `["collusion"]`. |
 | marks | By criterion and evaluator, such as `{"Method": {"Ana": 9, "Ben": 8.5}}`. Needed for an eligible bid. |
 
-[NOTES.md](NOTES.md) has the decisions that the spec left open, and the smaller rules.
+[NOTES.md](NOTES.md) has the rules that must always hold, and the smaller ones.
 
 ## What's proved, and what's only tested
 These are proved for any rules and bids, and for every run that finishes. They start from the rules and bids as they were read, with the bids' names matched to the rules, unless they say otherwise.
 
 - **Rejections.** A bid is rejected exactly when a reason applies to it, and its rejection holds every such reason and no other. Only the other bids are ranked.
+- **Minimums.** A bid falls short exactly when its marks are all in order and its exact average mark or quality points are below a published minimum. Each shortfall is a reason to reject it, so all that's said here of rejected bids holds for it. Every bid that's ranked or that qualifies is fully marked and reaches every minimum. That a mark which is unreadable or given twice is noted as a slip in the marks is only tested.
 - **No effect on others.** Taking a rejected bid away changes no score, place or winner. That also holds from before the names are matched. Once the bids file has been read, it's refused exactly when an eligible bid has a slip noted against it, such as a price that can't be read. That reading notes such slips, and doesn't stop at them, is only tested. A broken layout refuses the file even in a bid that would be rejected.
 - **Scores.** Each ranked bid's total is exactly what the formula gives, with the lowest price among the eligible bids. So are its price points and each criterion's points, and the price and marks that are kept for the report are the bid's own. No price earns more than the price's weight, and the cheapest earns all of it.
 - **Places.** One bid has a better place than another exactly when its exact total is higher, or the totals are equal and it wins the first tie-break that separates them. A place is one more than the number of better bids, as in 1, 1, 3. A winner beats every other eligible bid, and a tie is only declared when two bids share first place.
-- **Withholding.** The result is withheld exactly when an eligible bid lacks a mark, has a mark that's off its scale or wasn't asked for, has no price above zero, has a fact of the wrong kind, or is a supplier's second. Every such problem is listed under its bidder's name, and no other is. A mark is the number that's recorded under its criterion and evaluator.
-- **What's announced.** The command prints the report of that evaluation. The paragraph below the title names the winner, or exactly the bids in first place, or has a line for each problem, which for a missing mark gives the bidder, the criterion and the evaluator. Once the report is written, the exit code is 0 if there's a winner and 1 if there isn't. If a file is refused or the report is lost, it's 2 or more.
+- **Withholding.** In a full run, the result is withheld exactly when an eligible bid lacks a mark, has a mark that's off its scale or wasn't asked for, has no price above zero, has a fact of the wrong kind, or is a supplier's second. Every such problem is listed under its bidder's name, and no other is. A mark is the number that's recorded under its criterion and evaluator.
+- **What's announced.** A full run prints the report of that evaluation. The paragraph below the title names the winner, or exactly the bids in first place, or has a line for each problem, which for a missing mark gives the bidder, the criterion and the evaluator. Once the report is written, the exit code is 0 if there's a winner and 1 if there isn't. If a file is refused or the report is lost, it's 2 or more.
+- **The quality stage.** Once the file has been read as JSON, entries that differ only in their prices give the very same bids, and the report and the exit code are worked out from those bids and the rules alone. It rejects bids by the same rules as a full run, and isn't ready exactly when an eligible bid has a problem other than its price. The paragraph below the title lists those problems, or else exactly the eligible bids, in order. Once the report is written, the exit code is 0 if bids qualify, and otherwise 1. That no price can stop the file from being read as JSON is only tested.
 - **Numbers.** A number's text is accepted exactly when it's a plain decimal, and its value is exactly what it spells. Rounding a value gives the nearest figure with that many places, with halves away from zero, and the test that chooses between = and ≈ says whether anything was lost. The number of places that's chosen makes different totals on neighboring rows look different.
 
 These are only tested:
 
 - Reading the files as JSON, with their times, and checking the rules file.
 - Which names count as the same, both for a bid's names against the rules and for two bids from one supplier, and that matching keeps a bid's documents, facts and marks.
-- The report below its first paragraph: that the ranking, the arithmetic and the reasons for each rejection show the proved values in the right spots. So is the wording of any problem other than a missing mark.
+- The report below its first paragraph: that the ranking, the arithmetic and the reasons for each rejection show the proved values in the right spots. So are the wording of any problem other than a missing mark, and the number of places in a shortfall.
 - That tied bids keep the file's order, that each problem is listed once, which failure gives 2 and which 3, and that a run ends and doesn't crash.
 
-The tests run the whole command on generated tenders. They compare its exit code and its report, down to the last rejection, with a plain model (src/model.tests), and run it with and without a rejected bid. A tender of 10,000 bids is compared with Python's exact fractions. That one takes under a second, and about 500 MB. Numbers with 100,000 decimals are run against a time limit.
+The tests run the whole command on generated tenders. In both stages, with and without minimums, they compare its exit code and its report, down to the last rejection, with a plain model (src/model.tests), and run it with and without a rejected bid. They run the quality stage with every kind of price. A tender of 10,000 bids is compared with Python's exact fractions. That one takes a second or two, and about 500 MB. Numbers with 100,000 decimals are run against a time limit.
