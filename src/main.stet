@@ -84,6 +84,8 @@ fn read_bids(file: cli.File, published: rules.Rules, prices: bids.Prices) -> Lis
 }
 
 fn print_report(text: Str) {
+  claim if succeeds { io.printed() == text.bytes and io.with_stdout never failed }
+
   io.with_stdout(print => print(text)) catch e {
     fail Failure.output_lost("the report is incomplete: {e.text()}")
   }
@@ -147,6 +149,9 @@ fn run(options: Options) -> u8 {
       run_in_full(options) returned result
     }
   }
+
+  // Nothing is printed but that stage's report.
+  claim never uses Stdout except [run_in_full, run_quality_stage]
 
   if options.quality { run_quality_stage(options) } else { run_in_full(options) }
 }
