@@ -110,6 +110,7 @@ pub proof fn rejected_bid_has_no_effect(rules: Rules, earlier: [Bid], rejected: 
     }
   }
 
+  // Both lists leave the same eligible bids.
   filter_join(earlier, later, bid => is_eligible(rules, bid))
 }
 
@@ -132,12 +133,9 @@ pub proof fn rejected_entry_has_no_effect(
   if match_to_rules(rules, earlier + [rejected] + later) returns with_it
       and match_to_rules(rules, earlier + later) returns without_it {
     at = earlier.size
-    prove identical(with_it[..at], without_it[..at])
-    prove identical(with_it[at + 1..], without_it[at..])
 
     // So the two matched lists differ only by the rejected bid.
     prove identical(with_it, without_it[..at] + [with_it[at]] + without_it[at..])
-    prove identical(without_it, without_it[..at] + without_it[at..])
     rejected_bid_has_no_effect(rules, without_it[..at], with_it[at], without_it[at..])
   }
 }
