@@ -1,7 +1,7 @@
 # Notes
 
 ## Open questions about the spec
-- **Should the quality stage refuse an entry that has the field `price` twice?** It does, with exit code 2, like any entry that repeats a field. That's taken to be a broken layout and not a price. Whatever a single `price` field holds is ignored, so long as the file is still JSON.
+- **Should a rejected bid's price count in the other bids' average?** It doesn't. The ticket for low prices only leaves out bids with no price above zero, but rule 2 outranks it: a rejected bid that counted could hold up another's award, or hide a low price by being cheaper still. So a price is only compared with the other eligible bids', and the only eligible bid is never low.
 
 ## Rules that must always hold
 1. A bid is rejected only for breaking a published rule or on grounds that the officer recorded, and every reason is given. A bid that breaks a rule is never ranked.
@@ -13,6 +13,8 @@
 7. The quality stage's report and exit code are the same whatever prices the bids give. So it never rejects a bid for its price.
 8. A bid that falls short is never ranked, and the others' scores and places are as if it had never been submitted.
 9. A bid falls short exactly when its marks are all in order and an exact value is below a published minimum.
+10. No winner is named while an eligible bid's low price is unexplained.
+11. A low price never rejects a bid. Once it's explained, the scores and places are what they'd be without `low_price_percent`.
 
 ## Other rules that a user would notice
 - Every evaluator that the rules name has to mark every criterion, and their marks are combined by their plain average.
@@ -22,6 +24,10 @@
 - The options of a `one_of` are compared by their spelling and not their value, so the answer 2.0 doesn't meet "2".
 - Only one of a supplier's bids may be eligible. With two, no winner is named, and the quality stage isn't ready. A rejected bid doesn't count.
 - A broken layout refuses the file, even in a bid that would be rejected: an unknown field, a repeated JSON key, facts that aren't an object, or a bidder, time, documents or grounds that can't be read.
+- An entry with the field `price` twice is a broken layout in both stages. The quality stage ignores whatever a single `price` field holds, so long as the file is still JSON.
+- A `price_explained` that isn't true or false, even `null`, is a broken layout in both stages, whether or not the rules have `low_price_percent`.
+- Any eligible bid's unexplained low price withholds the result, even if that bid wouldn't win. Low prices are only looked for once nothing else withholds it, and each gets a line, in the file's order.
+- The average in that line has two places, with halves rounded up, even if the price then doesn't look low.
 - A bid's marks are in order unless one is missing, off its scale, not asked for, unreadable or given twice. Nothing wrong with its price or its facts keeps it from falling short.
 - Shortfalls are listed after a bid's other reasons, criteria first, in the rules' order. Each figure has two places, or the fewest beyond that at which it looks below its minimum. The bid's entry ends with its working, always to two places.
 - The quality stage makes every check that isn't about a price. A bid that qualifies may still be rejected for its price in the full run.
