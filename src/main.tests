@@ -1171,3 +1171,34 @@ test "the quality stage refuses whatever else a full run does" with scenarios {
       == full
   })
 }
+
+fn rules_with_low_price(percent: Str) -> Text {
+  example_rules.replace(`"price_weight"`, "\"low_price_percent\": {percent}, \"price_weight\"")
+}
+
+test "the low price rule may be from 0 to 100, and is shown before the weights" with scenarios {
+  with_tool(() => {
+    for percent in ["0", "12.50", "100.0"] {
+      write_file("r.json", rules_with_low_price(percent))
+      for command in ["r.json bids.json", "--quality r.json bids.json"] {
+        expect run_command(command).stdout.contains("""
+            Condition    Debarred must be false
+            Low price    more than {percent}% below the other bids' average
+            Weight 40    Price, in EUR
+          """)
+      }
+    }
+  })
+}
+
+test "a low price rule outside its range is refused" with scenarios {
+  with_tool(() => {
+    for percent in ["-0.01", "100.5", "100.00000000000000000001"] {
+      write_file("r.json", rules_with_low_price(percent))
+      for command in ["r.json bids.json", "--quality r.json bids.json"] {
+        expect run_command(command)
+          == refusal(`r.json, line 11: "low_price_percent": must be from 0 to 100`)
+      }
+    }
+  })
+}

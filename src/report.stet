@@ -9,7 +9,7 @@ import ./number { Number }
 import ./obstacles { Obstacle, Problem }
 import ./qualification { Qualification }
 import ./ranking { Standing }
-import ./rules { Name, Rules, TieBreak }
+import ./rules { Name, Percent, Rules, TieBreak }
 import ./scoring { Quality, Score }
 import ./screening { Reason }
 
@@ -421,12 +421,15 @@ fn describe_condition(rules: Rules, name: Name) -> Text {
   "{name} must be {condition.describe()}"
 }
 
+fn describe_low(percent: Percent) -> Text { "more than {percent}% below the other bids' average" }
+
 fn Page.add_rules(edit self, rules: Rules) {
   @heading("PUBLISHED RULES")
   var rows: List<List<Text>> = [["Deadline", "{rules.deadline}"]]
   for document in rules.required_documents { rows.push(["Document", document]) }
   if rules.max_price is some(limit) { rows.push(["Max price", money(rules, limit)]) }
   for name, _ in rules.conditions { rows.push(["Condition", describe_condition(rules, name)]) }
+  if rules.low_price_percent is some(percent) { rows.push(["Low price", describe_low(percent)]) }
 
   rows.push(["Weight {rules.price_weight}", "Price, in {rules.currency}"])
   for criterion in rules.criteria {

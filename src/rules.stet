@@ -9,6 +9,7 @@ import ./number { Number }
 pub type Name = Text where not it.is_blank(), "can't be blank"
 pub type Positive = Number where it.value.is_positive(), "must be above zero"
 pub type Weight = Number where not it.value.is_negative(), "can't be negative"
+pub type Percent = Number where it.is_from_zero_to(Fraction.of(100)), "must be from 0 to 100"
 
 // This keeps its offset from UTC, so that the report can give every time in the tender's own.
 pub data Deadline { at: time.Timestamp, offset: time.Offset }
@@ -42,6 +43,7 @@ pub data Rules {
   required_documents: List<Name> = [],
   max_price: Positive?,
   conditions: Map<Name, Condition> = Map(),  // By the name of the fact that each is about.
+  low_price_percent: Percent? = none,        // A price further below the others' needs explaining.
   price_weight: Weight,
   criteria: List<Criterion> = [],
   min_quality: Number? = none,  // The least that the criteria's points may add up to.
