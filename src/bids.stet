@@ -29,7 +29,8 @@ type Marks = Map<Text, Map<Text, Number?>>  // By criterion, and then by evaluat
 pub data Bid {
   bidder: Name,
   received: time.Timestamp,
-  price: Number?,  // A late bid may never have been opened.
+  price: Number?,                 // A late bid may never have been opened.
+  price_explained: Bool = false,  // The officer has accepted the reason for a low price.
   documents: List<Text> = [],
   facts: Map<Text, Fact> = Map(),
   disqualified: List<Name> = [],  // Grounds that the officer found, such as collusion.
@@ -55,6 +56,7 @@ data Entry {
   bidder: Name,
   received: time.Timestamp,
   price: json.RawJson?,
+  price_explained: Bool = false,
   documents: List<Text> = [],
   facts: Map<Text, json.RawJson> = Map(),
   disqualified: List<Name> = [],
@@ -133,6 +135,7 @@ fn Entry.to_bid(self) -> Bid {
     bidder: @bidder,
     received: @received,
     price: none,
+    price_explained: @price_explained,
     documents: @documents,
     disqualified: @disqualified,
   }

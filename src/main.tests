@@ -1202,3 +1202,20 @@ test "a low price rule outside its range is refused" with scenarios {
     }
   })
 }
+
+test "price_explained is true or false, even in a rejected bid and in the quality stage"
+    with scenarios {
+  price = each("98000.00", "41000.00")
+  option = each("", "--quality ")
+  with_tool(() => {
+    for value in ["true", "false", "null", `"true"`, `"yes"`, "1", "[]"] {
+      write_file("b.json", example_bids.replace(price, "{price}, \"price_explained\": {value}"))
+      run = run_command("{option}rules.json b.json")
+      if value == "true" or value == "false" {
+        expect run == run_command("{option}rules.json bids.json")
+      } else {
+        expect run.exit_code == 2 and run.stdout == "" and run.stderr.contains(".price_explained")
+      }
+    }
+  })
+}
