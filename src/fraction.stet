@@ -112,6 +112,28 @@ pub fn sum(terms: [Fraction]) -> Fraction {
   total
 }
 
+// `sum` multiplies all the denominators, which is too slow for thousands of terms. This keeps the
+// longest of them, if the terms are decimals.
+pub fn sum_decimals(terms: [Fraction]) -> Fraction {
+  var total = Fraction.of(0)
+  for term in terms {
+    total = total.add_in_own_parts(term) else term.add_in_own_parts(total) else total.add(term)
+  }
+
+  total
+}
+
+// Returns none unless this one's denominator is a multiple of the other's.
+fn Fraction.add_in_own_parts(self, other: Fraction) -> Fraction? {
+  scale =
+    @denominator.div_rem_truncated(other.denominator) else panic("a denominator is above zero")
+  if not scale.remainder.is_zero() { return none }
+  Fraction {
+    numerator: @numerator.add(other.numerator.mul(scale.quotient)),
+    denominator: @denominator,
+  }
+}
+
 pub fn Fraction.mul(self, other: Fraction) -> Fraction {
   claim result.exact() == @exact().times(other.exact())
 

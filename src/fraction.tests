@@ -32,6 +32,17 @@ test "thirds add up to one" {
   expect third.mul(Fraction.of(3)).compare(Fraction.of(1)) == 0
 }
 
+test "a sum of decimals keeps the longest denominator" {
+  terms = ["1.50", "2", "0.125", "-0.5", "7.25"].map(text => parsed(text))
+  expect sum_decimals(terms) == parsed("10.375")
+  expect sum_decimals([]) == Fraction.of(0)
+}
+
+test "it has the value of a plain sum, whatever the terms" (pairs: List<(i8, u8)>) {
+  terms = pairs.map(((top, bottom)) => ratio(top, Int(bottom) + 1))
+  expect sum_decimals(terms).compare(sum(terms)) == 0
+}
+
 test "a half is rounded away from zero" {
   expect ratio(2, 3).rounded(2) == "0.67"
   expect ratio(1, 8).rounded(2) == "0.13"
