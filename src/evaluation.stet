@@ -1,5 +1,6 @@
 // Takes the bids from screening to a result.
 import ./bids { Bid }
+import ./low_prices { LowPrice }
 import ./minimums { falls_short, reaches_every_minimum }
 import ./obstacles { Obstacle, is_complete }
 import ./ranking { Standing, beats, is_ranking }
@@ -13,8 +14,9 @@ pub data Rejection { bid: Bid, reasons: List<Reason> }
 pub type Outcome =
   | no_eligible_bid
   | withheld(List<Obstacle>)
-  | tied(List<Standing>)  // Several bids share first place.
-  | won(List<Standing>)   // The first is the winner.
+  | unexplained(List<LowPrice>)  // Nothing else withholds the result.
+  | tied(List<Standing>)         // Several bids share first place.
+  | won(List<Standing>)          // The first is the winner.
 
 pub data Evaluation { eligible: List<Bid>, rejections: List<Rejection>, outcome: Outcome }
 
@@ -168,6 +170,8 @@ fn decide(rules: Rules, eligible: [Bid]) -> Outcome {
   if eligible.is_empty() { return :no_eligible_bid }
   found = obstacles.find(rules, eligible)
   if not found.is_empty() { return :withheld(found) }
+  low = low_prices.find_unexplained(rules, eligible)
+  if not low.is_empty() { return :unexplained(low) }
 
   standings = score_and_rank(rules, eligible)
   if standings.size > 1 and standings[1].place == 1 { :tied(standings) } else { :won(standings) }

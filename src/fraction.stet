@@ -99,6 +99,8 @@ pub fn Fraction.add(self, other: Fraction) -> Fraction {
   }
 }
 
+pub fn Fraction.sub(self, other: Fraction) -> Fraction { @add(Fraction.of(-1).mul(other)) }
+
 pub fn sum(terms: [Fraction]) -> Fraction {
   claim result.exact() == sum_of(terms.map(term => term.exact()))
 

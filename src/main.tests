@@ -1219,3 +1219,310 @@ test "price_explained is true or false, even in a rejected bid and in the qualit
     }
   })
 }
+
+const cleaning_rules = `{"title": "Depot cleaning", "currency": "EUR", `
+  + `"deadline": "2027-01-05T12:00:00Z", "low_price_percent": 25, "price_weight": 40, `
+  + `"criteria": [{"name": "Method", "weight": 60, "max_mark": 10}], "evaluators": ["Ana", "Ben"]}`
+
+fn salt_rules(percent: Str) -> Text {
+  `{"title": "Road salt", "currency": "EUR", "deadline": "2027-01-05T12:00:00Z", `
+    + "\"low_price_percent\": {percent}, \"price_weight\": 100}"
+}
+
+// Returns an entry that's on time, with any other fields after its price.
+fn priced(bidder: Str, price: Str, fields: [Str] = []) -> Text {
+  "\{\"bidder\": \"{bidder}\", \"received\": \"2027-01-05T10:00:00Z\", \"price\": {price}"
+    + fields.map(field => ", {field}").join("")
+    + "}"
+}
+
+const explained = `"price_explained": true`
+const good_marks = `"marks": {"Method": {"Ana": 9, "Ben": 8}}`
+const fair_marks = `"marks": {"Method": {"Ana": 7, "Ben": 8}}`
+
+fn run_files(published: Str, entries: [Text], option: Str = "") -> CommandResult {
+  write_file("r.json", published)
+  write_file("b.json", "[{entries.join(",\n")}]")
+  run_command("{option} r.json b.json".trim())
+}
+
+fn printed(exit_code: Int, stdout: Str) -> CommandResult { CommandResult { exit_code, stdout } }
+
+test "a low price withholds the result" with scenarios {
+  published = cleaning_rules.replace(
+    `"price_weight"`,
+    `"max_price": 120000, "conditions": {"Debarred": {"must_be": false}}, "price_weight"`,
+  )
+  facts = `"facts": {"Debarred": false}`
+  bids = [
+    priced("Brightway", "104500.00", [good_marks, facts]),
+    priced("Nordic", "980.00", [fair_marks, facts]),
+  ]
+  with_tool(() => {
+    expect run_files(published, bids) == printed(1, """
+      Depot cleaning
+
+      NO WINNER YET: nothing is scored until these are put right.
+        - Nordic: 980.00 EUR is more than 25% below the other bids' average of 104,500.00 EUR, and needs explaining
+
+      ELIGIBLE BIDS
+        Brightway, received 2027-01-05T10:00:00Z
+        Nordic, received 2027-01-05T10:00:00Z
+
+      REJECTED BIDS
+        None.
+
+      PUBLISHED RULES
+        Deadline    2027-01-05T12:00:00Z
+        Max price   120,000 EUR
+        Condition   Debarred must be false
+        Low price   more than 25% below the other bids' average
+        Weight 40   Price, in EUR
+        Weight 60   Method, out of 10
+        Evaluators  Ana, Ben
+
+      """)
+  })
+}
+
+test "a low price that's explained is scored like any other" with scenarios {
+  bids = [
+    priced("Brightway", "104500.00", [good_marks]),
+    priced("Nordic", "70000", [explained, fair_marks]),
+    priced("Harbor", "99000", [`"marks": {"Method": {"Ana": 8, "Ben": 8}}`]),
+  ]
+  with_tool(() => {
+    expect run_files(cleaning_rules, bids) == printed(0, """
+      Depot cleaning
+
+      WINNER: Nordic
+
+      RANKING
+        Place  Bidder              Price  Total
+        1      Nordic         70,000 EUR  85.00
+        2      Brightway  104,500.00 EUR  77.79
+        3      Harbor         99,000 EUR  76.28
+
+      ARITHMETIC
+        Price points = weight × lowest eligible price / price
+        Other points = weight × average mark / maximum mark
+        Marks are from Ana, Ben, in that order.
+        ≈ marks a figure that's rounded for display. Bids are compared by exact values.
+
+        Nordic, received 2027-01-05T10:00:00Z
+          Price   40 × 70,000 / 70,000   =  40.00
+          Method  60 × (7 + 8) / 2 / 10  =  45.00
+          Total                          =  85.00
+
+        Brightway, received 2027-01-05T10:00:00Z
+          Price   40 × 70,000 / 104,500.00  ≈  26.79
+          Method  60 × (9 + 8) / 2 / 10     =  51.00
+          Total                             ≈  77.79
+
+        Harbor, received 2027-01-05T10:00:00Z
+          Price   40 × 70,000 / 99,000   ≈  28.28
+          Method  60 × (8 + 8) / 2 / 10  =  48.00
+          Total                          ≈  76.28
+
+      REJECTED BIDS
+        None.
+
+      PUBLISHED RULES
+        Deadline    2027-01-05T12:00:00Z
+        Low price   more than 25% below the other bids' average
+        Weight 40   Price, in EUR
+        Weight 60   Method, out of 10
+        Evaluators  Ana, Ben
+
+      """)
+  })
+}
+
+test "a price that's exactly that far below isn't low" with scenarios {
+  bids = [priced("Alder", "900"), priced("Birch", "750"), priced("Cedar", "1100")]
+  with_tool(() => {
+    expect run_files(salt_rules("25"), bids) == printed(0, """
+      Road salt
+
+      WINNER: Birch
+
+      RANKING
+        Place  Bidder      Price   Total
+        1      Birch     750 EUR  100.00
+        2      Alder     900 EUR   83.33
+        3      Cedar   1,100 EUR   68.18
+
+      ARITHMETIC
+        Price points = weight × lowest eligible price / price
+        ≈ marks a figure that's rounded for display. Bids are compared by exact values.
+
+        Birch, received 2027-01-05T10:00:00Z
+          Price  100 × 750 / 750  =  100.00
+          Total                   =  100.00
+
+        Alder, received 2027-01-05T10:00:00Z
+          Price  100 × 750 / 900  ≈  83.33
+          Total                   ≈  83.33
+
+        Cedar, received 2027-01-05T10:00:00Z
+          Price  100 × 750 / 1,100  ≈  68.18
+          Total                     ≈  68.18
+
+      REJECTED BIDS
+        None.
+
+      PUBLISHED RULES
+        Deadline    2027-01-05T12:00:00Z
+        Low price   more than 25% below the other bids' average
+        Weight 100  Price, in EUR
+
+      """)
+    expect run_files(salt_rules("24.99999999999999999999"), bids).stdout
+      .contains("- Birch: 750 EUR is more")
+  })
+}
+
+test "each low price gets a line, and an explained one still counts in the average" with scenarios {
+  bids = [
+    priced("Alder", "1500"),
+    priced("Birch", "800", [`"price_explained": false`]),
+    priced("Cedar", "500", [explained]),
+    priced("Dogwood", "1700"),
+    priced("Elm", "700.10"),
+  ]
+  with_tool(() => {
+    expect run_files(salt_rules("12.5"), bids) == printed(1, """
+      Road salt
+
+      NO WINNER YET: nothing is scored until these are put right.
+        - Birch: 800 EUR is more than 12.5% below the other bids' average of 1,100.03 EUR, and needs explaining
+        - Elm: 700.10 EUR is more than 12.5% below the other bids' average of 1,125.00 EUR, and needs explaining
+
+      ELIGIBLE BIDS
+        Alder, received 2027-01-05T10:00:00Z
+        Birch, received 2027-01-05T10:00:00Z
+        Cedar, received 2027-01-05T10:00:00Z
+        Dogwood, received 2027-01-05T10:00:00Z
+        Elm, received 2027-01-05T10:00:00Z
+
+      REJECTED BIDS
+        None.
+
+      PUBLISHED RULES
+        Deadline    2027-01-05T12:00:00Z
+        Low price   more than 12.5% below the other bids' average
+        Weight 100  Price, in EUR
+
+      """)
+  })
+}
+
+test "low prices wait until nothing else withholds the result" with scenarios {
+  bids = [
+    priced("Brightway", "104500.00", [`"marks": {"Method": {"Ana": 9}}`]),
+    priced("Nordic", "980.00", [fair_marks]),
+  ]
+  with_tool(() => {
+    expect run_files(cleaning_rules, bids) == printed(1, """
+      Depot cleaning
+
+      NO WINNER YET: nothing is scored until these are put right.
+        - Brightway: no mark for Method from Ben
+
+      ELIGIBLE BIDS
+        Brightway, received 2027-01-05T10:00:00Z
+        Nordic, received 2027-01-05T10:00:00Z
+
+      REJECTED BIDS
+        None.
+
+      PUBLISHED RULES
+        Deadline    2027-01-05T12:00:00Z
+        Low price   more than 25% below the other bids' average
+        Weight 40   Price, in EUR
+        Weight 60   Method, out of 10
+        Evaluators  Ana, Ben
+
+      """)
+  })
+}
+
+test "with nothing to compare it with, a price isn't low" with scenarios {
+  bids = [priced("Alder", "900"), `{"bidder": "Birch", "received": "2027-01-05T12:00:01Z"}`]
+  with_tool(() => {
+    expect run_files(salt_rules("0"), bids) == printed(0, """
+      Road salt
+
+      WINNER: Alder
+
+      RANKING
+        Place  Bidder    Price   Total
+        1      Alder   900 EUR  100.00
+
+      ARITHMETIC
+        Price points = weight × lowest eligible price / price
+        ≈ marks a figure that's rounded for display. Bids are compared by exact values.
+
+        Alder, received 2027-01-05T10:00:00Z
+          Price  100 × 900 / 900  =  100.00
+          Total                   =  100.00
+
+      REJECTED BIDS
+        Birch, received 2027-01-05T12:00:01Z
+          - Late: the deadline was 2027-01-05T12:00:00Z
+
+      PUBLISHED RULES
+        Deadline    2027-01-05T12:00:00Z
+        Low price   more than 0% below the other bids' average
+        Weight 100  Price, in EUR
+
+      """)
+  })
+}
+
+test "the quality stage doesn't look for low prices" with scenarios {
+  bids = [priced("Brightway", "104500.00", [good_marks]), priced("Nordic", "980.00", [fair_marks])]
+  with_tool(() => {
+    expect run_files(cleaning_rules, bids, "--quality") == printed(0, """
+      Depot cleaning
+
+      QUALIFIED: open the prices of these bids.
+        - Brightway
+        - Nordic
+
+      ARITHMETIC
+        Points = weight × average mark / maximum mark
+        Marks are from Ana, Ben, in that order.
+        ≈ marks a figure that's rounded for display. Bids are compared by exact values.
+
+        Brightway, received 2027-01-05T10:00:00Z
+          Method   60 × (9 + 8) / 2 / 10  =  51.00
+          Quality                         =  51.00
+
+        Nordic, received 2027-01-05T10:00:00Z
+          Method   60 × (7 + 8) / 2 / 10  =  45.00
+          Quality                         =  45.00
+
+      REJECTED BIDS
+        None.
+
+      PUBLISHED RULES
+        Deadline    2027-01-05T12:00:00Z
+        Low price   more than 25% below the other bids' average
+        Weight 40   Price, in EUR
+        Weight 60   Method, out of 10
+        Evaluators  Ana, Ben
+
+      """)
+  })
+}
+
+test "a rejected bid's price neither makes another look low nor hides one that is" with scenarios {
+  rejected = priced("Out", each("0.01", "1000000"), [`"disqualified": ["collusion"]`])
+  bids = [priced("Alder", "1000"), priced("Birch", each("700", "800"))].first_items(each(1, 2))
+    .map(bid => bid)
+  with_tool(() => {
+    expect without_rejections(run_files(salt_rules("25"), bids + [rejected]))
+      == without_rejections(run_files(salt_rules("25"), bids))
+  })
+}

@@ -4,6 +4,7 @@ import unicode
 import ./bids { Bid }
 import ./evaluation { Evaluation, Outcome, Rejection }
 import ./fraction { Fraction }
+import ./low_prices { LowPrice }
 import ./minimums { Shortfall }
 import ./number { Number }
 import ./obstacles { Obstacle, Problem }
@@ -35,6 +36,8 @@ spec fn announcement_of(rules: Rules, outcome: Outcome) -> [u8] {
     :no_eligible_bid => "NO WINNER: no bid is eligible.\n".bytes
     :withheld(obstacles) => "NO WINNER YET: nothing is scored until these are put right.\n".bytes
       + obstacles.flat_map(obstacle => obstacle_item(rules, obstacle).bytes)
+    :unexplained(prices) => "NO WINNER YET: nothing is scored until these are put right.\n".bytes
+      + prices.flat_map(low => low_price_item(rules, low).bytes)
     :tied(standings) => "NO WINNER: first place is a tie between these bids.\n".bytes
       + standings
         .filter(standing => standing.place == 1)
@@ -65,6 +68,11 @@ fn announce(rules: Rules, outcome: Outcome) -> Text {
       for obstacle in obstacles { text.add(obstacle_item(rules, obstacle)) }
       text
     }
+    :unexplained(prices) => {
+      var text: Text = "NO WINNER YET: nothing is scored until these are put right.\n"
+      for low in prices { text.add(low_price_item(rules, low)) }
+      text
+    }
     :tied(standings) => {
       var text: Text = "NO WINNER: first place is a tie between these bids.\n"
       for standing in standings {
@@ -91,11 +99,19 @@ fn obstacle_item(rules: Rules, obstacle: Obstacle) -> Text {
   item("{obstacle.bidder}: {describe_problem(rules, obstacle.problem)}")
 }
 
+fn low_price_item(rules: Rules, low: LowPrice) -> Text {
+  average = "{low.average.rounded(2).with_commas()} {rules.currency}"
+  item(
+    "{low.bidder}: {money(rules, low.price)} is {describe_low(low.percent)} of {average}, "
+      + "and needs explaining"
+  )
+}
+
 fn details(rules: Rules, evaluated: Evaluation) -> Text {
   var page = Page {}
   match evaluated.outcome {
     :no_eligible_bid => {}
-    :withheld(_) => page.add_eligible(rules, evaluated.eligible)
+    :withheld(_) | :unexplained(_) => page.add_eligible(rules, evaluated.eligible)
     :tied(standings) | :won(standings) => page.add_standings(rules, standings)
   }
 

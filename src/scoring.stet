@@ -133,7 +133,7 @@ pub fn score_all(rules: Rules, eligible: [Bid]) -> List<Score> {
   eligible.map(bid => score_bid(rules, bid, lowest))
 }
 
-fn price_of(bid: Bid) -> Number { bid.price else panic("a bid with no price isn't scored") }
+pub fn price_of(bid: Bid) -> Number { bid.price else panic("a bid with no price isn't scored") }
 
 fn find_lowest_price(eligible: [Bid]) -> Number {
   require eligible.size > 0
