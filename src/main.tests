@@ -1,6 +1,6 @@
 // These tests run the real main on a simulated machine.
 import server/scenarios { CommandResult, run_command, start_command, write_file }
-import ./model { Entry, Expected, Flaw, Gap, Minimums, Offer, Stage, Tie }
+import ./model { Entry, Expected, Flaw, Gap, LowPercent, Minimums, Offer, Stage, Tie }
 
 const example_rules: Str = embed "../example/rules.json"
 const example_bids: Str = embed "../example/bids.json"
@@ -393,8 +393,9 @@ fn run_tender(
   ties: [Tie],
   minimums: Minimums = Minimums {},
   stage: Stage = :full,
+  low: LowPercent? = none,
 ) -> CommandResult {
-  write_file("r.json", model.rules_file(ties, minimums))
+  write_file("r.json", model.rules_file(ties, minimums, low))
   write_file("b.json", "[{entries.join(",\n")}]")
   run_command(if stage is :quality { "--quality r.json b.json" } else { "r.json b.json" })
 }
@@ -404,15 +405,16 @@ fn expect_as_modeled(
   ties: List<Tie>,
   minimums: Minimums = Minimums {},
   stage: Stage = :full,
+  low: LowPercent? = none,
 ) {
-  run = run_tender(entries.map(entry => entry.json()), ties, minimums, stage)
+  run = run_tender(entries.map(entry => entry.json()), ties, minimums, stage, low)
   expect run.stderr == ""
   lines = run.stdout.cut_text("\nPUBLISHED RULES\n").0
     .lines()
     .filter(line => not line.is_empty())
     .map(line => line.words().list().join(" "))
   expect Expected { exit_code: run.exit_code, lines }
-    == model.expected_for(entries, ties, minimums, stage)
+    == model.expected_for(entries, ties, minimums, stage, low)
 }
 
 type Offers = List<Offer> where it.size <= 12
@@ -462,6 +464,67 @@ test "so do they when the bids have problems" (drafts: Drafts, minimums: Minimum
   )
 }
 
+fn with_explanations(take entries: List<Entry>, is_explained: [Bool]) -> List<Entry> {
+  for at, edit entry in entries { entry.is_explained = is_explained[at] }
+  entries
+}
+
+test "low prices withhold the result as the model says" (
+  offers: Offers,
+  ties: Ties,
+  low: LowPercent,
+  is_explained: [Bool; 12],
+) with scenarios {
+  with_tool(
+    () => expect_as_modeled(with_explanations(model.named(offers), is_explained), ties, low: low)
+  )
+}
+
+test "so they do beside minimums and other problems, in both stages" (
+  drafts: Drafts,
+  minimums: Minimums,
+  low: LowPercent,
+  is_explained: [Bool; 6],
+) with scenarios {
+  entries = with_explanations(entries_of(drafts), is_explained)
+  with_tool(() => for stage in Stage.all { expect_as_modeled(entries, [], minimums, stage, low) })
+}
+
+test "every pair of prices is judged as the model says" with scenarios {
+  offers = [each(model.Price.all), each(model.Price.all)].map(price => Offer {
+    price,
+    method: :four,
+    is_early: false,
+    is_shouted: false,
+    flaws: none,
+  })
+
+  with_tool(
+    () => for low in LowPercent.all { expect_as_modeled(model.named(offers), [], low: low) }
+  )
+}
+
+test "once the prices are explained, the rule only adds its row to the report" (
+  offers: Offers,
+  ties: Ties,
+  minimums: Minimums,
+  low: LowPercent,
+) with scenarios {
+  entries = model.named(offers)
+  with_tool(() => {
+    plain = run_tender(entries.map(entry => entry.json()), ties, minimums)
+    run = run_tender(
+      entries.map(entry => Entry { ..entry, is_explained: true }.json()),
+      ties,
+      minimums,
+      low: low,
+    )
+    expect run.exit_code == plain.exit_code
+    expect run.stdout.lines().filter(line => not line.starts_with("  Low price "))
+      == plain.stdout.lines()
+  })
+}
+
 // Drawn bids don't always tie, so this tries a crowded first place under every pair of tie-breaks.
 test "ties are reported and broken as the model says" with scenarios {
   cheap = Offer { price: :low, method: :four, is_early: false, is_shouted: false, flaws: none }
@@ -507,6 +570,7 @@ test "taking a rejected bid out of the file changes nothing but the list of reje
   flaw: Flaw,
   price: BaitPrice,
   baits: Set<Bait>,
+  low: LowPercent,
   position: u8,
 ) with scenarios {
   // It has the name of a rival, if there is one.
@@ -521,6 +585,8 @@ test "taking a rejected bid out of the file changes nothing but the list of reje
     run = run_tender(submitted, ties)
     expect run.stdout.contains("\n  b0, received ") and run.stdout.contains("- {flaw.reason}\n")
     expect without_rejections(run) == without_rejections(run_tender(absent, ties))
+    expect without_rejections(run_tender(submitted, ties, low: low))
+      == without_rejections(run_tender(absent, ties, low: low))
   })
 }
 

@@ -66,6 +66,15 @@ pub data Minimums {
   quality: QualityMinimum? = none,
 }
 
+// 82.5 is exactly 17.5% below 100, and 66 is exactly 20% below 82.5.
+pub table LowPercent | text: Str | tenths: Int {
+  zero               | "0"       | 0
+  under_first_step   | "17.4"    | 174
+  first_step         | "17.5"    | 175
+  second_step        | "20.0"    | 200
+  all_of_it          | "100"     | 1000
+}
+
 pub type Stage = full | quality
 
 pub data Offer {
@@ -76,7 +85,7 @@ pub data Offer {
   flaws: (Flaw, Flaw)?,
 }
 
-pub data Entry { bidder: Text, offer: Offer, gaps: List<Gap> = [] }
+pub data Entry { bidder: Text, offer: Offer, gaps: List<Gap> = [], is_explained: Bool = false }
 
 pub fn named(offers: [Offer]) -> List<Entry> {
   List.filled_by(offers.size, at => Entry { bidder: "B{at}", offer: offers[at] })
@@ -98,11 +107,12 @@ fn optional_field(name: Str, value: Str?) -> Text {
   if value is some(text) { "\"{name}\": {text}, " } else { "" }
 }
 
-pub fn rules_file(ties: [Tie], minimums: Minimums) -> Text {
+pub fn rules_file(ties: [Tie], minimums: Minimums, low: LowPercent?) -> Text {
   `{"title": "Test", "currency": "EUR", "deadline": "2027-01-05T12:00:00Z", "max_price": 100, `
     + `"required_documents": ["Form", "Bond"], "conditions": {"Claims": {"at_most": 2}, `
     + `"Country": {"one_of": ["DE", "FR"]}, "Debarred": {"must_be": false}}, "price_weight": 40, `
     + optional_field("min_quality", minimums.quality?.text)
+    + optional_field("low_price_percent", low?.text)
     + `"criteria": [{`
     + optional_field("min_mark", minimums.method?.text)
     + `"name": "Method", "weight": 35, "max_mark": 10}, {`
@@ -128,6 +138,10 @@ pub fn Entry.json(self) -> Text {
   for flaw in @flaws() { text = text.replace(flaw.from, flaw.to) }
   for gap in Gap.all {
     if @gaps.has(gap) { text = text.replace(gap.from, gap.to) }
+  }
+
+  if @is_explained {
+    text = text.replace(`"documents"`, `"price_explained": true, "documents"`)
   }
 
   if @offer.is_shouted {
@@ -314,8 +328,32 @@ fn obstacles(eligible: [Entry]) -> List<Text> {
   lines
 }
 
-fn result_for(eligible: List<Entry>, ties: List<Tie>) -> Expected {
+fn low_prices(eligible: [Entry], percent: LowPercent) -> List<Text> {
+  var lines = List<Text>()
+  for at, entry in eligible {
+    others = eligible[..at] + eligible[at + 1..]
+    if others.is_empty() or entry.is_explained { continue }
+
+    average = Points {
+      top: others.sum(other => other.offer.price.thousandths),
+      bottom: 1000 * others.size,
+    }
+
+    gap = average.top - entry.offer.price.thousandths * others.size
+    if 1000 * gap > percent.tenths * average.top {
+      lines.push(
+        "- {entry.bidder}: {entry.offer.price.text} EUR is more than {percent.text}% below "
+          + "the other bids' average of {average.rounded(2)} EUR, and needs explaining"
+      )
+    }
+  }
+
+  lines
+}
+
+fn result_for(eligible: List<Entry>, ties: List<Tie>, low: LowPercent?) -> Expected {
   var lines = obstacles(eligible)
+  if lines.is_empty() and low is some(percent) { lines = low_prices(eligible, percent) }
   if not lines.is_empty() {
     lines.insert(0, "NO WINNER YET: nothing is scored until these are put right.")
     lines.push("ELIGIBLE BIDS")
@@ -366,10 +404,11 @@ pub fn expected_for(
   ties: List<Tie>,
   minimums: Minimums,
   stage: Stage,
+  low: LowPercent?,
 ) -> Expected {
   eligible = entries.filter(entry => entry.is_eligible(minimums))
   var expected = match stage {
-    :full => result_for(eligible, ties)
+    :full => result_for(eligible, ties, low)
     :quality => quality_result_for(eligible)
   }
 
