@@ -122,3 +122,24 @@ assert re.findall(r"^  - (B\d+)$", first.stdout, re.M) == [bid["bidder"] for bid
 for run in [full, first]:
     shown = re.findall(r"^    - Below the minimum: .* (\S+), and .* (\S+)$", run.stdout, re.M)
     assert shown == [figure for figures in short.values() for figure in figures]
+
+
+# With a rule for low prices too. Once they're explained, the rule only adds its row to the report.
+rules["low_price_percent"] = "37.5"
+prices = {bid["bidder"]: Fraction(bid["price"]) for bid in passing}
+total = sum(prices.values())
+averages = {name: (total - price) / (len(prices) - 1) for name, price in prices.items()}
+low = [name for name, price in prices.items() if 1 - price / averages[name] > Fraction(375, 1000)]
+
+held = run_program()
+assert held.returncode == 1 and low
+shown = re.findall(r"^  - (B\d+): .* average of (\S+) EUR, and needs explaining$", held.stdout, re.M)
+assert [name for name, _ in shown] == low
+for name, figure in shown:
+    assert 100 * Fraction(figure.replace(",", "")) == floor(100 * averages[name] + Fraction(1, 2))
+
+for name in low:
+    bids[int(name[1:])]["price_explained"] = True
+released = run_program()
+assert released.returncode == full.returncode
+assert re.sub(r"^  Low price .*\n", "", released.stdout, flags=re.M) == full.stdout

@@ -10,11 +10,14 @@ ZEROS = "0" * 100_000
 NINES = "9" * len(ZEROS)
 
 
-def report_for(price="5", mark="5", price_weight="40", weight="60", max_mark="10", least=None):
+def report_for(
+    price="5", mark="5", price_weight="40", weight="60", max_mark="10", least=None, low=None
+):
     rules = {
         "title": "Long",
         "currency": "EUR",
         "deadline": "2027-01-05T12:00:00Z",
+        "low_price_percent": low,
         "price_weight": price_weight,
         "criteria": [{"name": "Method", "weight": weight, "max_mark": max_mark, "min_mark": least}],
         "min_quality": least and "30",
@@ -50,3 +53,8 @@ SIXES = "6" * len(ZEROS)
 report = report_for(mark=f"4.{NINES}", least="5")
 assert f"Method is 4.{NINES}, and" in report and f"points are 29.{NINES[1:]}, and" in report
 assert f"Method is 4.{SIXES}, and" in report_for(mark=f"4.{SIXES}", least=f"4.{SIXES}1")
+
+# A price may be low by its last decimal, or by the percentage's.
+assert "Behind: 3.9" in report_for(price=f"3.{NINES}", low="20")
+assert "Behind: 4 EUR is more" in report_for(price="4", low=f"19.{NINES}")
+assert "\nWINNER: Behind\n" in report_for(price=f"4.{ZEROS}", low=f"20.{ZEROS}")
