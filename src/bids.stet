@@ -131,6 +131,8 @@ fn find_repeated_mark(source: [u8]) -> json.Error? {
 
 // This can't fail, since it isn't yet known whether the bid is eligible.
 fn Entry.to_bid(self) -> Bid {
+  claim result.price_explained == @price_explained
+
   var bid = Bid {
     bidder: @bidder,
     received: @received,

@@ -1,6 +1,6 @@
 // Takes the bids from screening to a result.
 import ./bids { Bid }
-import ./low_prices { LowPrice }
+import ./low_prices { LowPrice, needs_explaining }
 import ./minimums { falls_short, reaches_every_minimum }
 import ./obstacles { Obstacle, is_complete }
 import ./ranking { Standing, beats, is_ranking }
@@ -92,6 +92,11 @@ pub fn evaluate(rules: Rules, bids: [Bid]) -> Evaluation {
     every standing in standings { is_up_to_standard(rules, standing.score.bid) }
   }
 
+  // No winner or tie is named while an eligible bid's low price is unexplained.
+  claim if result.outcome is :won(_) | :tied(_) {
+    every at in 0..result.eligible.size { not needs_explaining(rules, result.eligible, at) }
+  }
+
   (eligible, rejections) = screen(rules, bids)
   outcome = decide(rules, eligible)
   if outcome is :won(standings) | :tied(standings) {
@@ -142,6 +147,35 @@ pub proof fn rejected_entry_has_no_effect(
   }
 }
 
+// Neither the rule for low prices nor an explanation has any part in rejecting a bid.
+pub proof fn low_price_never_rejects(rules: Rules, bid: Bid, is_explained: Bool) {
+  claim is_eligible(rules, bid) == is_eligible(
+    Rules { ..rules, low_price_percent: none },
+    Bid { ..bid, price_explained: is_explained },
+  )
+}
+
+// Any scores and places that are given are the right ones for the same tender without that rule.
+pub proof fn low_price_changes_no_score(rules: Rules, bids: [Bid]) {
+  claim if evaluate(rules, bids) returns evaluated
+      and evaluated.outcome is :won(standings) | :tied(standings) {
+    are_right(standings, Rules { ..rules, low_price_percent: none }, evaluated.eligible)
+  }
+
+  if evaluate(rules, bids) returns evaluated
+      and evaluated.outcome is :won(standings) | :tied(standings) {
+    prove every standing in standings {
+      scoring.is_right(
+        standing.score,
+        Rules { ..rules, low_price_percent: none },
+        evaluated.eligible,
+      )
+    } by {
+      scoring.low_price_rule_is_no_part_of_a_score(standing.score, rules, evaluated.eligible)
+    }
+  }
+}
+
 // This never sees a rejected bid, which is why one can't affect the others.
 fn decide(rules: Rules, eligible: [Bid]) -> Outcome {
   claim (result is :no_eligible_bid) == eligible.is_empty()
@@ -152,6 +186,14 @@ fn decide(rules: Rules, eligible: [Bid]) -> Outcome {
   claim every obstacle: Obstacle {
     (result is :withheld(found) and found.has(obstacle))
       == obstacles.is_real(obstacle, rules, eligible)
+  }
+
+  // Only then do low prices withhold it, and it lists just those that need explaining.
+  claim (result is :unexplained(_))
+    == (result is not :withheld(_)
+      and any at in 0..eligible.size { needs_explaining(rules, eligible, at) })
+  claim if result is :unexplained(low) {
+    low_prices.are_unexplained(low, rules, eligible, eligible.size)
   }
 
   claim if result is :won(standings) {

@@ -21,6 +21,10 @@ pub spec fn Ratio.plus(self, other: Ratio) -> Ratio {
   Ratio { top: @top * other.bottom + other.top * @bottom, bottom: @bottom * other.bottom }
 }
 
+pub spec fn Ratio.minus(self, other: Ratio) -> Ratio {
+  Ratio { top: @top * other.bottom - other.top * @bottom, bottom: @bottom * other.bottom }
+}
+
 pub spec fn Ratio.times(self, other: Ratio) -> Ratio {
   Ratio { top: @top * other.top, bottom: @bottom * other.bottom }
 }
@@ -30,6 +34,9 @@ pub spec fn Ratio.over(self, other: Ratio) -> Ratio {
 }
 
 pub spec fn Ratio.is_below(self, other: Ratio) -> Bool { @top * other.bottom < other.top * @bottom }
+
+// 1 / 2 equals 2 / 4, though they aren't `==`.
+pub spec fn Ratio.equals(self, other: Ratio) -> Bool { @top * other.bottom == other.top * @bottom }
 
 pub spec fn sum_of(ratios: [Ratio]) -> Ratio {
   last = ratios.last() else return whole(0)
@@ -99,7 +106,11 @@ pub fn Fraction.add(self, other: Fraction) -> Fraction {
   }
 }
 
-pub fn Fraction.sub(self, other: Fraction) -> Fraction { @add(Fraction.of(-1).mul(other)) }
+pub fn Fraction.sub(self, other: Fraction) -> Fraction {
+  claim result.exact() == @exact().minus(other.exact())
+
+  @add(Fraction.of(-1).mul(other))
+}
 
 pub fn sum(terms: [Fraction]) -> Fraction {
   claim result.exact() == sum_of(terms.map(term => term.exact()))
@@ -117,22 +128,46 @@ pub fn sum(terms: [Fraction]) -> Fraction {
 // `sum` multiplies all the denominators, which is too slow for thousands of terms. This keeps the
 // longest of them, if the terms are decimals.
 pub fn sum_decimals(terms: [Fraction]) -> Fraction {
+  claim result.exact().equals(sum_of(terms.map(term => term.exact())))
+
   var total = Fraction.of(0)
-  for term in terms {
-    total = total.add_in_own_parts(term) else term.add_in_own_parts(total) else total.add(term)
+  for at, term in terms {
+    invariant total.exact().equals(sum_of(terms[..at].map(done => done.exact())))
+
+    spec before = total.exact()
+    total = total.add_decimal(term)
+    proof equal_sums(
+      total.exact(),
+      before,
+      sum_of(terms[..at].map(done => done.exact())),
+      term.exact(),
+    )
   }
 
   total
 }
 
+proof fn equal_sums(total: Ratio, a: Ratio, same: Ratio, b: Ratio) {
+  require a.bottom > 0, b.bottom > 0, a.equals(same), total.equals(a.plus(b))
+  claim total.equals(same.plus(b))
+}
+
+fn Fraction.add_decimal(self, other: Fraction) -> Fraction {
+  claim result.exact().equals(@exact().plus(other.exact()))
+
+  @add_in_own_parts(other) else other.add_in_own_parts(self) else @add(other)
+}
+
 // Returns none unless this one's denominator is a multiple of the other's.
 fn Fraction.add_in_own_parts(self, other: Fraction) -> Fraction? {
+  claim if result is some(total) { total.exact().equals(@exact().plus(other.exact())) }
+
   scale =
     @denominator.div_rem_truncated(other.denominator) else panic("a denominator is above zero")
   if not scale.remainder.is_zero() { return none }
   Fraction {
     numerator: @numerator.add(other.numerator.mul(scale.quotient)),
-    denominator: @denominator,
+    denominator: copy @denominator,
   }
 }
 
@@ -279,4 +314,28 @@ pub proof fn fits_when_shown_in_full(fraction: Fraction, places: Size) {
         and fits == (not shown.is_below(fraction.exact()) and not fraction.exact().is_below(shown))
     }
   }
+}
+
+// A sum is any one of its terms plus the sum of the others.
+pub proof fn sum_with_one_apart(ratios: [Ratio], at: Int) {
+  require 0 <= at < ratios.size
+  claim sum_of(ratios) == sum_of(ratios.without(at)).plus(ratios[at])
+  decreases ratios.size
+
+  last = ratios.size - 1
+  if at < last {
+    sum_with_one_apart(ratios[..last], at)
+    prove ratios.without(at)[..last - 1] == ratios[..last].without(at)
+    prove sum_of(ratios.without(at)) == sum_of(ratios[..last].without(at)).plus(ratios[last])
+  } else {
+    prove ratios.without(at) == ratios[..last]
+  }
+}
+
+pub proof fn sum_has_a_bottom(ratios: [Ratio]) {
+  require every ratio in ratios { ratio.bottom > 0 }
+  claim sum_of(ratios).bottom > 0
+  decreases ratios.size
+
+  if ratios.size > 0 { sum_has_a_bottom(ratios[..ratios.size - 1]) }
 }
