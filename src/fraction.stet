@@ -132,6 +132,7 @@ pub fn sum_decimals(terms: [Fraction]) -> Fraction {
 
   var total = Fraction.of(0)
   for at, term in terms {
+    // The total has the value of the plain sum so far, though not its denominator.
     invariant total.exact().equals(sum_of(terms[..at].map(done => done.exact())))
 
     spec before = total.exact()
@@ -323,13 +324,7 @@ pub proof fn sum_with_one_apart(ratios: [Ratio], at: Int) {
   decreases ratios.size
 
   last = ratios.size - 1
-  if at < last {
-    sum_with_one_apart(ratios[..last], at)
-    prove ratios.without(at)[..last - 1] == ratios[..last].without(at)
-    prove sum_of(ratios.without(at)) == sum_of(ratios[..last].without(at)).plus(ratios[last])
-  } else {
-    prove ratios.without(at) == ratios[..last]
-  }
+  if at < last { sum_with_one_apart(ratios[..last], at) }
 }
 
 pub proof fn sum_has_a_bottom(ratios: [Ratio]) {

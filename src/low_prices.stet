@@ -121,13 +121,7 @@ fn is_low(price: Fraction, percent: Fraction, average: Fraction) -> Bool {
 
   proof far_below_is_below_a_share(price.exact(), percent.exact(), average.exact())
   hundred = Fraction.of(100)
-  share = hundred.sub(percent)
-  prove share.exact() == Ratio {
-    top: 100 * percent.exact().bottom - percent.exact().top,
-    bottom: percent.exact().bottom,
-  }
-
-  price.mul(hundred).compare(average.mul(share)) < 0
+  price.mul(hundred).compare(average.mul(hundred.sub(percent))) < 0
 }
 
 proof fn equal_averages(price: Ratio, percent: Ratio, average: Ratio, same: Ratio) {
@@ -136,18 +130,9 @@ proof fn equal_averages(price: Ratio, percent: Ratio, average: Ratio, same: Rati
 
   far_below_is_below_a_share(price, percent, average)
   far_below_is_below_a_share(price, percent, same)
-  scaling_keeps_order(
-    price_part(price, percent) * average.bottom,
-    share_part(price, percent) * average.top,
-    same.bottom,
-  )
-  scaling_keeps_order(
-    price_part(price, percent) * same.bottom,
-    share_part(price, percent) * same.top,
-    average.bottom,
-  )
 }
 
+// These are the two sides of that comparison, apart from the average, with no fractions left.
 spec fn price_part(price: Ratio, percent: Ratio) -> Int { 100 * price.top * percent.bottom }
 
 spec fn share_part(price: Ratio, percent: Ratio) -> Int {
@@ -160,17 +145,6 @@ proof fn far_below_is_below_a_share(price: Ratio, percent: Ratio, usual: Ratio) 
     == price.times(whole(100)).is_below(usual.times(whole(100).minus(percent)))
   claim is_far_below(price, percent, usual)
     == (price_part(price, percent) * usual.bottom < share_part(price, percent) * usual.top)
-
-  scaling_keeps_order(
-    price_part(price, percent) * usual.bottom,
-    share_part(price, percent) * usual.top,
-    usual.bottom,
-  )
-}
-
-proof fn scaling_keeps_order(a: Int, b: Int, scale: Int) {
-  require scale > 0
-  claim (a < b) == (a * scale < b * scale)
 }
 
 // Nobody is asked to explain a price that no rival's is above.

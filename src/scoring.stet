@@ -102,14 +102,6 @@ pub spec fn is_right(score: Score, rules: Rules, eligible: [Bid]) -> Bool {
 pub proof fn low_price_rule_is_no_part_of_a_score(score: Score, rules: Rules, eligible: [Bid]) {
   require is_right(score, rules, eligible)
   claim is_right(score, Rules { ..rules, low_price_percent: none }, eligible)
-
-  plain = Rules { ..rules, low_price_percent: none }
-  prove every name: Name {
-    average_mark(plain, score.bid, name) == average_mark(rules, score.bid, name)
-  }
-
-  prove rules.criteria.map(criterion => points_for(plain, score.bid, criterion))
-    == rules.criteria.map(criterion => points_for(rules, score.bid, criterion))
 }
 
 // No price earns more than the price's weight, and the cheapest earns all of it.
