@@ -41,11 +41,21 @@ The rules may publish minimums, which apply in both stages. A bid that's below o
 
 Exact values are compared, and reaching a minimum passes. A bid is only judged against the minimums once all its marks are in order.
 
+## Very low prices
+The rules may say how far below the others a price can be before it needs explaining. With `"low_price_percent": 25` in the example, and Nordic's price typed as 980.00, a full run says:
+
+    NO WINNER YET: nothing is scored until these are put right.
+      - Nordic Facility: 980.00 EUR is more than 25% below the other bids' average of 104,500.00 EUR, and needs explaining
+
+Correct the price, or set `"price_explained": true` in the bid once you've accepted the supplier's explanation. It's then scored like any other. A low price never rejects a bid.
+
+The average is the plain one of the other eligible bids' prices, explained or not. A rejected bid isn't in it, so the only eligible bid is never low. Exact values are compared, and a price that's exactly that far below isn't low. Low prices are only looked for once nothing else withholds the result.
+
 ## Exit codes
 | Exit code | Meaning |
 |-|-|
 | 0 | A winner is named. With `--quality`, there are prices to open. |
-| 1 | No winner is named: first place is a tie, an eligible bid is incomplete, or no bid is eligible. With `--quality`, it isn't ready, or no bid qualifies. |
+| 1 | No winner is named: first place is a tie, an eligible bid is incomplete or has a low price that isn't explained, or no bid is eligible. With `--quality`, it isn't ready, or no bid qualifies. |
 | 2 | A file or the command line can't be used. The message says why. |
 | 3 | The report couldn't be written. If it was piped to a reader that went away, the code is 141. |
 
@@ -69,6 +79,7 @@ The **rules** file is one object.
 | required_documents | The names of the documents that a bid has to include. |
 | max_price | The highest price that's allowed. |
 | conditions | For the name of each fact, one of `{"at_least": 3}`, `{"at_most": 9}`, `{"between": [5, 250]}`, `{"must_be": false}` and `{"one_of": ["DE", "FR"]}`. Bounds include their ends. |
+| low_price_percent | From 0 to 100. A price that's more than this percentage below the average of the other eligible bids' needs explaining. |
 | **price_weight** | With the criteria's weights, it has to add up to 100. |
 | criteria | A list such as `[{"name": "Method", "weight": 35, "max_mark": 10}]`. Each may have a `min_mark`, from 0 to its `max_mark`: the least average mark that passes. |
 | min_quality | The least quality points that pass, from 0 to the sum of the criteria's weights. |
@@ -81,6 +92,7 @@ The **bids** file is a list with an object for each bid.
 |-|-|
 | **bidder**, **received** | The supplier, and when its bid arrived. |
 | price | Needed for an eligible bid, except with `--quality`. |
+| price_explained | `true` once you've accepted the explanation of a low price. It's `false` if it's left out. |
 | documents | The names of the documents that it includes. |
 | facts | What the conditions ask about, such as `{"Insurance cover": 2000000, "Debarred": false}`. |
 | disqualified | Any grounds that the officer found to reject it, such as `["collusion"]`. |
@@ -96,8 +108,9 @@ These are proved for any rules and bids, and for every run that finishes. They s
 - **No effect on others.** Taking a rejected bid away changes no score, place or winner. That also holds from before the names are matched. Once the bids file has been read, it's refused exactly when an eligible bid has a slip noted against it, such as a price that can't be read. That reading notes such slips, and doesn't stop at them, is only tested. A broken layout refuses the file even in a bid that would be rejected.
 - **Scores.** Each ranked bid's total is exactly what the formula gives, with the lowest price among the eligible bids. So are its price points and each criterion's points, and the price and marks that are kept for the report are the bid's own. No price earns more than the price's weight, and the cheapest earns all of it.
 - **Places.** One bid has a better place than another exactly when its exact total is higher, or the totals are equal and it wins the first tie-break that separates them. A place is one more than the number of better bids, as in 1, 1, 3. A winner beats every other eligible bid, and a tie is only declared when two bids share first place.
-- **Withholding.** In a full run, the result is withheld exactly when an eligible bid lacks a mark, has a mark that's off its scale or wasn't asked for, has no price above zero, has a fact of the wrong kind, or is a supplier's second. Every such problem is listed under its bidder's name, and no other is. A mark is the number that's recorded under its criterion and evaluator.
-- **What's announced.** A full run prints the report of that evaluation. The paragraph below the title names the winner, or exactly the bids in first place, or has a line for each problem, which for a missing mark gives the bidder, the criterion and the evaluator. Once the report is written, the exit code is 0 if there's a winner and 1 if there isn't. If a file is refused or the report is lost, it's 2 or more.
+- **Withholding.** Low prices aside, a full run's result is withheld exactly when an eligible bid lacks a mark, has a mark that's off its scale or wasn't asked for, has no price above zero, has a fact of the wrong kind, or is a supplier's second. Every such problem is listed under its bidder's name, and no other is. A mark is the number that's recorded under its criterion and evaluator.
+- **Low prices.** If nothing else withholds the result, it's withheld exactly when an eligible bid's price isn't explained and is more than the published percentage below the exact average of the other eligible bids'. Just those bids are listed, in order, each with its own price and that average. So no winner or tie is named while there's one, and the highest price is never among them. Neither the rule nor an explanation has a part in rejecting a bid, and any scores and places that are given are the right ones for the same rules without it.
+- **What's announced.** A full run prints the report of that evaluation. The paragraph below the title names the winner, or exactly the bids in first place, or has a line for each problem or low price, which for a missing mark gives the bidder, the criterion and the evaluator. Once the report is written, the exit code is 0 if there's a winner and 1 if there isn't. If a file is refused or the report is lost, it's 2 or more.
 - **The quality stage.** Once the file has been read as JSON, entries that differ only in their prices give the very same bids, and the report and the exit code are worked out from those bids and the rules alone. It rejects bids by the same rules as a full run, and isn't ready exactly when an eligible bid has a problem other than its price. The paragraph below the title lists those problems, or else exactly the eligible bids, in order. Once the report is written, the exit code is 0 if bids qualify, and otherwise 1. That no price can stop the file from being read as JSON is only tested.
 - **Numbers.** A number's text is accepted exactly when it's a plain decimal, and its value is exactly what it spells. Rounding a value gives the nearest figure with that many places, with halves away from zero, and the test that chooses between = and ≈ says whether anything was lost. The number of places that's chosen makes different totals on neighboring rows look different.
 
@@ -105,7 +118,7 @@ These are only tested:
 
 - Reading the files as JSON, with their times, and checking the rules file.
 - Which names count as the same, both for a bid's names against the rules and for two bids from one supplier, and that matching keeps a bid's documents, facts and marks.
-- The report below its first paragraph: that the ranking, the arithmetic and the reasons for each rejection show the proved values in the right spots. So are the wording of any problem other than a missing mark, and the number of places in a shortfall.
+- The report below its first paragraph: that the ranking, the arithmetic and the reasons for each rejection show the proved values in the right spots. So are the wording of any problem other than a missing mark, the wording and figures in a low price's line, and the number of places in a shortfall.
 - That tied bids keep the file's order, that each problem is listed once, which failure gives 2 and which 3, and that a run ends and doesn't crash.
 
-The tests run the whole command on generated tenders. In both stages, with and without minimums, they compare its exit code and its report, down to the last rejection, with a plain model (src/model.tests), and run it with and without a rejected bid. They run the quality stage with every kind of price. A tender of 10,000 bids is compared with Python's exact fractions. That one takes a second or two, and about 500 MB. Numbers with 100,000 decimals are run against a time limit.
+The tests run the whole command on generated tenders. In both stages, with and without minimums and a rule for low prices, they compare its exit code and its report, down to the last rejection, with a plain model (src/model.tests), and run it with and without a rejected bid. They run the quality stage with every kind of price. A tender of 10,000 bids is compared with Python's exact fractions. That one takes a second or two, and about 500 MB. Numbers with 100,000 decimals are run against a time limit.
