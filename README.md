@@ -101,24 +101,27 @@ The **bids** file is a list with an object for each bid.
 [NOTES.md](NOTES.md) has the rules that must always hold, and the smaller ones.
 
 ## What's proved, and what's only tested
-These are proved for any rules and bids, and for every run that finishes. They start from the rules and bids as they were read, with the bids' names matched to the rules, unless they say otherwise.
+These are proved for any rules and bids, and for every run that finishes. The proofs start once the files have been read, and stop short of most of the report's text. The second list says what that leaves out.
 
-- **Rejections.** A bid is rejected exactly when a reason applies to it, and its rejection holds every such reason and no other. Only the other bids are ranked.
-- **Minimums.** A bid falls short exactly when its marks are all in order and its exact average mark or quality points are below a published minimum. Each shortfall is a reason to reject it, so all that's said here of rejected bids holds for it. Every bid that's ranked or that qualifies is fully marked and reaches every minimum. That a mark which is unreadable or given twice is noted as a slip in the marks is only tested.
-- **No effect on others.** Taking a rejected bid away changes no score, place or winner. That also holds from before the names are matched. Once the bids file has been read, it's refused exactly when an eligible bid has a slip noted against it, such as a price that can't be read. That reading notes such slips, and doesn't stop at them, is only tested. A broken layout refuses the file even in a bid that would be rejected.
-- **Scores.** Each ranked bid's total is exactly what the formula gives, with the lowest price among the eligible bids. So are its price points and each criterion's points, and the price and marks that are kept for the report are the bid's own. No price earns more than the price's weight, and the cheapest earns all of it.
-- **Places.** One bid has a better place than another exactly when its exact total is higher, or the totals are equal and it wins the first tie-break that separates them. A place is one more than the number of better bids, as in 1, 1, 3. A winner beats every other eligible bid, and a tie is only declared when two bids share first place.
-- **Withholding.** Low prices aside, a full run's result is withheld exactly when an eligible bid lacks a mark, has a mark that's off its scale or wasn't asked for, has no price above zero, has a fact of the wrong kind, or is a supplier's second. Every such problem is listed under its bidder's name, and no other is. A mark is the number that's recorded under its criterion and evaluator.
-- **Low prices.** If nothing else withholds the result, it's withheld exactly when an eligible bid's price isn't explained and is more than the published percentage below the exact average of the other eligible bids'. Just those bids are listed, in order, each with its own price and that average. So no winner or tie is named while there's one, and the highest price is never among them. Neither the rule nor an explanation has a part in rejecting a bid, and any scores and places that are given are the right ones for the same rules without it.
-- **What's announced.** A full run prints the report of that evaluation. The paragraph below the title names the winner, or exactly the bids in first place, or has a line for each problem or low price, which for a missing mark gives the bidder, the criterion and the evaluator. Once the report is written, the exit code is 0 if there's a winner and 1 if there isn't. If a file is refused or the report is lost, it's 2 or more.
-- **The quality stage.** Once the file has been read as JSON, entries that differ only in their prices give the very same bids, and the report and the exit code are worked out from those bids and the rules alone. It rejects bids by the same rules as a full run, and isn't ready exactly when an eligible bid has a problem other than its price. The paragraph below the title lists those problems, or else exactly the eligible bids, in order. Once the report is written, the exit code is 0 if bids qualify, and otherwise 1. That no price can stop the file from being read as JSON is only tested.
-- **Numbers.** A number's text is accepted exactly when it's a plain decimal, and its value is exactly what it spells. Rounding a value gives the nearest figure with that many places, with halves away from zero, and the test that chooses between = and ≈ says whether anything was lost. The number of places that's chosen makes different totals on neighboring rows look different.
+- **Rejections.** A bid is rejected exactly when it breaks a published rule or you've disqualified it. Every reason is found, and no false one. A rejected bid is never ranked.
+- **Minimums.** A bid is rejected for a minimum exactly when its marks are all in order and its exact average mark or quality points are below it. Every bid that's ranked or that qualifies is fully marked and reaches every minimum.
+- **No effect on others.** Taking a rejected bid away changes no score, place or winner.
+- **Unreadable values.** A price, fact or mark that was found to be unreadable or given twice refuses the file exactly when its bid is eligible. A broken layout, such as an unknown field or a repeated JSON key, refuses it even in a rejected bid.
+- **Scores.** Each ranked bid's points and total are exactly what the formula gives, from its own price and marks and the lowest eligible price. No price earns more than the price's weight, and the cheapest earns all of it.
+- **Places.** The higher exact total takes the better place, and equal totals go by the first tie-break that separates them. Bids that are still level share a place, as in 1, 1, 3. A winner beats every other eligible bid, and a tie is only declared when bids share first place.
+- **Incomplete bids.** No winner is named while an eligible bid lacks a mark, has a mark that's off its scale or wasn't asked for, has no price above zero, has a fact of the wrong kind, or is a supplier's second. Every such problem is found, and no false one.
+- **Low prices.** No winner or tie is named while an eligible bid's low price is unexplained. Once no eligible bid is incomplete, exactly those prices are found, and nothing else withholds the result. The highest price is never low. A low price never rejects a bid, or changes a score or a place.
+- **The quality stage.** Prices are dropped before any bid is judged, so they can't change its report or exit code. It rejects bids by the same rules as a full run, except for `max_price`. It isn't ready exactly when an eligible bid is incomplete in something other than its price.
+- **What's announced.** The paragraph below the title names the right winner, tied bids or qualified bids. If the result waits for a missing mark, it gives the bidder, the criterion and the evaluator.
+- **Exit codes.** Once the report is written, the code is 0 if there's a winner, or with `--quality` if bids qualify, and otherwise 1. If a file is refused or the report is lost, it's 2 or more.
+- **Numbers.** Every plain decimal is accepted, with exactly the value that it spells, and no other text counts as a number. Rounding gives the nearest figure, with halves away from zero. Enough places are chosen for different totals on neighboring rows to look different.
 
 These are only tested:
 
-- Reading the files as JSON, with their times, and checking the rules file.
-- Which names count as the same, both for a bid's names against the rules and for two bids from one supplier, and that matching keeps a bid's documents, facts and marks.
-- The report below its first paragraph: that the ranking, the arithmetic and the reasons for each rejection show the proved values in the right spots. So are the wording of any problem other than a missing mark, the wording and figures in a low price's line, and the number of places in a shortfall.
-- That tied bids keep the file's order, that each problem is listed once, which failure gives 2 and which 3, and that a run ends and doesn't crash.
+- **Reading the files.** That the rules, and each bid's time, price, documents, facts and marks, are read as you wrote them. That a value which is unreadable or given twice is noticed, and that faulty rules are refused.
+- **Reading past a sealed price.** The quality stage accepts any price that's valid JSON. One that isn't, such as `98,000.00` without quotes, refuses the file in both stages.
+- **Matching names.** Which spellings count as the same name, both against the rules and between two bidders, and that matching loses none of a bid's documents, facts and marks.
+- **The rest of the report.** That the ranking, the arithmetic with its = and ≈, and the reasons for each rejection show the proved values. The same goes for the line about a low price, or about any problem other than a missing mark, including whom it names.
+- **Smaller things.** That tied bids keep the file's order, that each problem is listed once, which failure gives 2 and which 3, and that a run ends and doesn't crash.
 
 The tests run the whole command on generated tenders. In both stages, with and without minimums and a rule for low prices, they compare its exit code and its report, down to the last rejection, with a plain model (src/model.tests), and run it with and without a rejected bid. They run the quality stage with every kind of price. A tender of 10,000 bids is compared with Python's exact fractions. That one takes a second or two, and about 500 MB. Numbers with 100,000 decimals are run against a time limit.
