@@ -1592,3 +1592,128 @@ test "a rejected bid's price neither makes another look low nor hides one that i
       == without_rejections(run_files(salt_rules("25"), bids))
   })
 }
+
+// Returns rules under which Ana alone marks Method, with any other fields after those.
+fn method_rules(fields: [Str] = []) -> Text {
+  `{"title": "Depot cleaning", "currency": "EUR", "deadline": "2027-01-05T12:00:00Z", `
+    + `"price_weight": 40, "criteria": [{"name": "Method", "weight": 60, "max_mark": 10}], `
+    + `"evaluators": ["Ana"]`
+    + fields.map(field => ", {field}").join("")
+    + "}"
+}
+
+fn marked(mark: Int) -> Text { "\"marks\": \{\"Method\": \{\"Ana\": {mark}}}" }
+
+test "a document may be listed in Turkish, Greek or French capitals" with scenarios {
+  documents = `["Vergi levhası", "İmza sirküleri", "Υπεύθυνη δήλωση", "Déclaration"]`
+  recased = `["VERGİ LEVHASI", "imza sirküleri", "ΥΠΕΥΘΥΝΗ ΔΗΛΩΣΗ", "DECLARATION"]`
+  published = method_rules(["\"required_documents\": {documents}"])
+  bids = [
+    priced("Brightway", "100000", [marked(9), "\"documents\": {recased}"]),
+    priced("Nordic", "90000", [marked(7), "\"documents\": {documents}"]),
+  ]
+  with_tool(() => {
+    expect run_files(published, bids) == printed(0, """
+      Depot cleaning
+
+      WINNER: Brightway
+
+      RANKING
+        Place  Bidder           Price  Total
+        1      Brightway  100,000 EUR  90.00
+        2      Nordic      90,000 EUR  82.00
+
+      ARITHMETIC
+        Price points = weight × lowest eligible price / price
+        Other points = weight × average mark / maximum mark
+        Marks are from Ana, in that order.
+        ≈ marks a figure that's rounded for display. Bids are compared by exact values.
+
+        Brightway, received 2027-01-05T10:00:00Z
+          Price   40 × 90,000 / 100,000  =  36.00
+          Method  60 × 9 / 10            =  54.00
+          Total                          =  90.00
+
+        Nordic, received 2027-01-05T10:00:00Z
+          Price   40 × 90,000 / 90,000  =  40.00
+          Method  60 × 7 / 10           =  42.00
+          Total                         =  82.00
+
+      REJECTED BIDS
+        None.
+
+      PUBLISHED RULES
+        Deadline    2027-01-05T12:00:00Z
+        Document    Vergi levhası
+        Document    İmza sirküleri
+        Document    Υπεύθυνη δήλωση
+        Document    Déclaration
+        Weight 40   Price, in EUR
+        Weight 60   Method, out of 10
+        Evaluators  Ana
+
+      """)
+  })
+}
+
+test "or with other forms of its characters, but not with other characters" with scenarios {
+  published = method_rules([
+    `"required_documents": ["Bidder's declaration", "Non-collusion form", "ISO 9001", "バス"]`,
+  ])
+  same = `"documents": ["Bidder’s declaration", "Non\u2011collusion form", "ＩＳＯ\u3000９００１", "バス"]`
+  other = `"documents": ["Bidders declaration", "Non-collusion form", "ISO 9001", "パス"]`
+  bids = [
+    priced("Brightway", "100000", [marked(9), same]),
+    priced("Nordic", "90000", [marked(7), other]),
+  ]
+  with_tool(() => {
+    expect run_files(published, bids, "--quality") == printed(0, """
+      Depot cleaning
+
+      QUALIFIED: open the prices of these bids.
+        - Brightway
+
+      ARITHMETIC
+        Points = weight × average mark / maximum mark
+        Marks are from Ana, in that order.
+        ≈ marks a figure that's rounded for display. Bids are compared by exact values.
+
+        Brightway, received 2027-01-05T10:00:00Z
+          Method   60 × 9 / 10  =  54.00
+          Quality               =  54.00
+
+      REJECTED BIDS
+        Nordic, received 2027-01-05T10:00:00Z
+          - Missing document: Bidder's declaration
+          - Missing document: バス
+          It also lists these, which the rules don't name: Bidders declaration, パス
+
+      PUBLISHED RULES
+        Deadline    2027-01-05T12:00:00Z
+        Document    Bidder's declaration
+        Document    Non-collusion form
+        Document    ISO 9001
+        Document    バス
+        Weight 40   Price, in EUR
+        Weight 60   Method, out of 10
+        Evaluators  Ana
+
+      """)
+  })
+}
+
+test "a supplier's name in Turkish capitals isn't another supplier" with scenarios {
+  bids = ["Yıldız Temizlik", "YILDIZ TEMİZLİK"].map(name => priced(name, "90000", [marked(7)]))
+  with_tool(() => {
+    run = run_files(method_rules(), bids, each("", "--quality"))
+    expect run.exit_code == 1
+    expect run.stdout.contains("\n  - YILDIZ TEMİZLİK: has more than one eligible bid\n")
+  })
+}
+
+test "the rules can't list a name both with and without its accent" with scenarios {
+  with_tool(() => {
+    expect run_files(method_rules([`"required_documents": ["Déclaration", "DECLARATION"]`]), [])
+      == refusal(`r.json: required_documents: "DECLARATION" is listed twice`)
+  })
+}
