@@ -1717,3 +1717,61 @@ test "the rules can't list a name both with and without its accent" with scenari
       == refusal(`r.json: required_documents: "DECLARATION" is listed twice`)
   })
 }
+
+// Two spellings of one name.
+table Respelling | first: Str        | second: Str {
+  turkish        | "Yıldız Temizlik" | "YILDIZ TEMİZLİK"
+  greek          | "Υπεύθυνη δήλωση" | "ΥΠΕΥΘΥΝΗ ΔΗΛΩΣΗ"
+  romanian       | "Declarație"      | "Declaraţie"
+  apostrophe     | "O'Neil"          | "O’Neil"
+  hyphen         | "Non-collusion"   | "Non\u{2011}collusion"
+  full_width     | "9001"            | "９００１"
+}
+
+// NAME is a document, a fact, its answer, a criterion and an evaluator.
+const one_name_rules = `{"title": "T", "currency": "EUR", "deadline": "2027-01-05T12:00:00Z", `
+  + `"required_documents": ["NAME"], "conditions": {"NAME": {"one_of": ["NAME"]}}, `
+  + `"price_weight": 40, "criteria": [{"name": "NAME", "weight": 60, "max_mark": 10}], `
+  + `"evaluators": ["NAME"]}`
+
+const one_name_fields =
+  `"documents": ["NAME"], "facts": {"NAME": "NAME"}, ` + `"marks": {"NAME": {"NAME": 9}}`
+
+test "either spelling will do wherever a bid gives a name" with scenarios {
+  option = each("", "--quality")
+  with_tool(
+    () => for name in Respelling.all {
+      published = one_name_rules.replace("NAME", name.first)
+      exact = one_name_fields.replace("NAME", name.first)
+      respelled = one_name_fields.replace("NAME", name.second)
+      run = run_files(published, [priced("A", "5", [respelled])], option)
+      expect run.exit_code == 0 and run == run_files(published, [priced("A", "5", [exact])], option)
+
+      bids = [priced(name.first, "5", [exact]), priced(name.second, "6", [exact])]
+      twice = run_files(published, bids, option)
+      expect twice.exit_code == 1 and twice.stdout.contains(": has more than one eligible bid\n")
+    }
+  )
+}
+
+test "the rules can't have both spellings, except among a condition's options" with scenarios {
+  additions = [
+    ("required_documents", "[", `"NAME"`),
+    ("conditions", `{`, `"NAME": {"must_be": true}`),
+    ("criteria", "[", `{"name": "NAME", "weight": 0, "max_mark": 1}`),
+    ("evaluators", "[", `"NAME"`),
+  ]
+  name = each(Respelling.all)
+  published = one_name_rules.replace("NAME", name.first)
+  bids = [priced("A", "5", [one_name_fields.replace("NAME", name.second)])]
+  with_tool(() => {
+    for (field, bracket, added) in additions {
+      start = "\"{field}\": {bracket}"
+      both = published.replace(start, "{start}{added.replace("NAME", name.second)}, ")
+      expect run_files(both, bids) == refusal("r.json: {field}: \"{name.first}\" is listed twice")
+    }
+
+    options = published.replace(`"one_of": [`, "\"one_of\": [\"{name.second}\", ")
+    expect run_files(options, bids).exit_code == 0
+  })
+}
