@@ -1,6 +1,7 @@
 # Notes
 
 ## Open questions about the spec
+- **Should the Greek iota below a letter (U+0345) be ignored?** It isn't, though it's in the range of the accents. The capitals of `ᾳ` are `ΑΙ`, so rule 12 needs it to count as an iota. So `ᾳ` matches `ΑΙ` and `αι`, but not `α`.
 - **Should a rejected bid's price count in the other bids' average?** It doesn't. The ticket for low prices only leaves out bids with no price above zero, but rule 2 outranks it: a rejected bid that counted could hold up another's award, or hide a low price by being cheaper still. So a price is only compared with the other eligible bids', and the only eligible bid is never low.
 
 ## Rules that must always hold
@@ -15,6 +16,7 @@
 9. A bid falls short exactly when its marks are all in order and an exact value is below a published minimum.
 10. No winner is named while an eligible bid's low price is unexplained.
 11. A low price never rejects a bid. Once it's explained, the scores and places are what they'd be without `low_price_percent`.
+12. A name matches itself in capitals, in small letters and in each of the forms that README.md lists under "Names". Names that match today go on matching.
 
 ## Other rules that a user would notice
 - Every evaluator that the rules name has to mark every criterion, and their marks are combined by their plain average.
@@ -35,7 +37,7 @@
 - A mark of `null` is a missing mark.
 - These in an eligible bid also withhold the result: a mark below 0 or above its maximum, a mark for a criterion or from an evaluator that the rules don't name, and a fact of the wrong kind, such as "five" for a number. In a bid that's rejected on other grounds, they hold nothing up.
 - In an eligible bid, a price, a fact or marks that can't be read refuse the file with exit code 2. So does a name that's given in two spellings, such as "Ana" and "ANA", which are one name only if the rules have it. None of these is a reason to reject a bid. In a bid that's rejected on other grounds, they're listed below its reasons, and hold nothing up. Leave out a price that isn't known.
-- A bid's documents, facts, text answers, criteria and evaluators are matched to the rules without regard to case, outer spaces, the kind or number of spaces between words, or invisible characters such as a soft hyphen. Bidders are compared in the same way. A tie-break has to spell its criterion exactly.
+- A bid's documents, facts, text answers, criteria and evaluators are matched to the rules as README.md says under "Names". A tie-break has to spell its criterion exactly. The options of a `one_of` may match each other.
 - A bid may list documents and facts that the rules don't name. If it's rejected, the report shows them, in case one is a misspelling.
 - A number may be in quotes. It may not have an exponent or thousands separators.
 - Totals are shown to two places, with halves rounded up, or to as many as it takes for different totals to look different. Past 20 places, up to about a tenth more than that may be shown. Rounded points may not add up to the rounded total.

@@ -98,6 +98,17 @@ The **bids** file is a list with an object for each bid.
 | disqualified | Any grounds that the officer found to reject it, such as `["collusion"]`. |
 | marks | By criterion and evaluator, such as `{"Method": {"Ana": 9, "Ben": 8.5}}`. Needed for an eligible bid. |
 
+## Names
+A bid's documents, facts, text answers, criteria and evaluators needn't be spelled exactly as the rules have them, and bidders are compared with each other in the same way. None of these makes a difference:
+
+- Case. The letters i, I, ı and İ count as one, so `VERGİ LEVHASI` matches `Vergi levhası`.
+- Accents, so `DECLARATION` matches `Déclaration`. They're U+0300 to U+036F, once split from their letters, except that the iota in `ᾳ` counts as an iota, as it does in capitals. Other marks count, so `バス` isn't `パス`.
+- Unicode's compatibility forms, so `ＩＳＯ　９００１` matches `ISO 9001`.
+- U+2018, U+2019 or U+02BC for an apostrophe, and U+2010 to U+2015 or U+2212 for a hyphen.
+- Outer spaces, the kind or number of spaces between words, and invisible characters such as a soft hyphen.
+
+Rules in which two documents, conditions, criteria or evaluators match each other are refused.
+
 [NOTES.md](NOTES.md) has the rules that must always hold, and the smaller ones.
 
 ## What's proved, and what's only tested

@@ -1,5 +1,5 @@
-test "a difference that can be seen, other than case, makes another name" {
-  expect key("Form A") != key(each("FormA", "Form-A", "Form B", "Förm A", "Form A."))
+test "a difference other than case, accents and a character's form makes another name" {
+  expect key("Form A") != key(each("FormA", "Form-A", "Form B", "Førm A", "Form A."))
 }
 
 test "an invisible character doesn't keep an accent from its letter" {
@@ -26,6 +26,7 @@ fn expect_every_form_to_match(name: Str) {
     unicode.nfd(name),
     unicode.nfkc(name),
     unicode.nfkd(name),
+    name.replace("\u{200b}", ""),
   ]
   for form in forms { expect key(form) == key(name) }
 }

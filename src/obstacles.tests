@@ -51,7 +51,7 @@ test "a null where no mark is asked for holds nothing up" {
 }
 
 test "a supplier's later bids are found wherever they are in the file" {
-  bids = ["Café", "Cafe", "Bolt", "cafe\u{301}", "bolt"].map(name => sample_bid(name, "1"))
+  bids = ["Café", "Cafés", "Bolt", "cafe\u{301}", "bolt"].map(name => sample_bid(name, "1"))
   expect find(sample_rules(), bids[..3]) == []
   expect find(sample_rules(), bids).map(obstacle => obstacle.bidder) == ["cafe\u{301}", "bolt"]
 }
