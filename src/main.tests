@@ -1775,3 +1775,38 @@ test "the rules can't have both spellings, except among a condition's options" w
     expect run_files(options, bids).exit_code == 0
   })
 }
+
+test "a supplier with three eligible bids is pointed out once, by its second" with scenarios {
+  bids = [
+    priced("Yıldız Temizlik", "100000", [marked(9)]),
+    priced("YILDIZ TEMİZLİK", "90000", [marked(7)]),
+    priced("Yildiz Temizlik", "95000", [marked(8)]),
+    priced("Acme Ltd", "99000", [marked(6)]),
+    priced("Acme Ltd.", "98000", [marked(6)]),
+  ]
+  with_tool(() => {
+    expect run_files(method_rules(), bids) == printed(1, """
+      Depot cleaning
+
+      NO WINNER YET: nothing is scored until these are put right.
+        - YILDIZ TEMİZLİK: has more than one eligible bid
+
+      ELIGIBLE BIDS
+        Yıldız Temizlik, received 2027-01-05T10:00:00Z
+        YILDIZ TEMİZLİK, received 2027-01-05T10:00:00Z
+        Yildiz Temizlik, received 2027-01-05T10:00:00Z
+        Acme Ltd, received 2027-01-05T10:00:00Z
+        Acme Ltd., received 2027-01-05T10:00:00Z
+
+      REJECTED BIDS
+        None.
+
+      PUBLISHED RULES
+        Deadline    2027-01-05T12:00:00Z
+        Weight 40   Price, in EUR
+        Weight 60   Method, out of 10
+        Evaluators  Ana
+
+      """)
+  })
+}
