@@ -320,7 +320,7 @@ fn obstacles(eligible: [Entry]) -> List<Text> {
   }
 
   for at, entry in eligible {
-    if eligible[..at].any(earlier => earlier.bidder.equals_no_case_ascii(entry.bidder)) {
+    if eligible[..at].count(earlier => earlier.bidder.equals_no_case_ascii(entry.bidder)) == 1 {
       lines.push("- {entry.bidder}: has more than one eligible bid")
     }
   }

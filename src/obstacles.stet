@@ -84,12 +84,37 @@ spec fn has_problem(problem: Problem, rules: Rules, bid: Bid) -> Bool {
   }
 }
 
-// A bid under this name comes after another from the same supplier.
+spec fn has_two_bids(key: Text, eligible: [Bid]) -> Bool {
+  any at, bid in eligible {
+    names.key(bid.bidder) == key
+      and any earlier in eligible[..at] { names.key(earlier.bidder) == key }
+  }
+}
+
+// A bid under this name comes after just one other from the same supplier.
 spec fn bids_again(bidder: Name, eligible: [Bid]) -> Bool {
   any at, bid in eligible {
     bid.bidder == bidder
-      and any earlier in eligible[..at] { names.key(earlier.bidder) == names.key(bid.bidder) }
+      and (any earlier in eligible[..at] { names.key(earlier.bidder) == names.key(bid.bidder) })
+      and not has_two_bids(names.key(bid.bidder), eligible[..at])
   }
+}
+
+spec fn tells_of_second_bid(obstacles: [Obstacle], key: Text) -> Bool {
+  any obstacle in obstacles {
+    obstacle.problem is :second_bid and names.key(obstacle.bidder) == key
+  }
+}
+
+// Each supplier with more than one eligible bid is pointed out, and only once.
+spec fn tells_of_second_bids_once(obstacles: [Obstacle], eligible: [Bid]) -> Bool {
+  (every key: Text {
+    tells_of_second_bid(obstacles, key) == has_two_bids(key, eligible)
+  })
+    and every at, obstacle in obstacles {
+      obstacle.problem is not :second_bid
+        or not tells_of_second_bid(obstacles[..at], names.key(obstacle.bidder))
+    }
 }
 
 pub spec fn is_real(obstacle: Obstacle, rules: Rules, eligible: [Bid]) -> Bool {
@@ -138,6 +163,7 @@ pub fn find(rules: Rules, eligible: [Bid]) -> List<Obstacle> {
   // Every problem is listed under its bidder's name, and nothing else holds up the result.
   claim every obstacle: Obstacle { result.has(obstacle) == is_real(obstacle, rules, eligible) }
   claim every bid in eligible { tells_of_missing_marks(result, rules, bid) }
+  claim tells_of_second_bids_once(result, eligible)
 
   var obstacles = List<Obstacle>()
   for at, bid in eligible {
@@ -304,6 +330,8 @@ fn second_bids(eligible: [Bid]) -> List<Obstacle> {
     result.has(obstacle)
       == (obstacle.problem is :second_bid and bids_again(obstacle.bidder, eligible))
   }
+
+  claim tells_of_second_bids_once(result, eligible)
 
   var seen = Set<Text>(), obstacles = List<Obstacle>()
   for at, bid in eligible {
