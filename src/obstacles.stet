@@ -333,7 +333,7 @@ fn second_bids(eligible: [Bid]) -> List<Obstacle> {
 
   claim tells_of_second_bids_once(result, eligible)
 
-  var seen = Set<Text>(), obstacles = List<Obstacle>()
+  var seen = Set<Text>(), seen_twice = Set<Text>(), obstacles = List<Obstacle>()
   for at, bid in eligible {
     invariant every key: Text {
       seen.has(key) == any done in eligible[..at] { names.key(done.bidder) == key }
@@ -344,7 +344,11 @@ fn second_bids(eligible: [Bid]) -> List<Obstacle> {
         == (obstacle.problem is :second_bid and bids_again(obstacle.bidder, eligible[..at]))
     }
 
-    if not seen.add(names.key(bid.bidder)) {
+    invariant every key: Text { seen_twice.has(key) == has_two_bids(key, eligible[..at]) }
+    invariant tells_of_second_bids_once(obstacles, eligible[..at])
+
+    supplier = names.key(bid.bidder)
+    if not seen.add(supplier) and seen_twice.add(supplier) {
       obstacles.push(Obstacle { bidder: bid.bidder, problem: :second_bid })
     }
   }
