@@ -17,6 +17,7 @@
 10. No winner is named while an eligible bid's low price is unexplained.
 11. A low price never rejects a bid. Once it's explained, the scores and places are what they'd be without `low_price_percent`.
 12. A name matches itself in capitals, in small letters and in each of the forms that README.md lists under "Names". Names that match today go on matching.
+13. No supplier is ranked twice under spellings that match.
 
 ## Other rules that a user would notice
 - Every evaluator that the rules name has to mark every criterion, and their marks are combined by their plain average.
@@ -24,7 +25,7 @@
 - In a full run, an otherwise eligible bid with no price, or one of zero or less, withholds the result until the price is corrected or the bid is disqualified.
 - A bid that doesn't state a fact that a condition asks about is rejected, as it is for a missing document. So a misspelled name rejects a bid too, and another may win.
 - The options of a `one_of` are compared by their spelling and not their value, so the answer 2.0 doesn't meet "2".
-- Only one of a supplier's bids may be eligible. With two, no winner is named, and the quality stage isn't ready. A rejected bid doesn't count.
+- Only one of a supplier's bids may be eligible. With two, no winner is named, and the quality stage isn't ready. A rejected bid doesn't count. The supplier gets one line, under the name in its second eligible bid.
 - A broken layout refuses the file, even in a bid that would be rejected: an unknown field, a repeated JSON key, facts that aren't an object, or a bidder, time, documents or grounds that can't be read.
 - An entry with the field `price` twice is a broken layout in both stages. The quality stage ignores whatever a single `price` field holds, so long as the file is still JSON.
 - A `price_explained` that isn't true or false, even `null`, is a broken layout in both stages, whether or not the rules have `low_price_percent`.

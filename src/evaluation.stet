@@ -2,6 +2,7 @@
 import ./bids { Bid }
 import ./low_prices { LowPrice, needs_explaining }
 import ./minimums { falls_short, reaches_every_minimum }
+import ./names
 import ./obstacles { Obstacle, is_complete }
 import ./ranking { Standing, beats, is_ranking }
 import ./rules { Rules }
@@ -209,6 +210,11 @@ fn decide(rules: Rules, eligible: [Bid]) -> Outcome {
       and standings[1].place == 1
   }
 
+  // No supplier is ranked twice under spellings that match.
+  claim if result is :won(standings) | :tied(standings) {
+    obstacles.are_from_different_suppliers(standings.map(standing => standing.score.bid))
+  }
+
   if eligible.is_empty() { return :no_eligible_bid }
   found = obstacles.find(rules, eligible)
   if not found.is_empty() { return :withheld(found) }
@@ -216,6 +222,13 @@ fn decide(rules: Rules, eligible: [Bid]) -> Outcome {
   if not low.is_empty() { return :unexplained(low) }
 
   standings = score_and_rank(rules, eligible)
+  proof obstacles.second_bid_is_never_missed(rules, eligible)
+  spec ranked = standings.map(standing => standing.score.bid)
+  proof permutation_all_pairs(
+    ranked,
+    eligible,
+    (a, b) => names.key(a.bidder) != names.key(b.bidder),
+  )
   if standings.size > 1 and standings[1].place == 1 { :tied(standings) } else { :won(standings) }
 }
 

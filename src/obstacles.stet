@@ -91,6 +91,12 @@ spec fn has_two_bids(key: Text, eligible: [Bid]) -> Bool {
   }
 }
 
+pub spec fn are_from_different_suppliers(bids: [Bid]) -> Bool {
+  every i in 0..bids.size {
+    every j in 0..i { names.key(bids[j].bidder) != names.key(bids[i].bidder) }
+  }
+}
+
 // A bid under this name comes after just one other from the same supplier.
 spec fn bids_again(bidder: Name, eligible: [Bid]) -> Bool {
   any at, bid in eligible {
@@ -177,6 +183,16 @@ pub fn find(rules: Rules, eligible: [Bid]) -> List<Obstacle> {
   }
 
   obstacles + second_bids(eligible)
+}
+
+pub proof fn second_bid_is_never_missed(rules: Rules, eligible: [Bid]) {
+  claim if find(rules, eligible) returns found and found.is_empty() {
+    are_from_different_suppliers(eligible)
+  }
+
+  if find(rules, eligible) returns found and found.is_empty() {
+    prove every bid in eligible { not has_two_bids(names.key(bid.bidder), eligible) }
+  }
 }
 
 fn obstacles_in(rules: Rules, bid: Bid) -> List<Obstacle> {
