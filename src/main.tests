@@ -1810,3 +1810,15 @@ test "a supplier with three eligible bids is pointed out once, by its second" wi
       """)
   })
 }
+
+test "a rejection mentions each fact of the wrong kind" with scenarios {
+  with_tool(() => {
+    expect run_with_bids("250000", `"250,000", "Debarred": "true"`).stdout.contains("""
+          - Missing document: Tax certificate
+          It also has a fact of the wrong kind: Insurance cover must be at least 1,000,000
+          It also has a fact of the wrong kind: Debarred must be false
+
+      PUBLISHED RULES
+      """)
+  })
+}
