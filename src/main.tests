@@ -1822,3 +1822,30 @@ test "a rejection mentions each fact of the wrong kind" with scenarios {
       """)
   })
 }
+
+test "a rejection has one line for a condition, unless the bid is known to meet it" with scenarios {
+  (condition, meeting) = each(
+    (`{"at_least": 7}`, "9"),
+    (`{"at_most": 3}`, "1"),
+    (`{"between": [3, 7]}`, "5"),
+    (`{"must_be": false}`, "false"),
+    (`{"one_of": ["DE"]}`, `"DE"`),
+  )
+  option = each("", "--quality")
+  var statements: List<Text> = [""]
+  for junk in Junk.all { statements.push("\"Cover\": {junk.text}") }
+  for value in ["1", "5", "9", "false", `"false"`, `"DE"`] {
+    statements.push("\"Cover\": {value}")
+    statements.push("\"Cover\": {meeting}, \"COVER\": {value}")
+  }
+
+  published = method_rules(["\"conditions\": \{\"Cover\": {condition}}"])
+  with_tool(
+    () => for stated in statements {
+      bid = priced("A", "5", [`"disqualified": ["collusion"]`, "\"facts\": \{{stated}}"])
+      shown = run_files(published, [bid], option).stdout
+      mentions = shown.cut_text("\nPUBLISHED RULES\n").0.count("Cover")
+      expect mentions == if stated == "\"Cover\": {meeting}" { 0 } else { 1 }
+    }
+  )
+}

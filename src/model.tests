@@ -421,6 +421,10 @@ pub fn expected_for(
     for flaw in entry.flaws() { expected.lines.push("- {flaw.reason}") }
     short = shortfalls(entry, minimums)
     for line in short { expected.lines.push("- Below the minimum: {line}") }
+    if entry.gaps.has(:unclear) and not entry.flaws().has(:abroad) {
+      expected.lines.push(`It also has a fact of the wrong kind: Country must be "DE" or "FR"`)
+    }
+
     if not short.is_empty() { expected.lines.append(quality_workings(entry)) }
   }
 
