@@ -18,6 +18,7 @@
 11. A low price never rejects a bid. Once it's explained, the scores and places are what they'd be without `low_price_percent`.
 12. A name matches itself in capitals, in small letters and in each of the forms that README.md lists under "Names". Names that match today go on matching.
 13. No supplier is ranked twice under spellings that match.
+14. A rejected bid's entry mentions every condition that the bid isn't known to meet.
 
 ## Other rules that a user would notice
 - Every evaluator that the rules name has to mark every criterion, and their marks are combined by their plain average.
@@ -37,6 +38,7 @@
 - While an eligible bid is incomplete, no eligible bid's points are shown, since a partial ranking could sway the evaluator who has yet to mark. Rejections are still listed, with their shortfalls and working.
 - A mark of `null` is a missing mark.
 - These in an eligible bid also withhold the result: a mark below 0 or above its maximum, a mark for a criterion or from an evaluator that the rules don't name, and a fact of the wrong kind, such as "five" for a number. In a bid that's rejected on other grounds, they hold nothing up.
+- A rejected bid gets a line for each fact of the wrong kind, in the rules' order, after its other "It also" lines and before any working. Such a fact rejects no bid. One that's unreadable or given twice only gets the line that says so.
 - In an eligible bid, a price, a fact or marks that can't be read refuse the file with exit code 2. So does a name that's given in two spellings, such as "Ana" and "ANA", which are one name only if the rules have it. None of these is a reason to reject a bid. In a bid that's rejected on other grounds, they're listed below its reasons, and hold nothing up. Leave out a price that isn't known.
 - A bid's documents, facts, text answers, criteria and evaluators are matched to the rules as README.md says under "Names". A tie-break has to spell its criterion exactly. The options of a `one_of` may match each other.
 - A bid may list documents and facts that the rules don't name. If it's rejected, the report shows them, in case one is a misspelling.

@@ -378,6 +378,10 @@ fn Page.add_rejections(edit self, rules: Rules, rejections: [Rejection]) {
       @line("    It also {slip}")
     }
 
+    for name in screening.facts_of_wrong_kind(rules, rejection.bid) {
+      @line("    It also has a fact of the wrong kind: {describe_condition(rules, name)}")
+    }
+
     if rejection.reasons.any(reason => reason is :below_minimum(_)) {
       @add_working(quality_workings(rules, rejection.bid))
     }

@@ -1,6 +1,6 @@
 // Decides which bids are eligible. A bid is judged alone.
 import ./bids { Bid }
-import ./conditions { is_unmet }
+import ./conditions { is_met, is_unmet }
 import ./minimums { Shortfall, falls_short, has_shortfall }
 import ./rules { Name, Rules }
 
@@ -56,6 +56,26 @@ pub fn first_to_correct(rules: Rules, bids: [Bid]) -> read Bid? {
   claim if result is some(bid) { bid.slips.size > 0 and is_eligible(rules, bid) }
 
   bids.first_where(bid => bid.slips.size > 0 and reasons_to_reject(rules, bid).is_empty())
+}
+
+// Returns their names, in the rules' order. A fact that's unreadable or given twice is left out,
+// since it has a slip.
+pub fn facts_of_wrong_kind(rules: Rules, bid: Bid) -> List<Name> {
+  // These are just the conditions that the bid isn't known to meet, and that nothing else mentions.
+  claim every name, condition in rules.conditions {
+    result.has(name)
+      == not (is_met(condition, bid.facts.get(name))
+        or applies(:unmet_condition(name), rules, bid)
+        or bid.facts.get(name) is some(:unreadable))
+  }
+
+  var found = List<Name>()
+  for name, condition in rules.conditions {
+    fact = bid.facts.get(name)
+    if condition.judge(fact) == :unclear and fact is not some(:unreadable) { found.push(name) }
+  }
+
+  found
 }
 
 fn missing_documents(rules: Rules, bid: Bid) -> List<Reason> {
