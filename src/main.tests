@@ -1849,3 +1849,10 @@ test "a rejection has one line for a condition, unless the bid is known to meet 
     }
   )
 }
+
+test "a direction mark in the winner's name isn't shown" with scenarios {
+  mark = each("\u{200e}", "\u{200f}", "\u{61c}")
+  with_tool(() => {
+    expect run_with_bids("Brightway", "Brightway{mark}") == run_command("rules.json bids.json")
+  })
+}
