@@ -1856,3 +1856,31 @@ test "a direction mark in the winner's name isn't shown" with scenarios {
     expect run_with_bids("Brightway", "Brightway{mark}") == run_command("rules.json bids.json")
   })
 }
+
+test "nor is one in any text of either file, whatever the outcome" (
+  drafts: Drafts,
+  minimums: Minimums,
+  low: LowPercent?,
+) with scenarios {
+  published = model.rules_file([:method], minimums, low)
+  bids = entries_of(drafts).map(entry => entry.json())
+  with_tool(
+    () => for option in ["", "--quality"] {
+      expect run_files(
+        with_direction_marks(published),
+        bids.map(bid => with_direction_marks(bid)),
+        option,
+      ) == run_files(published, bids, option)
+    }
+  )
+}
+
+fn with_direction_marks(file: Str) -> Text {
+  marks = "\u{200e}\u{200f}\u{61c}"
+  var changed = file.replace(`"bidder": "`, `"bidder": "` + marks)
+  for text in "Test EUR Bond Claims Country FR US Method Staff Ana Eve collusion".words() {
+    changed = changed.replace("\"{text}\"", "\"{text}{marks}\"")
+  }
+
+  changed
+}

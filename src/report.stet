@@ -17,7 +17,15 @@ import ./screening { Reason }
 type Page { text: Text = "" }
 
 // Names come from suppliers, so one mustn't be able to forge a line or control the terminal.
-fn safe(text: Str) -> Text { printf.replace_control_chars(text) }
+fn safe(text: Str) -> Text {
+  // A direction mark is left out, any other control character is U+FFFD, and the rest is kept.
+  claim result.chars.remaining()
+    == text.chars.remaining()
+      .filter(c => c != '\u{200e}' and c != '\u{200f}' and c != '\u{61c}')
+      .map(c => if c.is_unsafe_to_print() { '\u{fffd}' } else { c })
+
+  printf.replace_control_chars(text)
+}
 
 fn Page.line(edit self, line: Str) { @text.add("{safe(line)}\n") }
 
@@ -42,17 +50,13 @@ spec fn announcement_of(rules: Rules, outcome: Outcome) -> [u8] {
       + standings
         .filter(standing => standing.place == 1)
         .flat_map(leader => item(leader.score.bid.bidder).bytes)
-    :won(standings) =>
-      "WINNER: ".bytes + printf.replace_control_chars(standings[0].score.bid.bidder).bytes + ['\n']
+    :won(standings) => "WINNER: ".bytes + safe(standings[0].score.bid.bidder).bytes + ['\n']
   }
 }
 
 pub fn write(rules: Rules, evaluated: Evaluation) -> Text {
   claim result.bytes.starts_with(
-    printf.replace_control_chars(rules.title).bytes
-      + "\n\n".bytes
-      + announcement_of(rules, evaluated.outcome)
-      + ['\n']
+    safe(rules.title).bytes + "\n\n".bytes + announcement_of(rules, evaluated.outcome) + ['\n']
   )
 
   "{safe(rules.title)}\n\n{announce(rules, evaluated.outcome)}\n{details(rules, evaluated)}"
@@ -86,7 +90,7 @@ fn announce(rules: Rules, outcome: Outcome) -> Text {
 }
 
 fn item(text: Str) -> Text {
-  claim result == "  - {printf.replace_control_chars(text)}\n"
+  claim result == "  - {safe(text)}\n"
 
   "  - {safe(text)}\n"
 }
@@ -133,10 +137,7 @@ spec fn finding_of(rules: Rules, judged: Qualification) -> [u8] {
 
 pub fn write_quality(rules: Rules, judged: Qualification) -> Text {
   claim result.bytes.starts_with(
-    printf.replace_control_chars(rules.title).bytes
-      + "\n\n".bytes
-      + finding_of(rules, judged)
-      + ['\n']
+    safe(rules.title).bytes + "\n\n".bytes + finding_of(rules, judged) + ['\n']
   )
 
   "{safe(rules.title)}\n\n{announce_finding(rules, judged)}\n{quality_details(rules, judged)}"
