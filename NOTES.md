@@ -46,4 +46,4 @@
 - Totals are shown to two places, with halves rounded up, or to as many as it takes for different totals to look different. Past 20 places, up to about a tenth more than that may be shown. Rounded points may not add up to the rounded total.
 - Bids that share a place are listed in the order of the file, and the next place is skipped. A tie below first place doesn't stop a winner from being named.
 - Times are shown in the deadline's offset from UTC.
-- A control character in a name is shown as U+FFFD.
+- The direction marks U+200E, U+200F and U+061C are left out of the report. Any other control character is shown as U+FFFD.
