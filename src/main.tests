@@ -1884,3 +1884,48 @@ fn with_direction_marks(file: Str) -> Text {
 
   changed
 }
+
+test "a price is shown without its leading zeros" with scenarios {
+  bids = [
+    priced("Brightway\u{200f} Ltd", "100000", [marked(9)]),
+    priced("\u{200e}Nordic\u{61c}", `"0098000"`, [marked(7)]),
+  ]
+  with_tool(() => {
+    expect run_files(method_rules(), bids) == printed(0, """
+      Depot cleaning
+
+      WINNER: Brightway Ltd
+
+      RANKING
+        Place  Bidder               Price  Total
+        1      Brightway Ltd  100,000 EUR  93.20
+        2      Nordic          98,000 EUR  82.00
+
+      ARITHMETIC
+        Price points = weight × lowest eligible price / price
+        Other points = weight × average mark / maximum mark
+        Marks are from Ana, in that order.
+        ≈ marks a figure that's rounded for display. Bids are compared by exact values.
+
+        Brightway Ltd, received 2027-01-05T10:00:00Z
+          Price   40 × 98,000 / 100,000  =  39.20
+          Method  60 × 9 / 10            =  54.00
+          Total                          =  93.20
+
+        Nordic, received 2027-01-05T10:00:00Z
+          Price   40 × 98,000 / 98,000  =  40.00
+          Method  60 × 7 / 10           =  42.00
+          Total                         =  82.00
+
+      REJECTED BIDS
+        None.
+
+      PUBLISHED RULES
+        Deadline    2027-01-05T12:00:00Z
+        Weight 40   Price, in EUR
+        Weight 60   Method, out of 10
+        Evaluators  Ana
+
+      """)
+  })
+}
