@@ -1929,3 +1929,13 @@ test "a price is shown without its leading zeros" with scenarios {
       """)
   })
 }
+
+test "so is every other amount, in either file" with scenarios {
+  with_tool(() => {
+    plain = run_command("rules.json bids.json")
+    for amount in ["120000", "1000000"] { expect run_with_rules(amount, "\"00{amount}\"") == plain }
+    for amount in ["104500.00", "250000"] {
+      expect run_with_bids(amount, "\"00{amount}\"") == plain
+    }
+  })
+}
