@@ -42,7 +42,7 @@
 - In an eligible bid, a price, a fact or marks that can't be read refuse the file with exit code 2. So does a name that's given in two spellings, such as "Ana" and "ANA", which are one name only if the rules have it. None of these is a reason to reject a bid. In a bid that's rejected on other grounds, they're listed below its reasons, and hold nothing up. Leave out a price that isn't known.
 - A bid's documents, facts, text answers, criteria and evaluators are matched to the rules as README.md says under "Names". A tie-break has to spell its criterion exactly. The options of a `one_of` may match each other.
 - A bid may list documents and facts that the rules don't name. If it's rejected, the report shows them, in case one is a misspelling.
-- A number may be in quotes. It may not have an exponent or thousands separators.
+- A number may be in quotes. It may not have an exponent or thousands separators. Where the report gives one commas, it drops its leading zeros, so `"00.50"` is `0.50`.
 - Totals are shown to two places, with halves rounded up, or to as many as it takes for different totals to look different. Past 20 places, up to about a tenth more than that may be shown. Rounded points may not add up to the rounded total.
 - Bids that share a place are listed in the order of the file, and the next place is skipped. A tie below first place doesn't stop a winner from being named.
 - Times are shown in the deadline's offset from UTC.

@@ -19,7 +19,13 @@ pub Number is Shown, FromText {
   }
 }
 
-pub fn Number.with_commas(self) -> Text { @written.with_commas() }
+// Leading zeros are dropped, except for the one in a number such as 0.50.
+pub fn Number.with_commas(self) -> Text {
+  sign = if @written.starts_with("-") { "-" } else { "" }
+  digits = @written[@written.skip(sign.size, "0")..]
+  zero = if digits.is_empty() or digits.starts_with(".") { "0" } else { "" }
+  "{sign}{zero}{digits}".with_commas()
+}
 
 // Returns how many digits were written after the point.
 pub fn Number.places(self) -> Size { (@written.cut('.').1 else "").size }
