@@ -1939,3 +1939,76 @@ test "so is every other amount, in either file" with scenarios {
     }
   })
 }
+
+test "a price of true is told to be a number, above the facts of the wrong kind" with scenarios {
+  published = method_rules([
+    `"conditions": {"Insurance cover": {"at_least": 1000000}, "Debarred": {"must_be": false}}`,
+    `"min_quality": 30`,
+  ])
+  bids = [
+    priced("Brightway", "100000", [
+      marked(9),
+      `"facts": {"Insurance cover": 2000000, "Debarred": false}`,
+    ]),
+    priced("Cheap", "true", [
+      marked(8),
+      `"facts": {"Debarred": "true", "Insurance cover": "250,000"}`,
+    ]).replace("10:00:00", "12:00:41"),
+    priced("Nordic", "90000", [
+      marked(4),
+      `"facts": {"Insurance cover": 2000000, "Debarred": "no"}`,
+    ]),
+  ]
+  with_tool(() => {
+    expect run_files(published, bids) == printed(0, """
+      Depot cleaning
+
+      WINNER: Brightway
+
+      RANKING
+        Place  Bidder           Price  Total
+        1      Brightway  100,000 EUR  94.00
+
+      ARITHMETIC
+        Price points = weight × lowest eligible price / price
+        Other points = weight × average mark / maximum mark
+        Marks are from Ana, in that order.
+        ≈ marks a figure that's rounded for display. Bids are compared by exact values.
+
+        Brightway, received 2027-01-05T10:00:00Z
+          Price   40 × 100,000 / 100,000  =  40.00
+          Method  60 × 9 / 10             =  54.00
+          Total                           =  94.00
+
+      REJECTED BIDS
+        Cheap, received 2027-01-05T12:00:41Z
+          - Late: the deadline was 2027-01-05T12:00:00Z
+          It also can't be read at "price": must be a plain decimal number, such as 1250.50
+          It also has a fact of the wrong kind: Insurance cover must be at least 1,000,000
+          It also has a fact of the wrong kind: Debarred must be false
+        Nordic, received 2027-01-05T10:00:00Z
+          - Below the minimum: the quality points are 24.00, and must be at least 30
+          It also has a fact of the wrong kind: Debarred must be false
+          Method   60 × 4 / 10  =  24.00
+          Quality               =  24.00
+
+      PUBLISHED RULES
+        Deadline    2027-01-05T12:00:00Z
+        Condition   Insurance cover must be at least 1,000,000
+        Condition   Debarred must be false
+        Weight 40   Price, in EUR
+        Weight 60   Method, out of 10
+        Minimum     30 quality points
+        Evaluators  Ana
+
+      """)
+  })
+}
+
+test "so is a percentage of true" with scenarios {
+  with_tool(() => {
+    expect run_files(method_rules([`"low_price_percent": true`]), []) == refusal(
+      `r.json, line 1: "low_price_percent": must be a plain decimal number, such as 1250.50`
+    )
+  })
+}
