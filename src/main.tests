@@ -2012,3 +2012,43 @@ test "so is a percentage of true" with scenarios {
     )
   })
 }
+
+// Between them, these have a 1 at each place where a number is wanted.
+const numbered_rules = `{"title": "T", "currency": "EUR", "deadline": "2027-01-05T12:00:00Z", `
+  + `"max_price": 1, "low_price_percent": 1, "price_weight": 1, "min_quality": 1, `
+  + `"conditions": {"A": {"at_least": 1}, "B": {"at_most": 1}, "C": {"between": [ 1, 1]}}, `
+  + `"criteria": [{"name": "M", "weight": 1, "max_mark": 1, "min_mark": 1}], "evaluators": ["Ana"]}`
+
+const numbered_bid = `{"bidder": "A", "received": "2027-01-05T10:00:00Z", "price": 1, `
+  + `"marks": {"Method": {"Ana": 1}}}`
+
+test "wherever a number is wanted, any other kind of value gets what a word does" with scenarios {
+  in_rules = each(true, false)
+  option = each("", "--quality")
+  file = if in_rules { numbered_rules } else { numbered_bid }
+  with_tool(
+    () => for at in 0..file.size {
+      if not file[at..].starts_with(" 1") { continue }
+
+      runs = [`"n/a"`, "true", "false", "[]", "[1]", `{}`, `{"a": 1}`].map(value => {
+        changed = "{file[..at]}\n{value}\n{file[at + 2..]}"
+        if in_rules {
+          run_files(changed, [], option)
+        } else {
+          run_files(method_rules(), [changed], option)
+        }
+      })
+
+      for run in runs { expect run == runs[0] }
+    }
+  )
+}
+
+test "a null, and a value where a text is wanted, have messages of their own" with scenarios {
+  with_tool(() => {
+    expect run_with_rules("35", "null")
+      == refusal(`changed.json, line 13: "criteria[0].weight": is null`)
+    expect run_with_rules(`"EUR"`, "true")
+      == refusal(`changed.json, line 3: "currency": must be a string`)
+  })
+}
