@@ -1,3 +1,5 @@
+import format { Levels, Reader, Writer }
+import json { Json }
 import ./fraction { Fraction, spelled_by }
 
 // A number from an input file. It keeps its spelling, so that the report shows 1250.50 as that.
@@ -5,17 +7,29 @@ pub type Number { pub readonly written: Text, pub readonly value: Fraction }
   // What the report shows is what the arithmetic uses.
   claim spelled_by(@written) == some(@value.exact())
 
-pub Number is Shown, FromText {
-  is_number = true
-  misfit = "must be a plain decimal number, such as 1250.50"
-
+pub Number is Shown {
   fn text(self) -> Text { @written }
+}
 
-  fn read(text: Str) -> Number? {
-    claim (result is none) == (spelled_by(text) is none)
-    claim if result is some(number) { number.written == text }
+pub fn Number.read(text: Str) -> Number? {
+  claim (result is none) == (spelled_by(text) is none)
+  claim if result is some(number) { number.written == text }
 
-    Number { written: text, value: try Fraction.from_decimal(text) }
+  Number { written: text, value: try Fraction.from_decimal(text) }
+}
+
+// This isn't left to FromText, whose reader says that true or a list "must be a string".
+pub Number is Json {
+  fn put_to(self, edit out: json.Out, _depth: Levels) { out.put_digits(@written) }
+
+  fn get_from<I: Reader of json.In>(edit input: I, _depth: Levels) -> Number? {
+    if input.is_null() {
+      input.is_unlike("is null")
+      return none
+    }
+
+    number = if input.digits() is some(text) { Number.read(text) } else { none }
+    input.read_or_unfit(number, "must be a plain decimal number, such as 1250.50")
   }
 }
 
