@@ -2052,3 +2052,14 @@ test "a null, and a value where a text is wanted, have messages of their own" wi
       == refusal(`changed.json, line 3: "currency": must be a string`)
   })
 }
+
+const one_test_advice =
+  "must stand alone: a condition has one test, " + "and a range is written with between"
+
+test "a condition with two bounds is told how to write a range" with scenarios {
+  published = method_rules([`"conditions": {"Staff": {"at_least": 3, "at_most": 9}}`])
+  with_tool(() => {
+    expect run_files(published, [])
+      == refusal(`r.json, line 1: "conditions.Staff.at_least": ` + one_test_advice)
+  })
+}
