@@ -2063,3 +2063,22 @@ test "a condition with two bounds is told how to write a range" with scenarios {
       == refusal(`r.json, line 1: "conditions.Staff.at_least": ` + one_test_advice)
   })
 }
+
+test "so is a condition with any two tests, in either stage" with scenarios {
+  tests = [
+    ("at_least", "3"),
+    ("at_most", "9"),
+    ("between", "[3, 9]"),
+    ("must_be", "true"),
+    ("one_of", `["DE"]`),
+  ]
+  (name, value) = each(tests)
+  option = each("", "--quality")
+  with_tool(
+    () => for (other_name, other_value) in tests {
+      condition = "\{\"{name}\": {value}, \"{other_name}\": {other_value}}"
+      expect run_files(method_rules(["\"conditions\": \{\"Staff\": {condition}}"]), [], option)
+        == refusal("r.json, line 1: \"conditions.Staff.{name}\": {one_test_advice}")
+    }
+  )
+}
