@@ -57,7 +57,7 @@ pub Rules is Json
 pub data Mistake { message: Text }
 
 pub fn read(source: [u8]) -> Rules {
-  rules = json.decode_strict<Rules>(source)
+  rules = json.decode_strict<Rules>(source) catch e { fail with_advice(e) }
   check_weights(rules)
   check_distinct("required_documents", rules.required_documents)
   check_ranges(rules)
@@ -67,6 +67,15 @@ pub fn read(source: [u8]) -> Rules {
   check_distinct("evaluators", rules.evaluators)
   check_minimums(rules)
   rules
+}
+
+// All that the library says of a condition with a second test is that its first "isn't valid".
+fn with_advice(take e: json.Error) -> json.Error {
+  if e.path.starts_with("conditions.") and "{e.reason}" == "isn't valid" {
+    e.reason = "must stand alone: a condition has one test, and a range is written with between"
+  }
+
+  e
 }
 
 fn check_weights(rules: Rules) {
