@@ -2,7 +2,6 @@
 
 ## Open questions about the spec
 - **Should the Greek iota below a letter (U+0345) be ignored?** It isn't, though it's in the range of the accents. The capitals of `ᾳ` are `ΑΙ`, so rule 12 needs it to count as an iota. So `ᾳ` matches `ΑΙ` and `αι`, but not `α`.
-- **Should a rejected bid's price count in the other bids' average?** It doesn't. The ticket for low prices only leaves out bids with no price above zero, but rule 2 outranks it: a rejected bid that counted could hold up another's award, or hide a low price by being cheaper still. So a price is only compared with the other eligible bids', and the only eligible bid is never low.
 
 ## Rules that must always hold
 1. A bid is rejected only for breaking a published rule or on grounds that the officer recorded, and every reason is given. A bid that breaks a rule is never ranked.
@@ -19,6 +18,7 @@
 12. A name matches itself in capitals, in small letters and in each of the forms that README.md lists under "Names". Names that match today go on matching.
 13. No supplier is ranked twice under spellings that match.
 14. A rejected bid's entry mentions every condition that the bid isn't known to meet.
+15. A rejected bid's price isn't in the other bids' average, so the only eligible bid is never low.
 
 ## Other rules that a user would notice
 - Every evaluator that the rules name has to mark every criterion, and their marks are combined by their plain average.

@@ -78,7 +78,7 @@ The **rules** file is one object.
 | **deadline** | The last moment at which a bid is on time. |
 | required_documents | The names of the documents that a bid has to include. |
 | max_price | The highest price that's allowed. |
-| conditions | For the name of each fact, one of `{"at_least": 3}`, `{"at_most": 9}`, `{"between": [5, 250]}`, `{"must_be": false}` and `{"one_of": ["DE", "FR"]}`. Bounds include their ends. |
+| conditions | For the name of each fact, one of `{"at_least": 3}`, `{"at_most": 9}`, `{"between": [5, 250]}`, `{"must_be": false}` and `{"one_of": ["DE", "FR"]}`. Bounds include their ends. A condition has one test, so write a range with `between`. |
 | low_price_percent | From 0 to 100. A price that's more than this percentage below the average of the other eligible bids' needs explaining. |
 | **price_weight** | With the criteria's weights, it has to add up to 100. |
 | criteria | A list such as `[{"name": "Method", "weight": 35, "max_mark": 10}]`. Each may have a `min_mark`, from 0 to its `max_mark`: the least average mark that passes. |
@@ -109,21 +109,27 @@ A bid's documents, facts, text answers, criteria and evaluators needn't be spell
 
 Rules in which two documents, conditions, criteria or evaluators match each other are refused.
 
+## Limits
+- Any other difference makes another name, such as a misspelling, or `Acme Ltd.` for `Acme Ltd`. So a misspelled document counts as missing, and those two count as two suppliers.
+- A point is always a decimal point, so `98.000` is ninety-eight.
+- Disqualifying a bid doesn't reject the supplier's other bids. You have to disqualify each.
+
 [NOTES.md](NOTES.md) has the rules that must always hold, and the smaller ones.
 
 ## What's proved, and what's only tested
 These are proved for any rules and bids, and for every run that finishes. The proofs start once the files have been read, and stop short of most of the report's text. The second list says what that leaves out.
 
-- **Rejections.** A bid is rejected exactly when it breaks a published rule or you've disqualified it. Every reason is found, and no false one. A rejected bid is never ranked.
+- **Rejections.** A bid is rejected exactly when it breaks a published rule or you've disqualified it. Every reason is found, and no false one. A rejected bid is never ranked. Each condition that it isn't known to meet is found as a reason or as a fact of the wrong kind, and never as both, unless its fact is unreadable or given twice.
 - **Minimums.** A bid is rejected for a minimum exactly when its marks are all in order and its exact average mark or quality points are below it. Every bid that's ranked or that qualifies is fully marked and reaches every minimum.
 - **No effect on others.** Taking a rejected bid away changes no score, place or winner.
 - **Unreadable values.** A price, fact or mark that was found to be unreadable or given twice refuses the file exactly when its bid is eligible. A broken layout, such as an unknown field or a repeated JSON key, refuses it even in a rejected bid.
 - **Scores.** Each ranked bid's points and total are exactly what the formula gives, from its own price and marks and the lowest eligible price. No price earns more than the price's weight, and the cheapest earns all of it.
 - **Places.** The higher exact total takes the better place, and equal totals go by the first tie-break that separates them. Bids that are still level share a place, as in 1, 1, 3. A winner beats every other eligible bid, and a tie is only declared when bids share first place.
 - **Incomplete bids.** No winner is named while an eligible bid lacks a mark, has a mark that's off its scale or wasn't asked for, has no price above zero, has a fact of the wrong kind, or is a supplier's second. Every such problem is found, and no false one.
+- **One bid each.** No supplier is ranked twice under names that match. One with several eligible bids is found just once, by its second. Which names match is only tested.
 - **Low prices.** No winner or tie is named while an eligible bid's low price is unexplained. Once no eligible bid is incomplete, exactly those prices are found, and nothing else withholds the result. The highest price is never low. A low price never rejects a bid, or changes a score or a place.
 - **The quality stage.** Prices are dropped before any bid is judged, so they can't change its report or exit code. It rejects bids by the same rules as a full run, except for `max_price`. It isn't ready exactly when an eligible bid is incomplete in something other than its price.
-- **What's announced.** The paragraph below the title names the right winner, tied bids or qualified bids. If the result waits for a missing mark, it gives the bidder, the criterion and the evaluator.
+- **What's announced.** The paragraph below the title names the right winner, tied bids or qualified bids. If the result waits for a missing mark, it gives the bidder, the criterion and the evaluator. Names there are as you wrote them, except that the direction marks U+200E, U+200F and U+061C are left out, and other control characters become U+FFFD.
 - **Exit codes.** Once the report is written, the code is 0 if there's a winner, or with `--quality` if bids qualify, and otherwise 1. If a file is refused or the report is lost, it's 2 or more.
 - **Numbers.** Every plain decimal is accepted, with exactly the value that it spells, and no other text counts as a number. Rounding gives the nearest figure, with halves away from zero. Enough places are chosen for different totals on neighboring rows to look different.
 
@@ -132,7 +138,7 @@ These are only tested:
 - **Reading the files.** That the rules, and each bid's time, price, documents, facts and marks, are read as you wrote them. That a value which is unreadable or given twice is noticed, and that faulty rules are refused.
 - **Reading past a sealed price.** The quality stage accepts any price that's valid JSON. One that isn't, such as `98,000.00` without quotes, refuses the file in both stages.
 - **Matching names.** Which spellings count as the same name, both against the rules and between two bidders, and that matching loses none of a bid's documents, facts and marks.
-- **The rest of the report.** That the ranking, the arithmetic with its = and ≈, and the reasons for each rejection show the proved values. The same goes for the line about a low price, or about any problem other than a missing mark, including whom it names.
-- **Smaller things.** That tied bids keep the file's order, that each problem is listed once, which failure gives 2 and which 3, and that a run ends and doesn't crash.
+- **The rest of the report.** That the ranking, the arithmetic with its = and ≈, and each rejection's reasons and "It also" lines show the proved values, with no direction marks. The same goes for the line about a low price, or about any problem other than a missing mark, including whom it names.
+- **Smaller things.** That tied bids keep the file's order, that each of a bid's problems is listed once, which failure gives 2 and which 3, and that a run ends and doesn't crash.
 
-The tests run the whole command on generated tenders. In both stages, with and without minimums and a rule for low prices, they compare its exit code and its report, down to the last rejection, with a plain model (src/model.tests), and run it with and without a rejected bid. They run the quality stage with every kind of price. A tender of 10,000 bids is compared with Python's exact fractions. That one takes a second or two, and about 500 MB. Numbers with 100,000 decimals are run against a time limit.
+The tests run the whole command on generated tenders. In both stages, with and without minimums and a rule for low prices, they compare its exit code and its report, down to the last rejection, with a plain model (src/model.tests), and run it with and without a rejected bid. They run the quality stage with every kind of price, and match every Unicode character against its capital, its small letter and its other forms. A tender of 10,000 bids is compared with Python's exact fractions. That one takes a second or two, and about 500 MB. Numbers with 100,000 decimals are run against a time limit.
