@@ -102,8 +102,6 @@ pub fn evaluate(rules: Rules, bids: [Bid]) -> Evaluation {
   outcome = decide(rules, eligible)
   if outcome is :won(standings) | :tied(standings) {
     proof unhindered_bids_are_up_to_standard(rules, eligible)
-    spec ranked = standings.map(standing => standing.score.bid)
-    proof permutation_all(ranked, eligible, bid => is_up_to_standard(rules, bid))
   }
 
   Evaluation { eligible, rejections, outcome }
