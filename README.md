@@ -1,6 +1,9 @@
 # Sealed Bid Evaluator
 
-`sealed-bids` ranks tenders by the rules that were published before bidding. It rejects the ineligible bids first, scores the rest in exact arithmetic, and prints the winner, the ranking, the working and every reason for each rejection.
+`sealed-bids` is a terminal command for a purchasing officer who has to rank the bids for a contract. It reads the rules that were published before bidding, and the bids with their prices and the evaluators' marks. It rejects the ineligible bids first, so that their prices can't affect anyone else, and scores the rest in exact arithmetic.
+
+## Ranking the bids
+From this folder, build the command, and give it a file of rules and a file of bids:
 
     stet build -o tmp/sealed-bids
     tmp/sealed-bids example/rules.json example/bids.json
@@ -16,58 +19,9 @@ The report begins like this:
       1      Brightway Ltd    104,500.00 EUR  88.93
       2      Nordic Facility   98,000.00 EUR  85.67
 
-## Judging quality first
-If the prices are to stay sealed until the marks are in, run the tender in two stages. The first says whose prices to open:
+It goes on to show the arithmetic behind each total, every reason for each rejection, and the published rules. The example's third bid is by far the cheapest, but it's rejected, so it changes nobody's score.
 
-    tmp/sealed-bids --quality example/rules.json example/bids.json
-
-Its report begins like this, and has no ranking or winner:
-
-    Cleaning of the bus depot, 2027
-
-    QUALIFIED: open the prices of these bids.
-      - Brightway Ltd
-      - Nordic Facility
-
-It ignores any prices in the file, and makes every other check. If something has to be put right first, it says `NOT READY`, and if every bid is rejected, `NO BID QUALIFIES.` For the second stage, enter the prices of the bids that qualified, and run the command without the option, as at the top of this page.
-
-The rules may publish minimums, which apply in both stages. A bid that's below one is rejected, so it needs no price and sets no lowest price. With `"min_mark": 7.5` for Method, the example's report has this:
-
-      Nordic Facility, received 2027-01-05T11:58:00+01:00
-        - Below the minimum: the average mark for Method is 7.33, and must be at least 7.5
-        Method      35 × (7 + 8 + 7) / 3 / 10  ≈  25.67
-        Experience  25 × (4 + 4 + 4) / 3 / 5   =  20.00
-        Quality                                ≈  45.67
-
-Exact values are compared, and reaching a minimum passes. A bid is only judged against the minimums once all its marks are in order.
-
-## Very low prices
-The rules may say how far below the others a price can be before it needs explaining. With `"low_price_percent": 25` in the example, and Nordic's price typed as 980.00, a full run says:
-
-    NO WINNER YET: nothing is scored until these are put right.
-      - Nordic Facility: 980.00 EUR is more than 25% below the other bids' average of 104,500.00 EUR, and needs explaining
-
-Correct the price, or set `"price_explained": true` in the bid once you've accepted the supplier's explanation. It's then scored like any other. A low price never rejects a bid.
-
-The average is the plain one of the other eligible bids' prices, explained or not. A rejected bid isn't in it, so the only eligible bid is never low. Exact values are compared, and a price that's exactly that far below isn't low. Low prices are only looked for once nothing else withholds the result.
-
-## Exit codes
-| Exit code | Meaning |
-|-|-|
-| 0 | A winner is named. With `--quality`, there are prices to open. |
-| 1 | No winner is named: first place is a tie, an eligible bid is incomplete or has a low price that isn't explained, or no bid is eligible. With `--quality`, it isn't ready, or no bid qualifies. |
-| 2 | A file or the command line can't be used. The message says why. |
-| 3 | The report couldn't be written. If it was piped to a reader that went away, the code is 141. |
-
-## Scoring
-A bid's total, out of 100, is the sum of its points:
-
-    price points         = weight × lowest eligible price / price
-    a criterion's points = weight × average mark / maximum mark
-
-Its quality points are the sum of its criteria's points. The higher total wins. Exactly equal totals go to the tie-breaks, in order, and bids that are still level share a place.
-
-## The files
+## The two files
 Both are JSON, and it's easiest to start from a copy of those in [example/](example). Numbers are plain decimals of any length, such as `1250.50`. Times need their offset from UTC, as in `2027-01-05T12:00:00+01:00`. An unknown field is refused, so a misspelled rule can't go unnoticed. Fields in **bold** are required.
 
 The **rules** file is one object.
@@ -98,6 +52,71 @@ The **bids** file is a list with an object for each bid.
 | disqualified | Any grounds that the officer found to reject it, such as `["collusion"]`. |
 | marks | By criterion and evaluator, such as `{"Method": {"Ana": 9, "Ben": 8.5}}`. Needed for an eligible bid. |
 
+## How the result is decided
+A bid is **rejected** if it's late, lacks a required document, costs more than `max_price`, doesn't meet a condition or falls short of a minimum, or if you've disqualified it. Every other bid is **eligible**.
+
+Nothing is scored while an eligible bid is **incomplete**. That doesn't reject the bid, and the report tells you what to put right. A bid is incomplete in any of these cases:
+
+- It has no price above zero.
+- It lacks a mark, or has one that's below 0, above its maximum or not asked for by the rules.
+- It gives a fact of the wrong kind, such as "five" where a condition wants a number.
+- Its supplier has an earlier eligible bid in the file.
+
+A bid's total, out of 100, is the sum of its points:
+
+    price points         = weight × lowest eligible price / price
+    a criterion's points = weight × average mark / maximum mark
+
+The average is the plain one of the evaluators' marks. A bid's quality points are the sum of its criteria's points.
+
+The higher total wins. Exactly equal totals go to the tie-breaks, in order. Bids that are still level share a place, as in 1, 1, 3, and are listed in the file's order. A tie only stops a winner from being named if it's for first place.
+
+## Exit codes
+| Exit code | Meaning |
+|-|-|
+| 0 | A winner is named. With `--quality`, there are prices to open. |
+| 1 | No winner is named: first place is a tie, an eligible bid is incomplete or has a low price that isn't explained, or no bid is eligible. With `--quality`, it isn't ready, or no bid qualifies. |
+| 2 | A file or the command line can't be used. The message says why. |
+| 3 | The report couldn't be written. If it was piped to a reader that went away, the code is 141. |
+
+## Minimums
+The rules may publish a minimum for a criterion's average mark, or for the quality points. A bid that's below one is rejected, so it needs no price and sets no lowest price. With `"min_mark": 7.5` for Method, the example's report has this:
+
+      Nordic Facility, received 2027-01-05T11:58:00+01:00
+        - Below the minimum: the average mark for Method is 7.33, and must be at least 7.5
+        Method      35 × (7 + 8 + 7) / 3 / 10  ≈  25.67
+        Experience  25 × (4 + 4 + 4) / 3 / 5   =  20.00
+        Quality                                ≈  45.67
+
+Exact values are compared, and reaching a minimum passes. A bid is only judged against the minimums once all its marks are in order.
+
+## Judging quality first
+If the prices are to stay sealed until the marks are in, run the tender in two stages. The first, the quality stage, says whose prices to open:
+
+    tmp/sealed-bids --quality example/rules.json example/bids.json
+
+Its report begins like this, and has no ranking or winner:
+
+    Cleaning of the bus depot, 2027
+
+    QUALIFIED: open the prices of these bids.
+      - Brightway Ltd
+      - Nordic Facility
+
+It ignores any prices in the file, and makes every other check, including the minimums. If something has to be put right first, it says `NOT READY`, and if every bid is rejected, it says `NO BID QUALIFIES.`
+
+The second stage is a full run. Enter the prices of the bids that qualified, and run the command without the option. A bid that qualified may still be rejected for its price.
+
+## Very low prices
+The rules may say how far below the others a price can be before it needs explaining. With `"low_price_percent": 25` in the example, and Nordic's price typed as 980.00, a full run says:
+
+    NO WINNER YET: nothing is scored until these are put right.
+      - Nordic Facility: 980.00 EUR is more than 25% below the other bids' average of 104,500.00 EUR, and needs explaining
+
+Correct the price, or set `"price_explained": true` in the bid once you've accepted the supplier's explanation. It's then scored like any other. A low price never rejects a bid.
+
+The average is the plain one of the other eligible bids' prices, explained or not. A rejected bid isn't in it, so the only eligible bid is never low. Exact values are compared, and a price that's exactly that far below isn't low. Low prices are only looked for once nothing else withholds the result.
+
 ## Names
 A bid's documents, facts, text answers, criteria and evaluators needn't be spelled exactly as the rules have them, and bidders are compared with each other in the same way. None of these makes a difference:
 
@@ -110,35 +129,58 @@ A bid's documents, facts, text answers, criteria and evaluators needn't be spell
 Rules in which two documents, conditions, criteria or evaluators match each other are refused.
 
 ## Limits
-- Any other difference makes another name, such as a misspelling, or `Acme Ltd.` for `Acme Ltd`. So a misspelled document counts as missing, and those two count as two suppliers.
+- Any difference that isn't listed under "Names" makes another name, such as a misspelling, or `Acme Ltd.` for `Acme Ltd`. So a misspelled document counts as missing, and those two count as two suppliers.
+- Ignoring accents also joins letters that some languages keep apart, such as ñ and n. Two suppliers whose names differ only so, such as `Peña` and `Pena`, count as one.
 - A point is always a decimal point, so `98.000` is ninety-eight.
 - Disqualifying a bid doesn't reject the supplier's other bids. You have to disqualify each.
 
 [NOTES.md](NOTES.md) has the rules that must always hold, and the smaller ones.
 
-## What's proved, and what's only tested
-These are proved for any rules and bids, and for every run that finishes. The proofs start once the files have been read, and stop short of most of the report's text. The second list says what that leaves out.
+## What's proved
+The proofs hold for any rules and bids, in every run that finishes. They start once the files have been read, and they cover what is decided. Of the report's text, they cover only the title and the paragraph below it.
 
-- **Rejections.** A bid is rejected exactly when it breaks a published rule or you've disqualified it. Every reason is found, and no false one. A rejected bid is never ranked. Each condition that it isn't known to meet is found as a reason or as a fact of the wrong kind, and never as both, unless its fact is unreadable or given twice.
-- **Minimums.** A bid is rejected for a minimum exactly when its marks are all in order and its exact average mark or quality points are below it. Every bid that's ranked or that qualifies is fully marked and reaches every minimum.
-- **No effect on others.** Taking a rejected bid away changes no score, place or winner.
-- **Unreadable values.** A price, fact or mark that was found to be unreadable or given twice refuses the file exactly when its bid is eligible. A broken layout, such as an unknown field or a repeated JSON key, refuses it even in a rejected bid.
-- **Scores.** Each ranked bid's points and total are exactly what the formula gives, from its own price and marks and the lowest eligible price. No price earns more than the price's weight, and the cheapest earns all of it.
-- **Places.** The higher exact total takes the better place, and equal totals go by the first tie-break that separates them. Bids that are still level share a place, as in 1, 1, 3. A winner beats every other eligible bid, and a tie is only declared when bids share first place.
-- **Incomplete bids.** No winner is named while an eligible bid lacks a mark, has a mark that's off its scale or wasn't asked for, has no price above zero, has a fact of the wrong kind, or is a supplier's second. Every such problem is found, and no false one.
-- **One bid each.** No supplier is ranked twice under names that match. One with several eligible bids is found just once, by its second. Which names match is only tested.
-- **Low prices.** No winner or tie is named while an eligible bid's low price is unexplained. Once no eligible bid is incomplete, exactly those prices are found, and nothing else withholds the result. The highest price is never low. A low price never rejects a bid, or changes a score or a place.
-- **The quality stage.** Prices are dropped before any bid is judged, so they can't change its report or exit code. It rejects bids by the same rules as a full run, except for `max_price`. It isn't ready exactly when an eligible bid is incomplete in something other than its price.
-- **What's announced.** The paragraph below the title names the right winner, tied bids or qualified bids. If the result waits for a missing mark, it gives the bidder, the criterion and the evaluator. Names there are as you wrote them, except that the direction marks U+200E, U+200F and U+061C are left out, and other control characters become U+FFFD.
-- **Exit codes.** Once the report is written, the code is 0 if there's a winner, or with `--quality` if bids qualify, and otherwise 1. If a file is refused or the report is lost, it's 2 or more.
-- **Numbers.** Every plain decimal is accepted, with exactly the value that it spells, and no other text counts as a number. Rounding gives the nearest figure, with halves away from zero. Enough places are chosen for different totals on neighboring rows to look different.
+**The right bids are rejected.**
+- A bid is rejected exactly when it breaks a published rule or you've disqualified it. Every reason is found, and no false one is.
+- A rejected bid is never ranked, and taking it away changes no score, place or winner.
+- A bid is rejected for a minimum exactly when its marks are all in order and its exact average mark or quality points are below it. Every bid that's ranked or that qualifies is fully marked and reaches every minimum.
+- Each condition that a rejected bid isn't known to meet is found either as a reason or as a fact of the wrong kind. The exception is a fact that's unreadable or given twice.
 
-These are only tested:
+**The result waits when it has to.**
+- No winner is named while an eligible bid is incomplete. Every such problem is found, and no false one is.
+- No supplier is ranked twice under names that match. One with several eligible bids is pointed out just once, under the name in its second.
+- No winner or tie is named while an eligible bid's low price is unexplained. Once no eligible bid is incomplete, exactly those prices are found, and nothing else withholds the result.
+- A low price never rejects a bid, or changes a score or a place. The highest price is never low.
+- A price, fact or mark that was found to be unreadable or given twice refuses the file exactly when its bid is eligible.
 
-- **Reading the files.** That the rules, and each bid's time, price, documents, facts and marks, are read as you wrote them. That a value which is unreadable or given twice is noticed, and that faulty rules are refused.
+**The scores and places are right.**
+- Each ranked bid's points and total are exactly what the formula gives. No price earns more than the price's weight, and the cheapest earns all of it.
+- The higher exact total takes the better place. Equal totals go by the first tie-break that separates them, and otherwise share a place.
+- A winner beats every other eligible bid, and a tie is only declared when bids share first place.
+- Every plain decimal has exactly the value that it spells, and no other text counts as a number.
+- Rounding gives the nearest figure, with halves away from zero. Enough decimal places are chosen for different totals on neighboring rows to look different.
+
+**Prices play no part in the quality stage.**
+- They're dropped before any bid is judged, so they can't change its report or exit code.
+- It rejects bids by the same rules as a full run, except for `max_price`.
+- It says `NOT READY` exactly when an eligible bid is incomplete in something other than its price.
+
+**The right result is announced.**
+- The paragraph below the title names the right winner, tied bids or qualified bids. If the result waits for a missing mark, it gives the bidder, the criterion and the evaluator.
+- Names in that paragraph are as you wrote them, except that direction marks are left out and other control characters are replaced.
+- Once the report is written, the exit code is 0 if there's a winner, or with `--quality` if bids qualify, and otherwise it's 1. If a file is refused or the report is lost, it's 2 or more.
+
+## What's only tested
+- **Reading the files.** Tests check that the rules and the bids are read as you wrote them, and that a value which is unreadable or given twice is noticed. They also check that faulty rules are refused, and that a broken layout, such as an unknown field, refuses the file even in a rejected bid.
 - **Reading past a sealed price.** The quality stage accepts any price that's valid JSON. One that isn't, such as `98,000.00` without quotes, refuses the file in both stages.
-- **Matching names.** Which spellings count as the same name, both against the rules and between two bidders, and that matching loses none of a bid's documents, facts and marks.
-- **The rest of the report.** That the ranking, the arithmetic with its = and ≈, and each rejection's reasons and "It also" lines show the proved values, with no direction marks. The same goes for the line about a low price, or about any problem other than a missing mark, including whom it names.
-- **Smaller things.** That tied bids keep the file's order, that each of a bid's problems is listed once, which failure gives 2 and which 3, and that a run ends and doesn't crash.
+- **Matching names.** Tests check which spellings count as the same name, and that matching loses none of a bid's documents, facts and marks. They try every Unicode character against its capital, its small letter and its other forms.
+- **The rest of the report.** Tests check that the ranking, the arithmetic and the rejections show the proved values, with no direction marks. The same goes for the line about a low price, or about any problem other than a missing mark, including whom it names.
+- **Smaller things.** Tests check that tied bids keep the file's order, that each of a bid's problems is listed once, which failure gives 2 and which gives 3, and that a run ends and doesn't crash.
 
-The tests run the whole command on generated tenders. In both stages, with and without minimums and a rule for low prices, they compare its exit code and its report, down to the last rejection, with a plain model (src/model.tests), and run it with and without a rejected bid. They run the quality stage with every kind of price, and match every Unicode character against its capital, its small letter and its other forms. A tender of 10,000 bids is compared with Python's exact fractions. That one takes a second or two, and about 500 MB. Numbers with 100,000 decimals are run against a time limit.
+## Running the proofs and the tests
+
+    stet prove --thorough
+    stet test --thorough --scripts
+
+The tests run the whole command on generated tenders, in both stages. They compare its exit code and its report, down to the last rejection, with a plain model (src/model.tests).
+
+The scripts in test/ run the built command. One compares a tender of 10,000 bids with Python's exact fractions. A run of that size takes a second or two, and about 500 MB. Another runs numbers with 100,000 decimals against a time limit.
