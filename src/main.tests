@@ -1,39 +1,14 @@
 // These tests run the real main on a simulated machine.
 import server/scenarios { CommandResult, run_command, start_command, write_file }
 import ./model { Entry, Expected, Flaw, Gap, LowPercent, Minimums, Offer, Stage, Tie }
-
-const example_rules: Str = embed "../example/rules.json"
-const example_bids: Str = embed "../example/bids.json"
-
-fn with_tool(scene: fn()) {
-  scenarios.run(
-    main,
-    autostart: false,
-    files: [("rules.json", example_rules), ("bids.json", example_bids)],
-    scene,
-  )
-}
-
-fn refusal(message: Str) -> CommandResult {
-  CommandResult { exit_code: 2, stderr: "sealed-bids: {message}\n" }
-}
-
-// Runs the example with one piece of its rules replaced.
-fn run_with_rules(from: Str, to: Str) -> CommandResult {
-  expect example_rules.contains(from)
-  write_file("changed.json", example_rules.replace(from, to))
-  run_command("changed.json bids.json")
-}
-
-fn run_with_bids(from: Str, to: Str) -> CommandResult {
-  expect example_bids.contains(from)
-  write_file("changed.json", example_bids.replace(from, to))
-  run_command("rules.json changed.json")
+import ./scenes/running {
+  example_bids, example_rules, printed, refusal, run_example, run_files, run_tender, run_with_bids,
+  run_with_rules, with_tool, without_rejections,
 }
 
 test "the rules are shown" with scenarios {
   with_tool(() => {
-    expect run_command("rules.json bids.json").stdout.contains("Weight 35    Method, out of 10\n")
+    expect run_example().stdout.contains("Weight 35    Method, out of 10\n")
   })
 }
 
@@ -105,7 +80,7 @@ test "a deadline needs its offset from UTC" with scenarios {
 
 test "a rejection lists its reasons" with scenarios {
   with_tool(() => {
-    expect run_command("rules.json bids.json").stdout.contains("""
+    expect run_example().stdout.contains("""
         Cheap & Cheerful, received 2027-01-05T12:00:41+01:00
           - Late: the deadline was 2027-01-05T12:00:00+01:00
           - Missing document: Tax certificate
@@ -157,15 +132,13 @@ test "a bid that breaks every kind of rule is given every reason" with scenarios
 
 test "one evaluator's mark is shown without an average" with scenarios {
   with_tool(() => {
-    write_file("r.json", example_rules.replace(`, "Ben", "Chidi"`, ""))
-    write_file(
-      "b.json",
-      `[{"bidder": "A", "received": "2027-01-04T09:00:00Z", "price": 5, `
-        + `"documents": ["Form of tender", "Tax certificate"], `
-        + `"facts": {"Insurance cover": 1000000, "Debarred": false}, `
-        + `"marks": {"Method": {"Ana": 9}, "Experience": {"Ana": 0}}}]`,
-    )
-    expect run_command("r.json b.json").stdout.contains("""
+    published = example_rules.replace(`, "Ben", "Chidi"`, "")
+    only = priced("A", "5", [
+      `"documents": ["Form of tender", "Tax certificate"]`,
+      `"facts": {"Insurance cover": 1000000, "Debarred": false}`,
+      `"marks": {"Method": {"Ana": 9}, "Experience": {"Ana": 0}}`,
+    ])
+    expect run_tender(published, [only]).stdout.contains("""
           Price       40 × 5 / 5   =  40.00
           Method      35 × 9 / 10  =  31.50
           Experience  25 × 0 / 5   =   0.00
@@ -176,7 +149,7 @@ test "one evaluator's mark is shown without an average" with scenarios {
 
 test "the arithmetic is shown, and uses the lowest eligible price" with scenarios {
   with_tool(() => {
-    expect run_command("rules.json bids.json").stdout.contains("""
+    expect run_example().stdout.contains("""
         Brightway Ltd, received 2027-01-04T16:20:00+01:00
           Price       40 × 98,000.00 / 104,500.00  ≈  37.51
           Method      35 × (9 + 8 + 8.5) / 3 / 10  =  29.75
@@ -189,7 +162,7 @@ test "the arithmetic is shown, and uses the lowest eligible price" with scenario
 
 test "the winner is named above the ranking" with scenarios {
   with_tool(() => {
-    run = run_command("rules.json bids.json")
+    run = run_example()
     expect run.exit_code == 0
     expect run.stdout.contains("""
       WINNER: Brightway Ltd
@@ -203,26 +176,13 @@ test "the winner is named above the ranking" with scenarios {
   })
 }
 
-// Runs a tender on price alone, with a bid at each of these prices.
-fn run_prices(prices: [Str]) -> CommandResult {
-  write_file(
-    "r.json",
-    `{"title": "T", "currency": "USD", "deadline": "2027-01-05T12:00:00Z", "price_weight": 100}`,
-  )
-  var bids = List<Text>()
-  for at, price in prices {
-    bids.push(
-      "\{\"bidder\": \"B{at}\", \"received\": \"2027-01-05T09:00:00Z\", \"price\": {price}}"
-    )
-  }
-
-  write_file("b.json", "[{bids.join(",")}]")
-  run_command("r.json b.json")
-}
+const dollar_rules =
+  `{"title": "T", "currency": "USD", "deadline": "2027-01-05T12:00:00Z", "price_weight": 100}`
 
 test "totals that would look alike are shown with more places" with scenarios {
+  bids = [priced("B0", "1000000.01"), priced("B1", "1000000.00")]
   with_tool(() => {
-    expect run_prices(["1000000.01", "1000000.00"]).stdout.contains("""
+    expect run_tender(dollar_rules, bids).stdout.contains("""
       WINNER: B1
 
       RANKING
@@ -235,8 +195,9 @@ test "totals that would look alike are shown with more places" with scenarios {
 }
 
 test "a tie for first place names no winner" with scenarios {
+  bids = [priced("B0", "50"), priced("B1", "150"), priced("B2", "50")]
   with_tool(() => {
-    run = run_prices(["50", "150", "50"])
+    run = run_tender(dollar_rules, bids)
     expect run.exit_code == 1
     expect run.stdout.contains("""
       NO WINNER: first place is a tie between these bids.
@@ -259,14 +220,13 @@ test "a tie for first place names no winner" with scenarios {
 test "the report says which tie-break decided" with scenarios {
   with_tool(() => {
     // Brightway is then 5 points behind on price, and 3.5 + 1.5 ahead on marks.
-    write_file(
-      "level.json",
+    run = run_files(
+      example_rules,
       example_bids
         .replace("104500.00", "112000")
         .replace(`"Ana": 9,`, `"Ana": 8.5,`)
         .replace(`"Ben": 5,`, `"Ben": 4.9,`),
     )
-    run = run_command("rules.json level.json")
     expect run.exit_code == 0 and run.stdout.contains("WINNER: Brightway Ltd\n")
     expect run.stdout.contains(
       "Brightway Ltd is ahead of Nordic Facility by tie-break 1: higher average mark for Method\n"
@@ -307,8 +267,7 @@ test "there may be no bids, or no eligible ones" with scenarios {
 
 test "a capital letter changes nothing, and a misspelled name is pointed out" with scenarios {
   with_tool(() => {
-    expect run_with_bids("Tax certificate", "tax Certificate")
-      == run_command("rules.json bids.json")
+    expect run_with_bids("Tax certificate", "tax Certificate") == run_example()
     expect run_with_bids("Tax certificate", "Tax certifcate").stdout.contains("""
           - Missing document: Tax certificate
           It also lists these, which the rules don't name: Tax certifcate
@@ -347,7 +306,7 @@ test "nor can the name of a winner, a tied bid or an incomplete one" with scenar
     offer = Offer { price: :low, method: :four, is_early: false, is_shouted: false, flaws: none }
     gaps: List<Gap> = if each(true, false) { [:null_mark] } else { [] }
     entries = [Entry { bidder: forged, offer, gaps }, Entry { bidder: "B", offer }]
-    run = run_tender(entries.map(entry => entry.json()), [])
+    run = run_tender(model.rules_file(), entries.map(entry => entry.json()))
     expect run.stdout.contains("\n  - {shown}") and not run.stdout.contains("\nWINNER: ")
   })
 }
@@ -362,7 +321,7 @@ test "a damaged file gives a report or a message, and never a crash" (
   if new_byte is some(byte) { content[index] = byte } else { _ = content.remove(index) }
   with_tool(() => {
     write_file(if in_rules { "rules.json" } else { "bids.json" }, content)
-    run = run_command("rules.json bids.json")
+    run = run_example()
     if run.exit_code == 2 {
       expect run.stdout == "" and run.stderr.starts_with("sealed-bids: ")
     } else {
@@ -388,18 +347,6 @@ test "a reader that goes away ends the tool with 141" with scenarios {
   })
 }
 
-fn run_tender(
-  entries: [Text],
-  ties: [Tie],
-  minimums: Minimums = Minimums {},
-  stage: Stage = :full,
-  low: LowPercent? = none,
-) -> CommandResult {
-  write_file("r.json", model.rules_file(ties, minimums, low))
-  write_file("b.json", "[{entries.join(",\n")}]")
-  run_command(if stage is :quality { "--quality r.json b.json" } else { "r.json b.json" })
-}
-
 fn expect_as_modeled(
   entries: [Entry],
   ties: List<Tie>,
@@ -407,7 +354,7 @@ fn expect_as_modeled(
   stage: Stage = :full,
   low: LowPercent? = none,
 ) {
-  run = run_tender(entries.map(entry => entry.json()), ties, minimums, stage, low)
+  run = run_tender(model.rules_file(ties, minimums, low), entries.map(entry => entry.json()), stage)
   expect run.stderr == ""
   lines = run.stdout.cut_text("\nPUBLISHED RULES\n").0
     .lines()
@@ -512,12 +459,10 @@ test "once the prices are explained, the rule only adds its row to the report" (
 ) with scenarios {
   entries = model.named(offers)
   with_tool(() => {
-    plain = run_tender(entries.map(entry => entry.json()), ties, minimums)
+    plain = run_tender(model.rules_file(ties, minimums), entries.map(entry => entry.json()))
     run = run_tender(
+      model.rules_file(ties, minimums, low),
       entries.map(entry => Entry { ..entry, is_explained: true }.json()),
-      ties,
-      minimums,
-      low: low,
     )
     expect run.exit_code == plain.exit_code
     expect run.stdout.lines().filter(line => not line.starts_with("  Low price "))
@@ -553,16 +498,6 @@ table BaitPrice | text: Str {
   too_high      | "100.01"
 }
 
-// Returns the run with the report's list of rejected bids cut out.
-fn without_rejections(run: CommandResult) -> CommandResult {
-  (above, some(rest)) =
-    run.stdout.cut_text("\nREJECTED BIDS\n") else panic("no report: {run.stderr}")
-  CommandResult {
-    ..run,
-    stdout: above + (rest.cut_text("\nPUBLISHED RULES\n").1 else panic("no rules")),
-  }
-}
-
 test "taking a rejected bid out of the file changes nothing but the list of rejections" (
   offers: Offers,
   ties: Ties,
@@ -581,12 +516,14 @@ test "taking a rejected bid out of the file changes nothing but the list of reje
   absent = model.named(offers).map(entry => entry.json())
   var submitted = copy absent
   submitted.insert(Int(position) % (absent.size + 1), rejected)
+  published = model.rules_file(ties)
+  with_low_rule = model.rules_file(ties, low: low)
   with_tool(() => {
-    run = run_tender(submitted, ties)
+    run = run_tender(published, submitted)
     expect run.stdout.contains("\n  b0, received ") and run.stdout.contains("- {flaw.reason}\n")
-    expect without_rejections(run) == without_rejections(run_tender(absent, ties))
-    expect without_rejections(run_tender(submitted, ties, low: low))
-      == without_rejections(run_tender(absent, ties, low: low))
+    expect without_rejections(run) == without_rejections(run_tender(published, absent))
+    expect without_rejections(run_tender(with_low_rule, submitted))
+      == without_rejections(run_tender(with_low_rule, absent))
   })
 }
 
@@ -605,9 +542,10 @@ test "the others fare as if a bid that falls short had never been submitted" (
   absent = model.named(offers).map(entry => entry.json())
   var submitted = copy absent
   submitted.insert(Int(position) % (absent.size + 1), poor)
+  published = model.rules_file(ties, minimums)
   with_tool(() => {
-    expect without_rejections(run_tender(submitted, ties, minimums, stage))
-      == without_rejections(run_tender(absent, ties, minimums, stage))
+    expect without_rejections(run_tender(published, submitted, stage))
+      == without_rejections(run_tender(published, absent, stage))
   })
 }
 
@@ -620,7 +558,7 @@ test "a value that can't be read in a rejected bid doesn't hold up the others" w
     }
 
     expect run.exit_code == 0
-    expect without_rejections(run) == without_rejections(run_command("rules.json bids.json"))
+    expect without_rejections(run) == without_rejections(run_example())
   })
 }
 
@@ -666,9 +604,9 @@ test "a rejected bid changes nothing, whatever it gives as a price, a fact or a 
   absent = model.named(offers).map(entry => entry.json())
   submitted = [entry_with("Out", flaw, slot, junk)] + absent
   with_tool(() => {
-    run = run_tender(submitted, [])
+    run = run_tender(model.rules_file(), submitted)
     expect run.stderr == "" and run.stdout.contains("- {flaw.reason}\n")
-    expect without_rejections(run) == without_rejections(run_tender(absent, []))
+    expect without_rejections(run) == without_rejections(run_tender(model.rules_file(), absent))
   })
 }
 
@@ -676,7 +614,7 @@ test "a value that can't be read never gets an eligible bid ranked or rejected" 
   slot = each(Slot.all)
   junk = each(Junk.exponent, Junk.list, Junk.object)
   with_tool(() => {
-    run = run_tender([entry_with("A", none, slot, junk)], [])
+    run = run_tender(model.rules_file(), [entry_with("A", none, slot, junk)])
     expect run.exit_code == 2 and run.stdout == ""
   })
 }
@@ -704,8 +642,7 @@ test "a rejection shows what couldn't be read, since that may hide a reason" wit
 
 test "a no-break space in a document's name doesn't cost a bid the contract" with scenarios {
   with_tool(() => {
-    expect run_with_bids("Tax certificate", "Tax\u{a0}certificate")
-      == run_command("rules.json bids.json")
+    expect run_with_bids("Tax certificate", "Tax\u{a0}certificate") == run_example()
   })
 }
 
@@ -738,7 +675,7 @@ fn Disguise.of(self, name: Str) -> Text {
 test "names that look the same are the same, wherever they're compared" (disguise: Disguise)
     with scenarios {
   with_tool(() => {
-    plain = run_command("rules.json bids.json")
+    plain = run_example()
     for name in ["Tax certificate", "Insurance cover", "Method", "Chidi"] {
       expect run_with_bids(name, disguise.of(name)) == plain
     }
@@ -755,9 +692,10 @@ test "names that look the same are the same, wherever they're compared" (disguis
 // Runs the example with the question "Standard", and the same answer in every bid. Both are JSON.
 fn run_with_answer(option: Str, answer: Str) -> CommandResult {
   condition = `"conditions": {"Standard": {"one_of": [` + option + "]},"
-  write_file("r.json", example_rules.replace(`"conditions": {`, condition))
-  write_file("b.json", example_bids.replace(`"facts": {`, `"facts": {"Standard": ` + answer + ","))
-  run_command("r.json b.json")
+  run_files(
+    example_rules.replace(`"conditions": {`, condition),
+    example_bids.replace(`"facts": {`, `"facts": {"Standard": ` + answer + ","),
+  )
 }
 
 test "an answer that's made of digits is matched and quoted like any other" with scenarios {
@@ -836,13 +774,10 @@ test "a minimum outside its range is refused" with scenarios {
 
 test "a name that's given twice as a fact and as a criterion is pointed out once" with scenarios {
   with_tool(() => {
-    write_file("r.json", example_rules.replace("Debarred", "Method"))
-    write_file(
-      "b.json",
-      `[{"bidder": "A", "received": "2028-01-01T00:00:00Z", `
-        + `"facts": {"Method": true, "METHOD": true}, "marks": {"Method": {}, "METHOD": {}}}]`,
-    )
-    expect run_command("r.json b.json").stdout.count(`It also gives "Method" twice`) == 1
+    twice = `{"bidder": "A", "received": "2028-01-01T00:00:00Z", `
+      + `"facts": {"Method": true, "METHOD": true}, "marks": {"Method": {}, "METHOD": {}}}`
+    run = run_tender(example_rules.replace("Debarred", "Method"), [twice])
+    expect run.stdout.count(`It also gives "Method" twice`) == 1
   })
 }
 
@@ -873,12 +808,6 @@ fn depot_bid(
     + "\"marks\": \{{marks.join(", ")}}}"
 }
 
-fn run_depot(option: Str, entries: [Text]) -> CommandResult {
-  write_file("r.json", depot_rules)
-  write_file("b.json", "[{entries.join(",\n")}]")
-  run_command("{option} r.json b.json".trim())
-}
-
 fn depot_report(exit_code: Int, above_the_rules: Str) -> CommandResult {
   published = """
 
@@ -904,7 +833,7 @@ test "a bid that falls short is rejected with its working, and sets no lowest pr
     depot_bid("Brightway", "104500", ["9", "8", "8.5"], ["4", "5", "4"]),
   ]
   with_tool(() => {
-    expect run_depot("", bids) == depot_report(0, """
+    expect run_tender(depot_rules, bids) == depot_report(0, """
       Depot cleaning
 
       WINNER: Brightway
@@ -951,7 +880,7 @@ test "a bid that's just short looks it, needs no price and isn't a second bid" w
     depot_bid("Orbit", "50000", ["6", "6", "6"], ["3", "3", "2.999"], is_late: true),
   ]
   with_tool(() => {
-    expect run_depot("", bids) == depot_report(0, """
+    expect run_tender(depot_rules, bids) == depot_report(0, """
       Depot cleaning
 
       WINNER: Brightway
@@ -997,7 +926,7 @@ test "only marks that are in order fall short, even while the result is withheld
     depot_bid("Vega", "60000", ["-1", "2", "2"], ["1", "1", "1"]),
   ]
   with_tool(() => {
-    expect run_depot("", bids) == depot_report(1, """
+    expect run_tender(depot_rules, bids) == depot_report(1, """
       Depot cleaning
 
       NO WINNER YET: nothing is scored until these are put right.
@@ -1032,11 +961,11 @@ test "a mark that's unreadable or given twice refuses the file, however poor the
   )
   with_tool(() => {
     poor = depot_bid("A", "5", ["1", "1", "1"], ["2", "2", "2"])
-    run = run_depot("", [poor.replace(from, to)])
+    run = run_tender(depot_rules, [poor.replace(from, to)])
     expect run.exit_code == 2 and run.stderr.contains(": the bid from A ")
 
     late = depot_bid("A", "5", ["1", "1", "1"], ["2", "2", "2"], is_late: true)
-    shown = run_depot("", [late.replace(from, to)]).stdout
+    shown = run_tender(depot_rules, [late.replace(from, to)]).stdout
     expect shown.contains("- Late") and not shown.contains("Below the minimum")
   })
 }
@@ -1044,7 +973,7 @@ test "a mark that's unreadable or given twice refuses the file, however poor the
 test "a slip in a price or a fact doesn't save a bid, and comes before its working" with scenarios {
   with_tool(() => {
     poor = depot_bid("A", `"n/a", "facts": {"Note": []}`, ["5", "5", "5"], ["5", "5", "5"])
-    expect run_depot("", [poor]) == depot_report(1, """
+    expect run_tender(depot_rules, [poor]) == depot_report(1, """
       Depot cleaning
 
       NO WINNER: no bid is eligible.
@@ -1071,7 +1000,7 @@ test "the quality stage says whose prices to open, and shows their working" with
     depot_bid("Orbit", `"sealed"`, ["7", "7", "7"], ["3", "3", "3"]),
   ]
   with_tool(() => {
-    expect run_depot("--quality", bids) == depot_report(0, """
+    expect run_tender(depot_rules, bids, :quality) == depot_report(0, """
       Depot cleaning
 
       QUALIFIED: open the prices of these bids.
@@ -1117,7 +1046,7 @@ test "the quality stage waits for a missing mark, but not for a price" with scen
     depot_bid("Brightway", "0", ["9", "8", "8.5"], ["4", "5", "4"]),
   ]
   with_tool(() => {
-    expect run_depot("--quality", bids) == depot_report(1, """
+    expect run_tender(depot_rules, bids, :quality) == depot_report(1, """
       Depot cleaning
 
       NOT READY: open no price until these are put right.
@@ -1137,7 +1066,7 @@ test "the quality stage waits for a missing mark, but not for a price" with scen
 test "the quality stage may find that no bid qualifies" with scenarios {
   bids = [depot_bid("Mop & Go", `"sealed"`, ["6", "7", "6"], ["2", "2", "2"])]
   with_tool(() => {
-    expect run_depot("--quality", bids) == depot_report(1, """
+    expect run_tender(depot_rules, bids, :quality) == depot_report(1, """
       Depot cleaning
 
       NO BID QUALIFIES.
@@ -1154,35 +1083,28 @@ test "the quality stage may find that no bid qualifies" with scenarios {
 }
 
 test "the quality stage needs no minimums and no criteria" with scenarios {
+  published = `{"title": "Road salt", "currency": "EUR", "deadline": "2027-01-05T12:00:00Z", `
+    + `"price_weight": 100}`
+  bids: List<Text> = [
+    `{"bidder": "Nordic", "received": "2027-01-05T10:00:00Z"}`,
+    `{"bidder": "Orbit", "received": "2027-01-05T12:00:01Z", "price": 900}`,
+  ]
   with_tool(() => {
-    write_file(
-      "r.json",
-      `{"title": "Road salt", "currency": "EUR", "deadline": "2027-01-05T12:00:00Z", `
-        + `"price_weight": 100}`,
-    )
-    write_file(
-      "b.json",
-      `[{"bidder": "Nordic", "received": "2027-01-05T10:00:00Z"}, `
-        + `{"bidder": "Orbit", "received": "2027-01-05T12:00:01Z", "price": 900}]`,
-    )
-    expect run_command("--quality r.json b.json") == CommandResult {
-      exit_code: 0,
-      stdout: """
-        Road salt
+    expect run_tender(published, bids, :quality) == printed(0, """
+      Road salt
 
-        QUALIFIED: open the prices of these bids.
-          - Nordic
+      QUALIFIED: open the prices of these bids.
+        - Nordic
 
-        REJECTED BIDS
-          Orbit, received 2027-01-05T12:00:01Z
-            - Late: the deadline was 2027-01-05T12:00:00Z
+      REJECTED BIDS
+        Orbit, received 2027-01-05T12:00:01Z
+          - Late: the deadline was 2027-01-05T12:00:00Z
 
-        PUBLISHED RULES
-          Deadline    2027-01-05T12:00:00Z
-          Weight 100  Price, in EUR
+      PUBLISHED RULES
+        Deadline    2027-01-05T12:00:00Z
+        Weight 100  Price, in EUR
 
-        """,
-    }
+      """)
   })
 }
 
@@ -1214,9 +1136,10 @@ test "the quality stage is the same whatever prices the bids give" (
     priced.push(text)
   }
 
+  published = model.rules_file(minimums: minimums)
   with_tool(() => {
-    run = run_tender(priced, [], minimums, :quality)
-    expect run.stderr == "" and run_tender(changed, [], minimums, :quality) == run
+    run = run_tender(published, priced, :quality)
+    expect run.stderr == "" and run_tender(published, changed, :quality) == run
   })
 }
 
@@ -1231,23 +1154,25 @@ test "the quality stage refuses whatever else a full run does" with scenarios {
   )
   with_tool(() => {
     good = ["9", "9", "9"]
-    full = run_depot("", [depot_bid("A", "5", good, ["5", "5", "5"]).replace(from, to)])
+    full = run_tender(depot_rules, [depot_bid("A", "5", good, ["5", "5", "5"]).replace(from, to)])
     expect full.exit_code == 2
-    expect run_depot("--quality", [depot_bid("A", price, good, ["5", "5", "5"]).replace(from, to)])
-      == full
+    expect run_tender(
+      depot_rules,
+      [depot_bid("A", price, good, ["5", "5", "5"]).replace(from, to)],
+      :quality,
+    ) == full
   })
 }
 
-fn rules_with_low_price(percent: Str) -> Text {
-  example_rules.replace(`"price_weight"`, "\"low_price_percent\": {percent}, \"price_weight\"")
+fn run_with_low_price_percent(percent: Str, stage: Stage) -> CommandResult {
+  run_with_rules(`"price_weight"`, "\"low_price_percent\": {percent}, \"price_weight\"", stage)
 }
 
 test "the low price rule may be from 0 to 100, and is shown before the weights" with scenarios {
   with_tool(() => {
     for percent in ["0", "12.50", "100.0"] {
-      write_file("r.json", rules_with_low_price(percent))
-      for command in ["r.json bids.json", "--quality r.json bids.json"] {
-        expect run_command(command).stdout.contains("""
+      for stage in Stage.all {
+        expect run_with_low_price_percent(percent, stage).stdout.contains("""
             Condition    Debarred must be false
             Low price    more than {percent}% below the other bids' average
             Weight 40    Price, in EUR
@@ -1260,10 +1185,9 @@ test "the low price rule may be from 0 to 100, and is shown before the weights" 
 test "a low price rule outside its range is refused" with scenarios {
   with_tool(() => {
     for percent in ["-0.01", "100.5", "100.00000000000000000001"] {
-      write_file("r.json", rules_with_low_price(percent))
-      for command in ["r.json bids.json", "--quality r.json bids.json"] {
-        expect run_command(command)
-          == refusal(`r.json, line 11: "low_price_percent": must be from 0 to 100`)
+      for stage in Stage.all {
+        expect run_with_low_price_percent(percent, stage)
+          == refusal(`changed.json, line 11: "low_price_percent": must be from 0 to 100`)
       }
     }
   })
@@ -1272,13 +1196,12 @@ test "a low price rule outside its range is refused" with scenarios {
 test "price_explained is true or false, even in a rejected bid and in the quality stage"
     with scenarios {
   price = each("98000.00", "41000.00")
-  option = each("", "--quality ")
+  stage = each(Stage.all)
   with_tool(() => {
     for value in ["true", "false", "null", `"true"`, `"yes"`, "1", "[]"] {
-      write_file("b.json", example_bids.replace(price, "{price}, \"price_explained\": {value}"))
-      run = run_command("{option}rules.json b.json")
+      run = run_with_bids(price, "{price}, \"price_explained\": {value}", stage)
       if value == "true" or value == "false" {
-        expect run == run_command("{option}rules.json bids.json")
+        expect run == run_example(stage)
       } else {
         expect run.exit_code == 2 and run.stdout == "" and run.stderr.contains(".price_explained")
       }
@@ -1306,14 +1229,6 @@ const explained = `"price_explained": true`
 const good_marks = `"marks": {"Method": {"Ana": 9, "Ben": 8}}`
 const fair_marks = `"marks": {"Method": {"Ana": 7, "Ben": 8}}`
 
-fn run_files(published: Str, entries: [Text], option: Str = "") -> CommandResult {
-  write_file("r.json", published)
-  write_file("b.json", "[{entries.join(",\n")}]")
-  run_command("{option} r.json b.json".trim())
-}
-
-fn printed(exit_code: Int, stdout: Str) -> CommandResult { CommandResult { exit_code, stdout } }
-
 test "a low price withholds the result" with scenarios {
   published = cleaning_rules.replace(
     `"price_weight"`,
@@ -1325,7 +1240,7 @@ test "a low price withholds the result" with scenarios {
     priced("Nordic", "980.00", [fair_marks, facts]),
   ]
   with_tool(() => {
-    expect run_files(published, bids) == printed(1, """
+    expect run_tender(published, bids) == printed(1, """
       Depot cleaning
 
       NO WINNER YET: nothing is scored until these are put right.
@@ -1358,7 +1273,7 @@ test "a low price that's explained is scored like any other" with scenarios {
     priced("Harbor", "99000", [`"marks": {"Method": {"Ana": 8, "Ben": 8}}`]),
   ]
   with_tool(() => {
-    expect run_files(cleaning_rules, bids) == printed(0, """
+    expect run_tender(cleaning_rules, bids) == printed(0, """
       Depot cleaning
 
       WINNER: Nordic
@@ -1407,7 +1322,7 @@ test "a low price that's explained is scored like any other" with scenarios {
 test "a price that's exactly that far below isn't low" with scenarios {
   bids = [priced("Alder", "900"), priced("Birch", "750"), priced("Cedar", "1100")]
   with_tool(() => {
-    expect run_files(salt_rules("25"), bids) == printed(0, """
+    expect run_tender(salt_rules("25"), bids) == printed(0, """
       Road salt
 
       WINNER: Birch
@@ -1443,7 +1358,7 @@ test "a price that's exactly that far below isn't low" with scenarios {
         Weight 100  Price, in EUR
 
       """)
-    expect run_files(salt_rules("24.99999999999999999999"), bids).stdout
+    expect run_tender(salt_rules("24.99999999999999999999"), bids).stdout
       .contains("- Birch: 750 EUR is more")
   })
 }
@@ -1457,7 +1372,7 @@ test "each low price gets a line, and an explained one still counts in the avera
     priced("Elm", "700.10"),
   ]
   with_tool(() => {
-    expect run_files(salt_rules("12.5"), bids) == printed(1, """
+    expect run_tender(salt_rules("12.5"), bids) == printed(1, """
       Road salt
 
       NO WINNER YET: nothing is scored until these are put right.
@@ -1489,7 +1404,7 @@ test "low prices wait until nothing else withholds the result" with scenarios {
     priced("Nordic", "980.00", [fair_marks]),
   ]
   with_tool(() => {
-    expect run_files(cleaning_rules, bids) == printed(1, """
+    expect run_tender(cleaning_rules, bids) == printed(1, """
       Depot cleaning
 
       NO WINNER YET: nothing is scored until these are put right.
@@ -1516,7 +1431,7 @@ test "low prices wait until nothing else withholds the result" with scenarios {
 test "with nothing to compare it with, a price isn't low" with scenarios {
   bids = [priced("Alder", "900"), `{"bidder": "Birch", "received": "2027-01-05T12:00:01Z"}`]
   with_tool(() => {
-    expect run_files(salt_rules("0"), bids) == printed(0, """
+    expect run_tender(salt_rules("0"), bids) == printed(0, """
       Road salt
 
       WINNER: Alder
@@ -1549,7 +1464,7 @@ test "with nothing to compare it with, a price isn't low" with scenarios {
 test "the quality stage doesn't look for low prices" with scenarios {
   bids = [priced("Brightway", "104500.00", [good_marks]), priced("Nordic", "980.00", [fair_marks])]
   with_tool(() => {
-    expect run_files(cleaning_rules, bids, "--quality") == printed(0, """
+    expect run_tender(cleaning_rules, bids, :quality) == printed(0, """
       Depot cleaning
 
       QUALIFIED: open the prices of these bids.
@@ -1588,8 +1503,8 @@ test "a rejected bid's price neither makes another look low nor hides one that i
   bids = [priced("Alder", "1000"), priced("Birch", each("700", "800"))].first_items(each(1, 2))
     .map(bid => bid)
   with_tool(() => {
-    expect without_rejections(run_files(salt_rules("25"), bids + [rejected]))
-      == without_rejections(run_files(salt_rules("25"), bids))
+    expect without_rejections(run_tender(salt_rules("25"), bids + [rejected]))
+      == without_rejections(run_tender(salt_rules("25"), bids))
   })
 }
 
@@ -1613,7 +1528,7 @@ test "a document may be listed in Turkish, Greek or French capitals" with scenar
     priced("Nordic", "90000", [marked(7), "\"documents\": {documents}"]),
   ]
   with_tool(() => {
-    expect run_files(published, bids) == printed(0, """
+    expect run_tender(published, bids) == printed(0, """
       Depot cleaning
 
       WINNER: Brightway
@@ -1667,7 +1582,7 @@ test "or with other forms of its characters, but not with other characters" with
     priced("Nordic", "90000", [marked(7), other]),
   ]
   with_tool(() => {
-    expect run_files(published, bids, "--quality") == printed(0, """
+    expect run_tender(published, bids, :quality) == printed(0, """
       Depot cleaning
 
       QUALIFIED: open the prices of these bids.
@@ -1705,7 +1620,7 @@ test "or with other forms of its characters, but not with other characters" with
 test "a supplier's name in Turkish capitals isn't another supplier" with scenarios {
   bids = ["Yıldız Temizlik", "YILDIZ TEMİZLİK"].map(name => priced(name, "90000", [marked(7)]))
   with_tool(() => {
-    run = run_files(method_rules(), bids, each("", "--quality"))
+    run = run_tender(method_rules(), bids, each(Stage.all))
     expect run.exit_code == 1
     expect run.stdout.contains("\n  - YILDIZ TEMİZLİK: has more than one eligible bid\n")
   })
@@ -1713,7 +1628,7 @@ test "a supplier's name in Turkish capitals isn't another supplier" with scenari
 
 test "the rules can't list a name both with and without its accent" with scenarios {
   with_tool(() => {
-    expect run_files(method_rules([`"required_documents": ["Déclaration", "DECLARATION"]`]), [])
+    expect run_tender(method_rules([`"required_documents": ["Déclaration", "DECLARATION"]`]), [])
       == refusal(`r.json: required_documents: "DECLARATION" is listed twice`)
   })
 }
@@ -1738,17 +1653,17 @@ const one_name_fields =
   `"documents": ["NAME"], "facts": {"NAME": "NAME"}, ` + `"marks": {"NAME": {"NAME": 9}}`
 
 test "either spelling will do wherever a bid gives a name" with scenarios {
-  option = each("", "--quality")
+  stage = each(Stage.all)
   with_tool(
     () => for name in Respelling.all {
       published = one_name_rules.replace("NAME", name.first)
       exact = one_name_fields.replace("NAME", name.first)
       respelled = one_name_fields.replace("NAME", name.second)
-      run = run_files(published, [priced("A", "5", [respelled])], option)
-      expect run.exit_code == 0 and run == run_files(published, [priced("A", "5", [exact])], option)
+      run = run_tender(published, [priced("A", "5", [respelled])], stage)
+      expect run.exit_code == 0 and run == run_tender(published, [priced("A", "5", [exact])], stage)
 
       bids = [priced(name.first, "5", [exact]), priced(name.second, "6", [exact])]
-      twice = run_files(published, bids, option)
+      twice = run_tender(published, bids, stage)
       expect twice.exit_code == 1 and twice.stdout.contains(": has more than one eligible bid\n")
     }
   )
@@ -1768,11 +1683,11 @@ test "the rules can't have both spellings, except among a condition's options" w
     for (field, bracket, added) in additions {
       start = "\"{field}\": {bracket}"
       both = published.replace(start, "{start}{added.replace("NAME", name.second)}, ")
-      expect run_files(both, bids) == refusal("r.json: {field}: \"{name.first}\" is listed twice")
+      expect run_tender(both, bids) == refusal("r.json: {field}: \"{name.first}\" is listed twice")
     }
 
     options = published.replace(`"one_of": [`, "\"one_of\": [\"{name.second}\", ")
-    expect run_files(options, bids).exit_code == 0
+    expect run_tender(options, bids).exit_code == 0
   })
 }
 
@@ -1785,7 +1700,7 @@ test "a supplier with three eligible bids is pointed out once, by its second" wi
     priced("Acme Ltd.", "98000", [marked(6)]),
   ]
   with_tool(() => {
-    expect run_files(method_rules(), bids) == printed(1, """
+    expect run_tender(method_rules(), bids) == printed(1, """
       Depot cleaning
 
       NO WINNER YET: nothing is scored until these are put right.
@@ -1831,7 +1746,7 @@ test "a rejection has one line for a condition, unless the bid is known to meet 
     (`{"must_be": false}`, "false"),
     (`{"one_of": ["DE"]}`, `"DE"`),
   )
-  option = each("", "--quality")
+  stage = each(Stage.all)
   var statements: List<Text> = [""]
   for junk in Junk.all { statements.push("\"Cover\": {junk.text}") }
   for value in ["1", "5", "9", "false", `"false"`, `"DE"`] {
@@ -1843,7 +1758,7 @@ test "a rejection has one line for a condition, unless the bid is known to meet 
   with_tool(
     () => for stated in statements {
       bid = priced("A", "5", [`"disqualified": ["collusion"]`, "\"facts\": \{{stated}}"])
-      shown = run_files(published, [bid], option).stdout
+      shown = run_tender(published, [bid], stage).stdout
       mentions = shown.cut_text("\nPUBLISHED RULES\n").0.count("Cover")
       expect mentions == if stated == "\"Cover\": {meeting}" { 0 } else { 1 }
     }
@@ -1853,7 +1768,7 @@ test "a rejection has one line for a condition, unless the bid is known to meet 
 test "a direction mark in the winner's name isn't shown" with scenarios {
   mark = each("\u{200e}", "\u{200f}", "\u{61c}")
   with_tool(() => {
-    expect run_with_bids("Brightway", "Brightway{mark}") == run_command("rules.json bids.json")
+    expect run_with_bids("Brightway", "Brightway{mark}") == run_example()
   })
 }
 
@@ -1865,12 +1780,12 @@ test "nor is one in any text of either file, whatever the outcome" (
   published = model.rules_file([:method], minimums, low)
   bids = entries_of(drafts).map(entry => entry.json())
   with_tool(
-    () => for option in ["", "--quality"] {
-      expect run_files(
+    () => for stage in Stage.all {
+      expect run_tender(
         with_direction_marks(published),
         bids.map(bid => with_direction_marks(bid)),
-        option,
-      ) == run_files(published, bids, option)
+        stage,
+      ) == run_tender(published, bids, stage)
     }
   )
 }
@@ -1891,7 +1806,7 @@ test "a price is shown without its leading zeros" with scenarios {
     priced("\u{200e}Nordic\u{61c}", `"0098000"`, [marked(7)]),
   ]
   with_tool(() => {
-    expect run_files(method_rules(), bids) == printed(0, """
+    expect run_tender(method_rules(), bids) == printed(0, """
       Depot cleaning
 
       WINNER: Brightway Ltd
@@ -1932,7 +1847,7 @@ test "a price is shown without its leading zeros" with scenarios {
 
 test "so is every other amount, in either file" with scenarios {
   with_tool(() => {
-    plain = run_command("rules.json bids.json")
+    plain = run_example()
     for amount in ["120000", "1000000"] { expect run_with_rules(amount, "\"00{amount}\"") == plain }
     for amount in ["104500.00", "250000"] {
       expect run_with_bids(amount, "\"00{amount}\"") == plain
@@ -1960,7 +1875,7 @@ test "a price of true is told to be a number, above the facts of the wrong kind"
     ]),
   ]
   with_tool(() => {
-    expect run_files(published, bids) == printed(0, """
+    expect run_tender(published, bids) == printed(0, """
       Depot cleaning
 
       WINNER: Brightway
@@ -2007,7 +1922,7 @@ test "a price of true is told to be a number, above the facts of the wrong kind"
 
 test "so is a percentage of true" with scenarios {
   with_tool(() => {
-    expect run_files(method_rules([`"low_price_percent": true`]), []) == refusal(
+    expect run_tender(method_rules([`"low_price_percent": true`]), []) == refusal(
       `r.json, line 1: "low_price_percent": must be a plain decimal number, such as 1250.50`
     )
   })
@@ -2024,7 +1939,7 @@ const numbered_bid = `{"bidder": "A", "received": "2027-01-05T10:00:00Z", "price
 
 test "wherever a number is wanted, any other kind of value gets what a word does" with scenarios {
   in_rules = each(true, false)
-  option = each("", "--quality")
+  stage = each(Stage.all)
   file = if in_rules { numbered_rules } else { numbered_bid }
   with_tool(
     () => for at in 0..file.size {
@@ -2033,9 +1948,9 @@ test "wherever a number is wanted, any other kind of value gets what a word does
       runs = [`"n/a"`, "true", "false", "[]", "[1]", `{}`, `{"a": 1}`].map(value => {
         changed = "{file[..at]}\n{value}\n{file[at + 2..]}"
         if in_rules {
-          run_files(changed, [], option)
+          run_tender(changed, [], stage)
         } else {
-          run_files(method_rules(), [changed], option)
+          run_tender(method_rules(), [changed], stage)
         }
       })
 
@@ -2059,7 +1974,7 @@ const one_test_advice =
 test "a condition with two bounds is told how to write a range" with scenarios {
   published = method_rules([`"conditions": {"Staff": {"at_least": 3, "at_most": 9}}`])
   with_tool(() => {
-    expect run_files(published, [])
+    expect run_tender(published, [])
       == refusal(`r.json, line 1: "conditions.Staff.at_least": ` + one_test_advice)
   })
 }
@@ -2073,11 +1988,11 @@ test "so is a condition with any two tests, in either stage" with scenarios {
     ("one_of", `["DE"]`),
   ]
   (name, value) = each(tests)
-  option = each("", "--quality")
+  stage = each(Stage.all)
   with_tool(
     () => for (other_name, other_value) in tests {
       condition = "\{\"{name}\": {value}, \"{other_name}\": {other_value}}"
-      expect run_files(method_rules(["\"conditions\": \{\"Staff\": {condition}}"]), [], option)
+      expect run_tender(method_rules(["\"conditions\": \{\"Staff\": {condition}}"]), [], stage)
         == refusal("r.json, line 1: \"conditions.Staff.{name}\": {one_test_advice}")
     }
   )

@@ -107,7 +107,11 @@ fn optional_field(name: Str, value: Str?) -> Text {
   if value is some(text) { "\"{name}\": {text}, " } else { "" }
 }
 
-pub fn rules_file(ties: [Tie], minimums: Minimums, low: LowPercent?) -> Text {
+pub fn rules_file(
+  ties: [Tie] = [],
+  minimums: Minimums = Minimums {},
+  low: LowPercent? = none,
+) -> Text {
   `{"title": "Test", "currency": "EUR", "deadline": "2027-01-05T12:00:00Z", "max_price": 100, `
     + `"required_documents": ["Form", "Bond"], "conditions": {"Claims": {"at_most": 2}, `
     + `"Country": {"one_of": ["DE", "FR"]}, "Debarred": {"must_be": false}}, "price_weight": 40, `
