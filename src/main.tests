@@ -5,6 +5,7 @@ import ./scenes/running {
   example_bids, example_rules, printed, refusal, run_example, run_files, run_tender, run_with_bids,
   run_with_rules, with_tool, without_rejections,
 }
+import ./scenes/tenders { bid_from, just_late, marked, rules_for }
 
 test "the rules are shown" with scenarios {
   with_tool(() => {
@@ -133,10 +134,10 @@ test "a bid that breaks every kind of rule is given every reason" with scenarios
 test "one evaluator's mark is shown without an average" with scenarios {
   with_tool(() => {
     published = example_rules.replace(`, "Ben", "Chidi"`, "")
-    only = priced("A", "5", [
+    only = bid_from("A", "5", [
       `"documents": ["Form of tender", "Tax certificate"]`,
       `"facts": {"Insurance cover": 1000000, "Debarred": false}`,
-      `"marks": {"Method": {"Ana": 9}, "Experience": {"Ana": 0}}`,
+      marked("9", "0"),
     ])
     expect run_tender(published, [only]).stdout.contains("""
           Price       40 × 5 / 5   =  40.00
@@ -176,13 +177,10 @@ test "the winner is named above the ranking" with scenarios {
   })
 }
 
-const dollar_rules =
-  `{"title": "T", "currency": "USD", "deadline": "2027-01-05T12:00:00Z", "price_weight": 100}`
-
 test "totals that would look alike are shown with more places" with scenarios {
-  bids = [priced("B0", "1000000.01"), priced("B1", "1000000.00")]
+  bids = [bid_from("B0", "1000000.01"), bid_from("B1", "1000000.00")]
   with_tool(() => {
-    expect run_tender(dollar_rules, bids).stdout.contains("""
+    expect run_tender(rules_for(:price_only, currency: "USD"), bids).stdout.contains("""
       WINNER: B1
 
       RANKING
@@ -195,9 +193,9 @@ test "totals that would look alike are shown with more places" with scenarios {
 }
 
 test "a tie for first place names no winner" with scenarios {
-  bids = [priced("B0", "50"), priced("B1", "150"), priced("B2", "50")]
+  bids = [bid_from("B0", "50"), bid_from("B1", "150"), bid_from("B2", "50")]
   with_tool(() => {
-    run = run_tender(dollar_rules, bids)
+    run = run_tender(rules_for(:price_only, currency: "USD"), bids)
     expect run.exit_code == 1
     expect run.stdout.contains("""
       NO WINNER: first place is a tie between these bids.
@@ -774,38 +772,15 @@ test "a minimum outside its range is refused" with scenarios {
 
 test "a name that's given twice as a fact and as a criterion is pointed out once" with scenarios {
   with_tool(() => {
-    twice = `{"bidder": "A", "received": "2028-01-01T00:00:00Z", `
-      + `"facts": {"Method": true, "METHOD": true}, "marks": {"Method": {}, "METHOD": {}}}`
+    twice = bid_from(
+      "A",
+      none,
+      [`"facts": {"Method": true, "METHOD": true}`, `"marks": {"Method": {}, "METHOD": {}}`],
+      just_late,
+    )
     run = run_tender(example_rules.replace("Debarred", "Method"), [twice])
     expect run.stdout.count(`It also gives "Method" twice`) == 1
   })
-}
-
-const depot_rules = `{"title": "Depot cleaning", "currency": "EUR", `
-  + `"deadline": "2027-01-05T12:00:00Z", "max_price": 120000, "price_weight": 40, `
-  + `"criteria": [{"name": "Method", "weight": 35, "max_mark": 10, "min_mark": 6}, `
-  + `{"name": "Experience", "weight": 25, "max_mark": 5}], "min_quality": 36, `
-  + `"evaluators": ["Ana", "Ben", "Chidi"]}`
-
-// The price and the marks are JSON. A criterion with no marks is left out.
-fn depot_bid(
-  bidder: Str,
-  price: Str?,
-  method: [Str],
-  experience: [Str],
-  is_late: Bool = false,
-) -> Text {
-  var marks = List<Text>()
-  for (name, given) in [("Method", method), ("Experience", experience)] {
-    if given is [ana, ben, chidi] {
-      marks.push("\"{name}\": \{\"Ana\": {ana}, \"Ben\": {ben}, \"Chidi\": {chidi}}")
-    }
-  }
-
-  received = if is_late { "2027-01-05T12:00:01Z" } else { "2027-01-05T10:00:00Z" }
-  priced = if price is some(amount) { "\"price\": {amount}, " } else { "" }
-  "\{\"bidder\": \"{bidder}\", \"received\": \"{received}\", {priced}"
-    + "\"marks\": \{{marks.join(", ")}}}"
 }
 
 fn depot_report(exit_code: Int, above_the_rules: Str) -> CommandResult {
@@ -828,12 +803,12 @@ fn depot_report(exit_code: Int, above_the_rules: Str) -> CommandResult {
 test "a bid that falls short is rejected with its working, and sets no lowest price"
     with scenarios {
   bids = [
-    depot_bid("Nordic", "98000", ["6", "6", "6"], ["3", "3", "3"]),
-    depot_bid("Mop & Go", "40000", ["5", "6", "6"], ["2", "2", "2"]),
-    depot_bid("Brightway", "104500", ["9", "8", "8.5"], ["4", "5", "4"]),
+    bid_from("Nordic", "98000", [marked("6 6 6", "3 3 3")]),
+    bid_from("Mop & Go", "40000", [marked("5 6 6", "2 2 2")]),
+    bid_from("Brightway", "104500", [marked("9 8 8.5", "4 5 4")]),
   ]
   with_tool(() => {
-    expect run_tender(depot_rules, bids) == depot_report(0, """
+    expect run_tender(rules_for(:with_minimums), bids) == depot_report(0, """
       Depot cleaning
 
       WINNER: Brightway
@@ -875,12 +850,12 @@ test "a bid that falls short is rejected with its working, and sets no lowest pr
 
 test "a bid that's just short looks it, needs no price and isn't a second bid" with scenarios {
   bids = [
-    depot_bid("Brightway", none, ["6", "6", "5.99"], ["5", "5", "5"]),
-    depot_bid("Brightway", "104500", ["9", "8", "8.5"], ["4", "5", "4"]),
-    depot_bid("Orbit", "50000", ["6", "6", "6"], ["3", "3", "2.999"], is_late: true),
+    bid_from("Brightway", none, [marked("6 6 5.99", "5 5 5")]),
+    bid_from("Brightway", "104500", [marked("9 8 8.5", "4 5 4")]),
+    bid_from("Orbit", "50000", [marked("6 6 6", "3 3 2.999")], just_late),
   ]
   with_tool(() => {
-    expect run_tender(depot_rules, bids) == depot_report(0, """
+    expect run_tender(rules_for(:with_minimums), bids) == depot_report(0, """
       Depot cleaning
 
       WINNER: Brightway
@@ -920,13 +895,13 @@ test "a bid that's just short looks it, needs no price and isn't a second bid" w
 
 test "only marks that are in order fall short, even while the result is withheld" with scenarios {
   bids = [
-    depot_bid("Nordic", "98000", ["1", "1", "1"], ["1", "null", "1"]),
-    depot_bid("Mop & Go", "40000", ["5", "6", "6"], ["5", "5", "5"]),
-    depot_bid("Orbit", "50000", ["0", "0", "0"], [], is_late: true),
-    depot_bid("Vega", "60000", ["-1", "2", "2"], ["1", "1", "1"]),
+    bid_from("Nordic", "98000", [marked("1 1 1", "1 null 1")]),
+    bid_from("Mop & Go", "40000", [marked("5 6 6", "5 5 5")]),
+    bid_from("Orbit", "50000", [marked("0 0 0")], just_late),
+    bid_from("Vega", "60000", [marked("-1 2 2", "1 1 1")]),
   ]
   with_tool(() => {
-    expect run_tender(depot_rules, bids) == depot_report(1, """
+    expect run_tender(rules_for(:with_minimums), bids) == depot_report(1, """
       Depot cleaning
 
       NO WINNER YET: nothing is scored until these are put right.
@@ -960,20 +935,20 @@ test "a mark that's unreadable or given twice refuses the file, however poor the
     (`"marks": {`, `"marks": {"Charm": {"Ana": 1, "ANA": 1}, `),
   )
   with_tool(() => {
-    poor = depot_bid("A", "5", ["1", "1", "1"], ["2", "2", "2"])
-    run = run_tender(depot_rules, [poor.replace(from, to)])
+    poor = bid_from("A", "5", [marked("1 1 1", "2 2 2")])
+    run = run_tender(rules_for(:with_minimums), [poor.replace(from, to)])
     expect run.exit_code == 2 and run.stderr.contains(": the bid from A ")
 
-    late = depot_bid("A", "5", ["1", "1", "1"], ["2", "2", "2"], is_late: true)
-    shown = run_tender(depot_rules, [late.replace(from, to)]).stdout
+    late = bid_from("A", "5", [marked("1 1 1", "2 2 2")], just_late)
+    shown = run_tender(rules_for(:with_minimums), [late.replace(from, to)]).stdout
     expect shown.contains("- Late") and not shown.contains("Below the minimum")
   })
 }
 
 test "a slip in a price or a fact doesn't save a bid, and comes before its working" with scenarios {
   with_tool(() => {
-    poor = depot_bid("A", `"n/a", "facts": {"Note": []}`, ["5", "5", "5"], ["5", "5", "5"])
-    expect run_tender(depot_rules, [poor]) == depot_report(1, """
+    poor = bid_from("A", `"n/a"`, [`"facts": {"Note": []}`, marked("5 5 5", "5 5 5")])
+    expect run_tender(rules_for(:with_minimums), [poor]) == depot_report(1, """
       Depot cleaning
 
       NO WINNER: no bid is eligible.
@@ -994,13 +969,13 @@ test "a slip in a price or a fact doesn't save a bid, and comes before its worki
 
 test "the quality stage says whose prices to open, and shows their working" with scenarios {
   bids = [
-    depot_bid("Nordic", none, ["6", "6", "6"], ["3", "3", "3"]),
-    depot_bid("Mop & Go", `"n/a"`, ["5", "6", "6"], ["2", "2", "2"]),
-    depot_bid("Brightway", "130000", ["9", "8", "8.5"], ["4", "5", "4"]),
-    depot_bid("Orbit", `"sealed"`, ["7", "7", "7"], ["3", "3", "3"]),
+    bid_from("Nordic", none, [marked("6 6 6", "3 3 3")]),
+    bid_from("Mop & Go", `"n/a"`, [marked("5 6 6", "2 2 2")]),
+    bid_from("Brightway", "130000", [marked("9 8 8.5", "4 5 4")]),
+    bid_from("Orbit", `"sealed"`, [marked("7 7 7", "3 3 3")]),
   ]
   with_tool(() => {
-    expect run_tender(depot_rules, bids, :quality) == depot_report(0, """
+    expect run_tender(rules_for(:with_minimums), bids, :quality) == depot_report(0, """
       Depot cleaning
 
       QUALIFIED: open the prices of these bids.
@@ -1042,11 +1017,11 @@ test "the quality stage says whose prices to open, and shows their working" with
 
 test "the quality stage waits for a missing mark, but not for a price" with scenarios {
   bids = [
-    depot_bid("Nordic", none, ["1", "1", "1"], ["1", "null", "1"]),
-    depot_bid("Brightway", "0", ["9", "8", "8.5"], ["4", "5", "4"]),
+    bid_from("Nordic", none, [marked("1 1 1", "1 null 1")]),
+    bid_from("Brightway", "0", [marked("9 8 8.5", "4 5 4")]),
   ]
   with_tool(() => {
-    expect run_tender(depot_rules, bids, :quality) == depot_report(1, """
+    expect run_tender(rules_for(:with_minimums), bids, :quality) == depot_report(1, """
       Depot cleaning
 
       NOT READY: open no price until these are put right.
@@ -1064,9 +1039,9 @@ test "the quality stage waits for a missing mark, but not for a price" with scen
 }
 
 test "the quality stage may find that no bid qualifies" with scenarios {
-  bids = [depot_bid("Mop & Go", `"sealed"`, ["6", "7", "6"], ["2", "2", "2"])]
+  bids = [bid_from("Mop & Go", `"sealed"`, [marked("6 7 6", "2 2 2")])]
   with_tool(() => {
-    expect run_tender(depot_rules, bids, :quality) == depot_report(1, """
+    expect run_tender(rules_for(:with_minimums), bids, :quality) == depot_report(1, """
       Depot cleaning
 
       NO BID QUALIFIES.
@@ -1083,14 +1058,9 @@ test "the quality stage may find that no bid qualifies" with scenarios {
 }
 
 test "the quality stage needs no minimums and no criteria" with scenarios {
-  published = `{"title": "Road salt", "currency": "EUR", "deadline": "2027-01-05T12:00:00Z", `
-    + `"price_weight": 100}`
-  bids: List<Text> = [
-    `{"bidder": "Nordic", "received": "2027-01-05T10:00:00Z"}`,
-    `{"bidder": "Orbit", "received": "2027-01-05T12:00:01Z", "price": 900}`,
-  ]
+  bids = [bid_from("Nordic", none), bid_from("Orbit", "900", [], just_late)]
   with_tool(() => {
-    expect run_tender(published, bids, :quality) == printed(0, """
+    expect run_tender(rules_for(:price_only), bids, :quality) == printed(0, """
       Road salt
 
       QUALIFIED: open the prices of these bids.
@@ -1153,12 +1123,13 @@ test "the quality stage refuses whatever else a full run does" with scenarios {
     (`"marks"`, `"price": 6, "marks"`),
   )
   with_tool(() => {
-    good = ["9", "9", "9"]
-    full = run_tender(depot_rules, [depot_bid("A", "5", good, ["5", "5", "5"]).replace(from, to)])
+    full = run_tender(rules_for(:with_minimums), [
+      bid_from("A", "5", [marked("9 9 9", "5 5 5")]).replace(from, to),
+    ])
     expect full.exit_code == 2
     expect run_tender(
-      depot_rules,
-      [depot_bid("A", price, good, ["5", "5", "5"]).replace(from, to)],
+      rules_for(:with_minimums),
+      [bid_from("A", price, [marked("9 9 9", "5 5 5")]).replace(from, to)],
       :quality,
     ) == full
   })
@@ -1209,35 +1180,18 @@ test "price_explained is true or false, even in a rejected bid and in the qualit
   })
 }
 
-const cleaning_rules = `{"title": "Depot cleaning", "currency": "EUR", `
-  + `"deadline": "2027-01-05T12:00:00Z", "low_price_percent": 25, "price_weight": 40, `
-  + `"criteria": [{"name": "Method", "weight": 60, "max_mark": 10}], "evaluators": ["Ana", "Ben"]}`
-
-fn salt_rules(percent: Str) -> Text {
-  `{"title": "Road salt", "currency": "EUR", "deadline": "2027-01-05T12:00:00Z", `
-    + "\"low_price_percent\": {percent}, \"price_weight\": 100}"
-}
-
-// Returns an entry that's on time, with any other fields after its price.
-fn priced(bidder: Str, price: Str, fields: [Str] = []) -> Text {
-  "\{\"bidder\": \"{bidder}\", \"received\": \"2027-01-05T10:00:00Z\", \"price\": {price}"
-    + fields.map(field => ", {field}").join("")
-    + "}"
-}
-
-const explained = `"price_explained": true`
-const good_marks = `"marks": {"Method": {"Ana": 9, "Ben": 8}}`
-const fair_marks = `"marks": {"Method": {"Ana": 7, "Ben": 8}}`
+fn low_price(percent: Str) -> Text { "\"low_price_percent\": {percent}" }
 
 test "a low price withholds the result" with scenarios {
-  published = cleaning_rules.replace(
-    `"price_weight"`,
-    `"max_price": 120000, "conditions": {"Debarred": {"must_be": false}}, "price_weight"`,
-  )
+  published = rules_for(:two_evaluators, [
+    low_price("25"),
+    `"max_price": 120000`,
+    `"conditions": {"Debarred": {"must_be": false}}`,
+  ])
   facts = `"facts": {"Debarred": false}`
   bids = [
-    priced("Brightway", "104500.00", [good_marks, facts]),
-    priced("Nordic", "980.00", [fair_marks, facts]),
+    bid_from("Brightway", "104500.00", [marked("9 8"), facts]),
+    bid_from("Nordic", "980.00", [marked("7 8"), facts]),
   ]
   with_tool(() => {
     expect run_tender(published, bids) == printed(1, """
@@ -1268,12 +1222,12 @@ test "a low price withholds the result" with scenarios {
 
 test "a low price that's explained is scored like any other" with scenarios {
   bids = [
-    priced("Brightway", "104500.00", [good_marks]),
-    priced("Nordic", "70000", [explained, fair_marks]),
-    priced("Harbor", "99000", [`"marks": {"Method": {"Ana": 8, "Ben": 8}}`]),
+    bid_from("Brightway", "104500.00", [marked("9 8")]),
+    bid_from("Nordic", "70000", [`"price_explained": true`, marked("7 8")]),
+    bid_from("Harbor", "99000", [marked("8 8")]),
   ]
   with_tool(() => {
-    expect run_tender(cleaning_rules, bids) == printed(0, """
+    expect run_tender(rules_for(:two_evaluators, [low_price("25")]), bids) == printed(0, """
       Depot cleaning
 
       WINNER: Nordic
@@ -1320,9 +1274,9 @@ test "a low price that's explained is scored like any other" with scenarios {
 }
 
 test "a price that's exactly that far below isn't low" with scenarios {
-  bids = [priced("Alder", "900"), priced("Birch", "750"), priced("Cedar", "1100")]
+  bids = [bid_from("Alder", "900"), bid_from("Birch", "750"), bid_from("Cedar", "1100")]
   with_tool(() => {
-    expect run_tender(salt_rules("25"), bids) == printed(0, """
+    expect run_tender(rules_for(:price_only, [low_price("25")]), bids) == printed(0, """
       Road salt
 
       WINNER: Birch
@@ -1358,21 +1312,21 @@ test "a price that's exactly that far below isn't low" with scenarios {
         Weight 100  Price, in EUR
 
       """)
-    expect run_tender(salt_rules("24.99999999999999999999"), bids).stdout
+    expect run_tender(rules_for(:price_only, [low_price("24.99999999999999999999")]), bids).stdout
       .contains("- Birch: 750 EUR is more")
   })
 }
 
 test "each low price gets a line, and an explained one still counts in the average" with scenarios {
   bids = [
-    priced("Alder", "1500"),
-    priced("Birch", "800", [`"price_explained": false`]),
-    priced("Cedar", "500", [explained]),
-    priced("Dogwood", "1700"),
-    priced("Elm", "700.10"),
+    bid_from("Alder", "1500"),
+    bid_from("Birch", "800", [`"price_explained": false`]),
+    bid_from("Cedar", "500", [`"price_explained": true`]),
+    bid_from("Dogwood", "1700"),
+    bid_from("Elm", "700.10"),
   ]
   with_tool(() => {
-    expect run_tender(salt_rules("12.5"), bids) == printed(1, """
+    expect run_tender(rules_for(:price_only, [low_price("12.5")]), bids) == printed(1, """
       Road salt
 
       NO WINNER YET: nothing is scored until these are put right.
@@ -1400,11 +1354,11 @@ test "each low price gets a line, and an explained one still counts in the avera
 
 test "low prices wait until nothing else withholds the result" with scenarios {
   bids = [
-    priced("Brightway", "104500.00", [`"marks": {"Method": {"Ana": 9}}`]),
-    priced("Nordic", "980.00", [fair_marks]),
+    bid_from("Brightway", "104500.00", [marked("9")]),
+    bid_from("Nordic", "980.00", [marked("7 8")]),
   ]
   with_tool(() => {
-    expect run_tender(cleaning_rules, bids) == printed(1, """
+    expect run_tender(rules_for(:two_evaluators, [low_price("25")]), bids) == printed(1, """
       Depot cleaning
 
       NO WINNER YET: nothing is scored until these are put right.
@@ -1429,9 +1383,9 @@ test "low prices wait until nothing else withholds the result" with scenarios {
 }
 
 test "with nothing to compare it with, a price isn't low" with scenarios {
-  bids = [priced("Alder", "900"), `{"bidder": "Birch", "received": "2027-01-05T12:00:01Z"}`]
+  bids = [bid_from("Alder", "900"), bid_from("Birch", none, [], just_late)]
   with_tool(() => {
-    expect run_tender(salt_rules("0"), bids) == printed(0, """
+    expect run_tender(rules_for(:price_only, [low_price("0")]), bids) == printed(0, """
       Road salt
 
       WINNER: Alder
@@ -1462,70 +1416,64 @@ test "with nothing to compare it with, a price isn't low" with scenarios {
 }
 
 test "the quality stage doesn't look for low prices" with scenarios {
-  bids = [priced("Brightway", "104500.00", [good_marks]), priced("Nordic", "980.00", [fair_marks])]
+  bids = [
+    bid_from("Brightway", "104500.00", [marked("9 8")]),
+    bid_from("Nordic", "980.00", [marked("7 8")]),
+  ]
   with_tool(() => {
-    expect run_tender(cleaning_rules, bids, :quality) == printed(0, """
-      Depot cleaning
+    expect run_tender(rules_for(:two_evaluators, [low_price("25")]), bids, :quality)
+      == printed(0, """
+        Depot cleaning
 
-      QUALIFIED: open the prices of these bids.
-        - Brightway
-        - Nordic
+        QUALIFIED: open the prices of these bids.
+          - Brightway
+          - Nordic
 
-      ARITHMETIC
-        Points = weight × average mark / maximum mark
-        Marks are from Ana, Ben, in that order.
-        ≈ marks a figure that's rounded for display. Bids are compared by exact values.
+        ARITHMETIC
+          Points = weight × average mark / maximum mark
+          Marks are from Ana, Ben, in that order.
+          ≈ marks a figure that's rounded for display. Bids are compared by exact values.
 
-        Brightway, received 2027-01-05T10:00:00Z
-          Method   60 × (9 + 8) / 2 / 10  =  51.00
-          Quality                         =  51.00
+          Brightway, received 2027-01-05T10:00:00Z
+            Method   60 × (9 + 8) / 2 / 10  =  51.00
+            Quality                         =  51.00
 
-        Nordic, received 2027-01-05T10:00:00Z
-          Method   60 × (7 + 8) / 2 / 10  =  45.00
-          Quality                         =  45.00
+          Nordic, received 2027-01-05T10:00:00Z
+            Method   60 × (7 + 8) / 2 / 10  =  45.00
+            Quality                         =  45.00
 
-      REJECTED BIDS
-        None.
+        REJECTED BIDS
+          None.
 
-      PUBLISHED RULES
-        Deadline    2027-01-05T12:00:00Z
-        Low price   more than 25% below the other bids' average
-        Weight 40   Price, in EUR
-        Weight 60   Method, out of 10
-        Evaluators  Ana, Ben
+        PUBLISHED RULES
+          Deadline    2027-01-05T12:00:00Z
+          Low price   more than 25% below the other bids' average
+          Weight 40   Price, in EUR
+          Weight 60   Method, out of 10
+          Evaluators  Ana, Ben
 
-      """)
+        """)
   })
 }
 
 test "a rejected bid's price neither makes another look low nor hides one that is" with scenarios {
-  rejected = priced("Out", each("0.01", "1000000"), [`"disqualified": ["collusion"]`])
-  bids = [priced("Alder", "1000"), priced("Birch", each("700", "800"))].first_items(each(1, 2))
-    .map(bid => bid)
+  rejected = bid_from("Out", each("0.01", "1000000"), [`"disqualified": ["collusion"]`])
+  bids = [bid_from("Alder", "1000"), bid_from("Birch", each("700", "800"))]
+  rivals = bids.first_items(each(1, 2))
+  published = rules_for(:price_only, [low_price("25")])
   with_tool(() => {
-    expect without_rejections(run_tender(salt_rules("25"), bids + [rejected]))
-      == without_rejections(run_tender(salt_rules("25"), bids))
+    expect without_rejections(run_tender(published, rivals + [rejected]))
+      == without_rejections(run_tender(published, rivals))
   })
 }
-
-// Returns rules under which Ana alone marks Method, with any other fields after those.
-fn method_rules(fields: [Str] = []) -> Text {
-  `{"title": "Depot cleaning", "currency": "EUR", "deadline": "2027-01-05T12:00:00Z", `
-    + `"price_weight": 40, "criteria": [{"name": "Method", "weight": 60, "max_mark": 10}], `
-    + `"evaluators": ["Ana"]`
-    + fields.map(field => ", {field}").join("")
-    + "}"
-}
-
-fn marked(mark: Int) -> Text { "\"marks\": \{\"Method\": \{\"Ana\": {mark}}}" }
 
 test "a document may be listed in Turkish, Greek or French capitals" with scenarios {
   documents = `["Vergi levhası", "İmza sirküleri", "Υπεύθυνη δήλωση", "Déclaration"]`
   recased = `["VERGİ LEVHASI", "imza sirküleri", "ΥΠΕΥΘΥΝΗ ΔΗΛΩΣΗ", "DECLARATION"]`
-  published = method_rules(["\"required_documents\": {documents}"])
+  published = rules_for(:one_evaluator, ["\"required_documents\": {documents}"])
   bids = [
-    priced("Brightway", "100000", [marked(9), "\"documents\": {recased}"]),
-    priced("Nordic", "90000", [marked(7), "\"documents\": {documents}"]),
+    bid_from("Brightway", "100000", [marked("9"), "\"documents\": {recased}"]),
+    bid_from("Nordic", "90000", [marked("7"), "\"documents\": {documents}"]),
   ]
   with_tool(() => {
     expect run_tender(published, bids) == printed(0, """
@@ -1572,14 +1520,14 @@ test "a document may be listed in Turkish, Greek or French capitals" with scenar
 }
 
 test "or with other forms of its characters, but not with other characters" with scenarios {
-  published = method_rules([
+  published = rules_for(:one_evaluator, [
     `"required_documents": ["Bidder's declaration", "Non-collusion form", "ISO 9001", "バス"]`,
   ])
   same = `"documents": ["Bidder’s declaration", "Non\u2011collusion form", "ＩＳＯ\u3000９００１", "バス"]`
   other = `"documents": ["Bidders declaration", "Non-collusion form", "ISO 9001", "パス"]`
   bids = [
-    priced("Brightway", "100000", [marked(9), same]),
-    priced("Nordic", "90000", [marked(7), other]),
+    bid_from("Brightway", "100000", [marked("9"), same]),
+    bid_from("Nordic", "90000", [marked("7"), other]),
   ]
   with_tool(() => {
     expect run_tender(published, bids, :quality) == printed(0, """
@@ -1618,9 +1566,9 @@ test "or with other forms of its characters, but not with other characters" with
 }
 
 test "a supplier's name in Turkish capitals isn't another supplier" with scenarios {
-  bids = ["Yıldız Temizlik", "YILDIZ TEMİZLİK"].map(name => priced(name, "90000", [marked(7)]))
+  bids = ["Yıldız Temizlik", "YILDIZ TEMİZLİK"].map(name => bid_from(name, "90000", [marked("7")]))
   with_tool(() => {
-    run = run_tender(method_rules(), bids, each(Stage.all))
+    run = run_tender(rules_for(:one_evaluator), bids, each(Stage.all))
     expect run.exit_code == 1
     expect run.stdout.contains("\n  - YILDIZ TEMİZLİK: has more than one eligible bid\n")
   })
@@ -1628,8 +1576,10 @@ test "a supplier's name in Turkish capitals isn't another supplier" with scenari
 
 test "the rules can't list a name both with and without its accent" with scenarios {
   with_tool(() => {
-    expect run_tender(method_rules([`"required_documents": ["Déclaration", "DECLARATION"]`]), [])
-      == refusal(`r.json: required_documents: "DECLARATION" is listed twice`)
+    expect run_tender(
+      rules_for(:one_evaluator, [`"required_documents": ["Déclaration", "DECLARATION"]`]),
+      [],
+    ) == refusal(`r.json: required_documents: "DECLARATION" is listed twice`)
   })
 }
 
@@ -1659,10 +1609,11 @@ test "either spelling will do wherever a bid gives a name" with scenarios {
       published = one_name_rules.replace("NAME", name.first)
       exact = one_name_fields.replace("NAME", name.first)
       respelled = one_name_fields.replace("NAME", name.second)
-      run = run_tender(published, [priced("A", "5", [respelled])], stage)
-      expect run.exit_code == 0 and run == run_tender(published, [priced("A", "5", [exact])], stage)
+      run = run_tender(published, [bid_from("A", "5", [respelled])], stage)
+      expect run.exit_code == 0
+        and run == run_tender(published, [bid_from("A", "5", [exact])], stage)
 
-      bids = [priced(name.first, "5", [exact]), priced(name.second, "6", [exact])]
+      bids = [bid_from(name.first, "5", [exact]), bid_from(name.second, "6", [exact])]
       twice = run_tender(published, bids, stage)
       expect twice.exit_code == 1 and twice.stdout.contains(": has more than one eligible bid\n")
     }
@@ -1678,7 +1629,7 @@ test "the rules can't have both spellings, except among a condition's options" w
   ]
   name = each(Respelling.all)
   published = one_name_rules.replace("NAME", name.first)
-  bids = [priced("A", "5", [one_name_fields.replace("NAME", name.second)])]
+  bids = [bid_from("A", "5", [one_name_fields.replace("NAME", name.second)])]
   with_tool(() => {
     for (field, bracket, added) in additions {
       start = "\"{field}\": {bracket}"
@@ -1693,14 +1644,14 @@ test "the rules can't have both spellings, except among a condition's options" w
 
 test "a supplier with three eligible bids is pointed out once, by its second" with scenarios {
   bids = [
-    priced("Yıldız Temizlik", "100000", [marked(9)]),
-    priced("YILDIZ TEMİZLİK", "90000", [marked(7)]),
-    priced("Yildiz Temizlik", "95000", [marked(8)]),
-    priced("Acme Ltd", "99000", [marked(6)]),
-    priced("Acme Ltd.", "98000", [marked(6)]),
+    bid_from("Yıldız Temizlik", "100000", [marked("9")]),
+    bid_from("YILDIZ TEMİZLİK", "90000", [marked("7")]),
+    bid_from("Yildiz Temizlik", "95000", [marked("8")]),
+    bid_from("Acme Ltd", "99000", [marked("6")]),
+    bid_from("Acme Ltd.", "98000", [marked("6")]),
   ]
   with_tool(() => {
-    expect run_tender(method_rules(), bids) == printed(1, """
+    expect run_tender(rules_for(:one_evaluator), bids) == printed(1, """
       Depot cleaning
 
       NO WINNER YET: nothing is scored until these are put right.
@@ -1754,10 +1705,10 @@ test "a rejection has one line for a condition, unless the bid is known to meet 
     statements.push("\"Cover\": {meeting}, \"COVER\": {value}")
   }
 
-  published = method_rules(["\"conditions\": \{\"Cover\": {condition}}"])
+  published = rules_for(:one_evaluator, ["\"conditions\": \{\"Cover\": {condition}}"])
   with_tool(
     () => for stated in statements {
-      bid = priced("A", "5", [`"disqualified": ["collusion"]`, "\"facts\": \{{stated}}"])
+      bid = bid_from("A", "5", [`"disqualified": ["collusion"]`, "\"facts\": \{{stated}}"])
       shown = run_tender(published, [bid], stage).stdout
       mentions = shown.cut_text("\nPUBLISHED RULES\n").0.count("Cover")
       expect mentions == if stated == "\"Cover\": {meeting}" { 0 } else { 1 }
@@ -1802,11 +1753,11 @@ fn with_direction_marks(file: Str) -> Text {
 
 test "a price is shown without its leading zeros" with scenarios {
   bids = [
-    priced("Brightway\u{200f} Ltd", "100000", [marked(9)]),
-    priced("\u{200e}Nordic\u{61c}", `"0098000"`, [marked(7)]),
+    bid_from("Brightway\u{200f} Ltd", "100000", [marked("9")]),
+    bid_from("\u{200e}Nordic\u{61c}", `"0098000"`, [marked("7")]),
   ]
   with_tool(() => {
-    expect run_tender(method_rules(), bids) == printed(0, """
+    expect run_tender(rules_for(:one_evaluator), bids) == printed(0, """
       Depot cleaning
 
       WINNER: Brightway Ltd
@@ -1856,21 +1807,23 @@ test "so is every other amount, in either file" with scenarios {
 }
 
 test "a price of true is told to be a number, above the facts of the wrong kind" with scenarios {
-  published = method_rules([
+  published = rules_for(:one_evaluator, [
     `"conditions": {"Insurance cover": {"at_least": 1000000}, "Debarred": {"must_be": false}}`,
     `"min_quality": 30`,
   ])
   bids = [
-    priced("Brightway", "100000", [
-      marked(9),
+    bid_from("Brightway", "100000", [
+      marked("9"),
       `"facts": {"Insurance cover": 2000000, "Debarred": false}`,
     ]),
-    priced("Cheap", "true", [
-      marked(8),
-      `"facts": {"Debarred": "true", "Insurance cover": "250,000"}`,
-    ]).replace("10:00:00", "12:00:41"),
-    priced("Nordic", "90000", [
-      marked(4),
+    bid_from(
+      "Cheap",
+      "true",
+      [marked("8"), `"facts": {"Debarred": "true", "Insurance cover": "250,000"}`],
+      "2027-01-05T12:00:41Z",
+    ),
+    bid_from("Nordic", "90000", [
+      marked("4"),
       `"facts": {"Insurance cover": 2000000, "Debarred": "no"}`,
     ]),
   ]
@@ -1922,25 +1875,22 @@ test "a price of true is told to be a number, above the facts of the wrong kind"
 
 test "so is a percentage of true" with scenarios {
   with_tool(() => {
-    expect run_tender(method_rules([`"low_price_percent": true`]), []) == refusal(
+    expect run_tender(rules_for(:one_evaluator, [`"low_price_percent": true`]), []) == refusal(
       `r.json, line 1: "low_price_percent": must be a plain decimal number, such as 1250.50`
     )
   })
 }
 
-// Between them, these have a 1 at each place where a number is wanted.
+// These have a 1 at each place where a number is wanted.
 const numbered_rules = `{"title": "T", "currency": "EUR", "deadline": "2027-01-05T12:00:00Z", `
   + `"max_price": 1, "low_price_percent": 1, "price_weight": 1, "min_quality": 1, `
   + `"conditions": {"A": {"at_least": 1}, "B": {"at_most": 1}, "C": {"between": [ 1, 1]}}, `
   + `"criteria": [{"name": "M", "weight": 1, "max_mark": 1, "min_mark": 1}], "evaluators": ["Ana"]}`
 
-const numbered_bid = `{"bidder": "A", "received": "2027-01-05T10:00:00Z", "price": 1, `
-  + `"marks": {"Method": {"Ana": 1}}}`
-
 test "wherever a number is wanted, any other kind of value gets what a word does" with scenarios {
   in_rules = each(true, false)
   stage = each(Stage.all)
-  file = if in_rules { numbered_rules } else { numbered_bid }
+  file = if in_rules { numbered_rules } else { bid_from("A", "1", [marked("1")]) }
   with_tool(
     () => for at in 0..file.size {
       if not file[at..].starts_with(" 1") { continue }
@@ -1950,7 +1900,7 @@ test "wherever a number is wanted, any other kind of value gets what a word does
         if in_rules {
           run_tender(changed, [], stage)
         } else {
-          run_tender(method_rules(), [changed], stage)
+          run_tender(rules_for(:one_evaluator), [changed], stage)
         }
       })
 
@@ -1972,7 +1922,7 @@ const one_test_advice =
   "must stand alone: a condition has one test, " + "and a range is written with between"
 
 test "a condition with two bounds is told how to write a range" with scenarios {
-  published = method_rules([`"conditions": {"Staff": {"at_least": 3, "at_most": 9}}`])
+  published = rules_for(:one_evaluator, [`"conditions": {"Staff": {"at_least": 3, "at_most": 9}}`])
   with_tool(() => {
     expect run_tender(published, [])
       == refusal(`r.json, line 1: "conditions.Staff.at_least": ` + one_test_advice)
@@ -1992,8 +1942,11 @@ test "so is a condition with any two tests, in either stage" with scenarios {
   with_tool(
     () => for (other_name, other_value) in tests {
       condition = "\{\"{name}\": {value}, \"{other_name}\": {other_value}}"
-      expect run_tender(method_rules(["\"conditions\": \{\"Staff\": {condition}}"]), [], stage)
-        == refusal("r.json, line 1: \"conditions.Staff.{name}\": {one_test_advice}")
+      expect run_tender(
+        rules_for(:one_evaluator, ["\"conditions\": \{\"Staff\": {condition}}"]),
+        [],
+        stage,
+      ) == refusal("r.json, line 1: \"conditions.Staff.{name}\": {one_test_advice}")
     }
   )
 }
