@@ -1,6 +1,8 @@
 // These tests run the real main on a simulated machine.
+import json
 import server/scenarios { CommandResult, run_command, start_command, write_file }
-import ./model { Entry, Expected, Flaw, Gap, LowPercent, Minimums, Offer, Stage, Tie }
+import ./model { Entry, Flaw, Gap, LowPercent, Minimums, Offer, Stage, Tie }
+import ./scenes/generated { Drafts, Junk, Offers, Ties, entries_of }
 import ./scenes/running {
   example_bids, example_rules, printed, refusal, run_example, run_files, run_tender, run_with_bids,
   run_with_rules, with_tool, without_rejections,
@@ -345,110 +347,6 @@ test "a reader that goes away ends the tool with 141" with scenarios {
   })
 }
 
-fn expect_as_modeled(
-  entries: [Entry],
-  ties: List<Tie>,
-  minimums: Minimums = Minimums {},
-  stage: Stage = :full,
-  low: LowPercent? = none,
-) {
-  run = run_tender(model.rules_file(ties, minimums, low), entries.map(entry => entry.json()), stage)
-  expect run.stderr == ""
-  lines = run.stdout.cut_text("\nPUBLISHED RULES\n").0
-    .lines()
-    .filter(line => not line.is_empty())
-    .map(line => line.words().list().join(" "))
-  expect Expected { exit_code: run.exit_code, lines }
-    == model.expected_for(entries, ties, minimums, stage, low)
-}
-
-type Offers = List<Offer> where it.size <= 12
-type Ties = List<Tie> where it.size <= 4
-
-test "the report and the exit code match a plain model" (offers: Offers, ties: Ties)
-    with scenarios {
-  with_tool(() => expect_as_modeled(model.named(offers), ties))
-}
-
-type Supplier = acme | bolt | crane | delta | eagle
-data Draft { supplier: Supplier, offer: Offer, gaps: (Gap, Gap)? }
-type Drafts = List<Draft> where it.size <= 6
-
-fn entries_of(drafts: [Draft]) -> List<Entry> {
-  drafts.map(draft => Entry {
-    bidder: if draft.offer.is_shouted {
-      draft.supplier.name.upper_ascii()
-    } else {
-      "{draft.supplier.name}"
-    },
-    offer: draft.offer,
-    gaps: if draft.gaps is some((first, second)) { [first, second] } else { [] },
-  })
-}
-
-test "the officer is told of each problem in an eligible bid, and of no other" (drafts: Drafts)
-    with scenarios {
-  with_tool(() => expect_as_modeled(entries_of(drafts), []))
-}
-
-test "both stages match the model, with any minimums" (
-  offers: Offers,
-  ties: Ties,
-  minimums: Minimums,
-) with scenarios {
-  with_tool(
-    () => for stage in Stage.all {
-      expect_as_modeled(model.named(offers), ties, minimums, stage)
-    }
-  )
-}
-
-test "so do they when the bids have problems" (drafts: Drafts, minimums: Minimums) with scenarios {
-  with_tool(
-    () => for stage in Stage.all { expect_as_modeled(entries_of(drafts), [], minimums, stage) }
-  )
-}
-
-fn with_explanations(take entries: List<Entry>, is_explained: [Bool]) -> List<Entry> {
-  for at, edit entry in entries { entry.is_explained = is_explained[at] }
-  entries
-}
-
-test "low prices withhold the result as the model says" (
-  offers: Offers,
-  ties: Ties,
-  low: LowPercent,
-  is_explained: [Bool; 12],
-) with scenarios {
-  with_tool(
-    () => expect_as_modeled(with_explanations(model.named(offers), is_explained), ties, low: low)
-  )
-}
-
-test "so they do beside minimums and other problems, in both stages" (
-  drafts: Drafts,
-  minimums: Minimums,
-  low: LowPercent,
-  is_explained: [Bool; 6],
-) with scenarios {
-  entries = with_explanations(entries_of(drafts), is_explained)
-  with_tool(() => for stage in Stage.all { expect_as_modeled(entries, [], minimums, stage, low) })
-}
-
-test "every pair of prices is judged as the model says" with scenarios {
-  offers = [each(model.Price.all), each(model.Price.all)].map(price => Offer {
-    price,
-    method: :four,
-    is_early: false,
-    is_shouted: false,
-    flaws: none,
-  })
-
-  with_tool(
-    () => for low in LowPercent.all { expect_as_modeled(model.named(offers), [], low: low) }
-  )
-}
-
 test "once the prices are explained, the rule only adds its row to the report" (
   offers: Offers,
   ties: Ties,
@@ -466,16 +364,6 @@ test "once the prices are explained, the rule only adds its row to the report" (
     expect run.stdout.lines().filter(line => not line.starts_with("  Low price "))
       == plain.stdout.lines()
   })
-}
-
-// Drawn bids don't always tie, so this tries a crowded first place under every pair of tie-breaks.
-test "ties are reported and broken as the model says" with scenarios {
-  cheap = Offer { price: :low, method: :four, is_early: false, is_shouted: false, flaws: none }
-  dear = Offer { ..cheap, price: :high, method: :eight }
-  nearly = Offer { ..cheap, price: :near_low }
-  offers = [nearly, dear, cheap, Offer { ..cheap, is_early: true }, nearly, dear]
-  ties: List<Tie> = [each(Tie.all), each(Tie.all)]
-  with_tool(() => expect_as_modeled(model.named(offers), ties.first_items(each(0..=2))))
 }
 
 // What a rejected bid might hold that would matter if it were eligible.
@@ -569,17 +457,6 @@ table Slot   | from: Str           | before: Str              | after: Str {
   criterion  | `"Staff": {`        | `"Staff": `              | `, "Charm": {`
   fact_again | `"facts": {`        | `"facts": {"DEBARRED": ` | ", "
   mark_again | `"Ana": 3`          | `"ANA": `                | `, "Ana": 3`
-}
-
-table Junk | text: Str {
-  null     | "null"
-  word     | `"n/a"`
-  empty    | `""`
-  commas   | `"41,000"`
-  exponent | "1e-9"
-  yes      | "true"
-  list     | "[1]"
-  object   | `{"Ana": {}}`
 }
 
 fn entry_with(bidder: Str, flaw: Flaw?, slot: Slot, junk: Junk) -> Text {
