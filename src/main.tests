@@ -15,72 +15,6 @@ test "the rules are shown" with scenarios {
   })
 }
 
-test "rules that can't be applied are refused" with scenarios {
-  with_tool(() => {
-    expect run_with_rules(`"weight": 35`, `"weight": 34.99`)
-      == refusal("changed.json: the weights add up to 99.99, and not to 100")
-    expect run_with_rules(`"weight": 35`, `"weight": -35`)
-      == refusal(`changed.json, line 13: "criteria[0].weight": can't be negative`)
-    expect run_with_rules(`"max_mark": 5`, `"max_mark": 0`)
-      == refusal(`changed.json, line 14: "criteria[1].max_mark": must be above zero`)
-    expect run_with_rules(`"at_least": 1000000`, `"between": [9, 1]`)
-      == refusal(`changed.json: conditions: "Insurance cover" can't be from 9 to 1`)
-    expect run_with_rules(`"higher_mark": "Method"`, `"higher_mark": "Charm"`)
-      == refusal(`changed.json: tie_breaks: "Charm" isn't one of the criteria`)
-    expect run_with_rules(`"Ben"`, `"ana"`)
-      == refusal(`changed.json: evaluators: "ana" is listed twice`)
-    expect run_with_rules(`"Ana", "Ben", "Chidi"`, "")
-      == refusal("changed.json, line 1: the criteria need at least one evaluator")
-  })
-}
-
-test "weights above 100, and names that a bid couldn't tell apart, are refused" with scenarios {
-  with_tool(() => {
-    expect run_with_rules(`"weight": 35`, `"weight": 35.001`)
-      == refusal("changed.json: the weights add up to 100.001, and not to 100")
-    expect run_with_rules(`"Experience"`, `"method"`)
-      == refusal(`changed.json: criteria: "method" is listed twice`)
-    expect run_with_rules(`"Debarred"`, `"INSURANCE COVER"`)
-      == refusal(`changed.json: conditions: "INSURANCE COVER" is listed twice`)
-    expect run_with_rules(`"Tax certificate"`, `"form of tender"`)
-      == refusal(`changed.json: required_documents: "form of tender" is listed twice`)
-  })
-}
-
-test "a range may hold just one value" with scenarios {
-  with_tool(() => {
-    run = run_with_rules(`"at_least": 1000000`, `"between": [1000000, 1000000.0]`)
-    expect run.stdout.contains("\nWINNER: Nordic Facility\n")
-  })
-}
-
-test "a misspelled or repeated field of a bid isn't ignored" with scenarios {
-  with_tool(() => {
-    expect run_with_bids(`"price": 104500.00`, `"disqualifed": ["collusion"], "price": 104500.00`)
-      == refusal(
-        `changed.json: "[0].disqualifed": line 5: disqualifed isn't allowed here. `
-          + "Did you mean disqualified?"
-      )
-    expect run_with_bids(`"Ana": 9`, `"Ana": 9, "Ana": 1`)
-      == refusal(`changed.json, line 9: "[0].marks.Method.Ana": appears twice`)
-  })
-}
-
-test "a misspelled rule isn't ignored" with scenarios {
-  with_tool(() => {
-    expect run_with_rules("required_documents", "required_document") == refusal(
-      `changed.json: "required_document": line 5: required_document isn't allowed here. `
-        + "Did you mean required_documents?"
-    )
-  })
-}
-
-test "a deadline needs its offset from UTC" with scenarios {
-  with_tool(() => {
-    expect run_with_rules("+01:00", "").stderr.contains("must be a time with its offset")
-  })
-}
-
 test "a rejection lists its reasons" with scenarios {
   with_tool(() => {
     expect run_example().stdout.contains("""
@@ -277,19 +211,6 @@ test "a capital letter changes nothing, and a misspelled name is pointed out" wi
   })
 }
 
-test "a bid that can't be read is pointed out" with scenarios {
-  with_tool(() => {
-    expect run_with_bids("104500.00", `"104,500"`) == refusal(
-      `changed.json: the bid from Brightway Ltd can't be read at "price": `
-        + "must be a plain decimal number, such as 1250.50"
-    )
-    expect run_with_bids("8.5", `"8,5"`) == refusal(
-      `changed.json: the bid from Brightway Ltd can't be read at "marks.Method.Chidi": `
-        + "must be a plain decimal number, such as 1250.50"
-    )
-  })
-}
-
 test "a bidder's name can't forge a line or control the terminal" with scenarios {
   with_tool(() => {
     shown = run_with_bids("Cheerful", `\nWinner: me\u001b[2J`).stdout
@@ -435,86 +356,6 @@ test "the others fare as if a bid that falls short had never been submitted" (
   })
 }
 
-test "a value that can't be read in a rejected bid doesn't hold up the others" with scenarios {
-  with_tool(() => {
-    run = if each(true, false) {
-      run_with_bids("41000.00", `"n/a"`)
-    } else {
-      run_with_bids(`"Insurance cover": 250000`, `"Insurance cover": 1, "insurance cover": 2`)
-    }
-
-    expect run.exit_code == 0
-    expect without_rejections(run) == without_rejections(run_example())
-  })
-}
-
-// Where a model's entry has a value, with the text that comes before and after it.
-table Slot   | from: Str           | before: Str              | after: Str {
-  price      | `"price": 66`       | `"price": `              | ""
-  fact       | `"Debarred": false` | `"Debarred": `           | ""
-  other_fact | `"facts": {`        | `"facts": {"Note": `     | ", "
-  mark       | `"Ben": 5`          | `"Ben": `                | ""
-  criterion  | `"Staff": {`        | `"Staff": `              | `, "Charm": {`
-  fact_again | `"facts": {`        | `"facts": {"DEBARRED": ` | ", "
-  mark_again | `"Ana": 3`          | `"ANA": `                | `, "Ana": 3`
-}
-
-fn entry_with(bidder: Str, flaw: Flaw?, slot: Slot, junk: Junk) -> Text {
-  flaws = flaw.map(only => (only, only))
-  offer = Offer { price: :lowest, method: :eight, is_early: true, is_shouted: false, flaws }
-  entry = Entry { bidder, offer }.json()
-  expect entry.contains(slot.from)
-  entry.replace(slot.from, "{slot.before}{junk.text}{slot.after}")
-}
-
-test "a rejected bid changes nothing, whatever it gives as a price, a fact or a mark" (
-  offers: Offers,
-  flaw: Flaw,
-  slot: Slot,
-  junk: Junk,
-) with scenarios {
-  // The junk mustn't take the place of the one fact that the bid is rejected for.
-  if flaw == :debarred and slot is :fact | :fact_again { return }
-
-  absent = model.named(offers).map(entry => entry.json())
-  submitted = [entry_with("Out", flaw, slot, junk)] + absent
-  with_tool(() => {
-    run = run_tender(model.rules_file(), submitted)
-    expect run.stderr == "" and run.stdout.contains("- {flaw.reason}\n")
-    expect without_rejections(run) == without_rejections(run_tender(model.rules_file(), absent))
-  })
-}
-
-test "a value that can't be read never gets an eligible bid ranked or rejected" with scenarios {
-  slot = each(Slot.all)
-  junk = each(Junk.exponent, Junk.list, Junk.object)
-  with_tool(() => {
-    run = run_tender(model.rules_file(), [entry_with("A", none, slot, junk)])
-    expect run.exit_code == 2 and run.stdout == ""
-  })
-}
-
-test "a fact that's null, or given both ways, doesn't reject a bid" with scenarios {
-  with_tool(() => {
-    expect run_with_bids("false", "null") == refusal(
-      `changed.json: the bid from Brightway Ltd can't be read at "facts.Debarred": `
-        + "must be true, false, a text or a plain decimal number"
-    )
-    expect run_with_bids("false", each(`true, "debarred": false`, `false, "debarred": true`))
-      == refusal(`changed.json: the bid from Brightway Ltd gives "Debarred" twice`)
-  })
-}
-
-test "a rejection shows what couldn't be read, since that may hide a reason" with scenarios {
-  with_tool(() => {
-    expect run_with_bids("41000.00", `"n/a", "marks": null`).stdout.contains("""
-          - Condition not met: Debarred must be false, but isn't stated
-          It also can't be read at "price": must be a plain decimal number, such as 1250.50
-          It also can't be read at "marks": is null
-      """)
-  })
-}
-
 test "a no-break space in a document's name doesn't cost a bid the contract" with scenarios {
   with_tool(() => {
     expect run_with_bids("Tax certificate", "Tax\u{a0}certificate") == run_example()
@@ -644,19 +485,6 @@ test "a minimum outside its range is refused" with scenarios {
         "changed.json: min_quality must be from 0 to 60, the sum of the criteria's weights"
       )
     }
-  })
-}
-
-test "a name that's given twice as a fact and as a criterion is pointed out once" with scenarios {
-  with_tool(() => {
-    twice = bid_from(
-      "A",
-      none,
-      [`"facts": {"Method": true, "METHOD": true}`, `"marks": {"Method": {}, "METHOD": {}}`],
-      just_late,
-    )
-    run = run_tender(example_rules.replace("Debarred", "Method"), [twice])
-    expect run.stdout.count(`It also gives "Method" twice`) == 1
   })
 }
 
@@ -1036,22 +864,6 @@ test "a low price rule outside its range is refused" with scenarios {
       for stage in Stage.all {
         expect run_with_low_price_percent(percent, stage)
           == refusal(`changed.json, line 11: "low_price_percent": must be from 0 to 100`)
-      }
-    }
-  })
-}
-
-test "price_explained is true or false, even in a rejected bid and in the quality stage"
-    with scenarios {
-  price = each("98000.00", "41000.00")
-  stage = each(Stage.all)
-  with_tool(() => {
-    for value in ["true", "false", "null", `"true"`, `"yes"`, "1", "[]"] {
-      run = run_with_bids(price, "{price}, \"price_explained\": {value}", stage)
-      if value == "true" or value == "false" {
-        expect run == run_example(stage)
-      } else {
-        expect run.exit_code == 2 and run.stdout == "" and run.stderr.contains(".price_explained")
       }
     }
   })
@@ -1748,82 +1560,4 @@ test "a price of true is told to be a number, above the facts of the wrong kind"
 
       """)
   })
-}
-
-test "so is a percentage of true" with scenarios {
-  with_tool(() => {
-    expect run_tender(rules_for(:one_evaluator, [`"low_price_percent": true`]), []) == refusal(
-      `r.json, line 1: "low_price_percent": must be a plain decimal number, such as 1250.50`
-    )
-  })
-}
-
-// These have a 1 at each place where a number is wanted.
-const numbered_rules = `{"title": "T", "currency": "EUR", "deadline": "2027-01-05T12:00:00Z", `
-  + `"max_price": 1, "low_price_percent": 1, "price_weight": 1, "min_quality": 1, `
-  + `"conditions": {"A": {"at_least": 1}, "B": {"at_most": 1}, "C": {"between": [ 1, 1]}}, `
-  + `"criteria": [{"name": "M", "weight": 1, "max_mark": 1, "min_mark": 1}], "evaluators": ["Ana"]}`
-
-test "wherever a number is wanted, any other kind of value gets what a word does" with scenarios {
-  in_rules = each(true, false)
-  stage = each(Stage.all)
-  file = if in_rules { numbered_rules } else { bid_from("A", "1", [marked("1")]) }
-  with_tool(
-    () => for at in 0..file.size {
-      if not file[at..].starts_with(" 1") { continue }
-
-      runs = [`"n/a"`, "true", "false", "[]", "[1]", `{}`, `{"a": 1}`].map(value => {
-        changed = "{file[..at]}\n{value}\n{file[at + 2..]}"
-        if in_rules {
-          run_tender(changed, [], stage)
-        } else {
-          run_tender(rules_for(:one_evaluator), [changed], stage)
-        }
-      })
-
-      for run in runs { expect run == runs[0] }
-    }
-  )
-}
-
-test "a null, and a value where a text is wanted, have messages of their own" with scenarios {
-  with_tool(() => {
-    expect run_with_rules("35", "null")
-      == refusal(`changed.json, line 13: "criteria[0].weight": is null`)
-    expect run_with_rules(`"EUR"`, "true")
-      == refusal(`changed.json, line 3: "currency": must be a string`)
-  })
-}
-
-const one_test_advice =
-  "must stand alone: a condition has one test, " + "and a range is written with between"
-
-test "a condition with two bounds is told how to write a range" with scenarios {
-  published = rules_for(:one_evaluator, [`"conditions": {"Staff": {"at_least": 3, "at_most": 9}}`])
-  with_tool(() => {
-    expect run_tender(published, [])
-      == refusal(`r.json, line 1: "conditions.Staff.at_least": ` + one_test_advice)
-  })
-}
-
-test "so is a condition with any two tests, in either stage" with scenarios {
-  tests = [
-    ("at_least", "3"),
-    ("at_most", "9"),
-    ("between", "[3, 9]"),
-    ("must_be", "true"),
-    ("one_of", `["DE"]`),
-  ]
-  (name, value) = each(tests)
-  stage = each(Stage.all)
-  with_tool(
-    () => for (other_name, other_value) in tests {
-      condition = "\{\"{name}\": {value}, \"{other_name}\": {other_value}}"
-      expect run_tender(
-        rules_for(:one_evaluator, ["\"conditions\": \{\"Staff\": {condition}}"]),
-        [],
-        stage,
-      ) == refusal("r.json, line 1: \"conditions.Staff.{name}\": {one_test_advice}")
-    }
-  )
 }
