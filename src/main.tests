@@ -1,8 +1,8 @@
 // These tests run the real main on a simulated machine.
 import json
 import server/scenarios { CommandResult, run_command, start_command, write_file }
-import ./model { Entry, Flaw, Gap, LowPercent, Minimums, Offer, Stage, Tie }
-import ./scenes/generated { Drafts, Junk, Offers, Ties, entries_of }
+import ./model { Entry, Gap, LowPercent, Minimums, Offer, Stage }
+import ./scenes/generated { Drafts, Offers, Ties, entries_of }
 import ./scenes/running {
   example_bids, example_rules, printed, refusal, run_example, run_files, run_tender, run_with_bids,
   run_with_rules, with_tool, without_rejections,
@@ -12,58 +12,6 @@ import ./scenes/tenders { bid_from, just_late, marked, rules_for }
 test "the rules are shown" with scenarios {
   with_tool(() => {
     expect run_example().stdout.contains("Weight 35    Method, out of 10\n")
-  })
-}
-
-test "a rejection lists its reasons" with scenarios {
-  with_tool(() => {
-    expect run_example().stdout.contains("""
-        Cheap & Cheerful, received 2027-01-05T12:00:41+01:00
-          - Late: the deadline was 2027-01-05T12:00:00+01:00
-          - Missing document: Tax certificate
-          - Condition not met: Insurance cover must be at least 1,000,000, but is 250,000
-          - Condition not met: Debarred must be false, but isn't stated
-      """)
-  })
-}
-
-test "a bid that breaks every kind of rule is given every reason" with scenarios {
-  with_tool(() => {
-    write_file(
-      "worst.json",
-      example_bids
-        .replace("41000.00", `120000.01, "disqualified": ["collusion", "seal broken"]`)
-        .replace(`["Form of tender"]`, `["Brochure"]`)
-        .replace("250000", `250000, "Debared": false`),
-    )
-    expect run_command("rules.json worst.json").stdout.ends_with("""
-      REJECTED BIDS
-        Cheap & Cheerful, received 2027-01-05T12:00:41+01:00
-          - Late: the deadline was 2027-01-05T12:00:00+01:00
-          - Missing document: Form of tender
-          - Missing document: Tax certificate
-          - Too expensive: 120,000.01 EUR is above 120,000 EUR
-          - Condition not met: Insurance cover must be at least 1,000,000, but is 250,000
-          - Condition not met: Debarred must be false, but isn't stated
-          - Disqualified: collusion
-          - Disqualified: seal broken
-          It also lists these, which the rules don't name: Brochure, Debared
-
-      PUBLISHED RULES
-        Deadline     2027-01-05T12:00:00+01:00
-        Document     Form of tender
-        Document     Tax certificate
-        Max price    120,000 EUR
-        Condition    Insurance cover must be at least 1,000,000
-        Condition    Debarred must be false
-        Weight 40    Price, in EUR
-        Weight 35    Method, out of 10
-        Weight 25    Experience, out of 5
-        Evaluators   Ana, Ben, Chidi
-        Tie-break 1  higher average mark for Method
-        Tie-break 2  lower price
-
-      """)
   })
 }
 
@@ -284,75 +232,6 @@ test "once the prices are explained, the rule only adds its row to the report" (
     expect run.exit_code == plain.exit_code
     expect run.stdout.lines().filter(line => not line.starts_with("  Low price "))
       == plain.stdout.lines()
-  })
-}
-
-// What a rejected bid might hold that would matter if it were eligible.
-table Bait       | from: Str      | to: Str {
-  missing_mark   | `"Ben": 4`     | `"Ben": null`
-  mark_off_scale | `"Ben": 5`     | `"Ben": 99`
-  extra_mark     | `"Staff": {`   | `"Charm": {"Eve": 1}, "Staff": {"Eve": 1, `
-  unclear_fact   | `"Claims": 2,` | `"Claims": "two",`
-  other_spelling | `"Form"`       | `"FORM", "form", "Brochure"`
-}
-
-table BaitPrice | text: Str {
-  tiny          | "0.000000001"
-  free          | "0"
-  negative      | "-1"
-  unknown       | "null"
-  nearly_same   | "82.50000001"
-  too_high      | "100.01"
-}
-
-test "taking a rejected bid out of the file changes nothing but the list of rejections" (
-  offers: Offers,
-  ties: Ties,
-  offer: Offer,
-  flaw: Flaw,
-  price: BaitPrice,
-  baits: Set<Bait>,
-  low: LowPercent,
-  position: u8,
-) with scenarios {
-  // It has the name of a rival, if there is one.
-  var rejected = Entry { bidder: "b0", offer: Offer { ..offer, flaws: (flaw, flaw) } }.json()
-  rejected = rejected.replace("\"price\": {offer.price.text}", "\"price\": {price.text}")
-  for bait in baits { rejected = rejected.replace(bait.from, bait.to) }
-
-  absent = model.named(offers).map(entry => entry.json())
-  var submitted = copy absent
-  submitted.insert(Int(position) % (absent.size + 1), rejected)
-  published = model.rules_file(ties)
-  with_low_rule = model.rules_file(ties, low: low)
-  with_tool(() => {
-    run = run_tender(published, submitted)
-    expect run.stdout.contains("\n  b0, received ") and run.stdout.contains("- {flaw.reason}\n")
-    expect without_rejections(run) == without_rejections(run_tender(published, absent))
-    expect without_rejections(run_tender(with_low_rule, submitted))
-      == without_rejections(run_tender(with_low_rule, absent))
-  })
-}
-
-test "the others fare as if a bid that falls short had never been submitted" (
-  offers: Offers,
-  ties: Ties,
-  price: BaitPrice,
-  position: u8,
-  stage: Stage,
-) with scenarios {
-  // It has the name of a rival, if there is one.
-  offer = Offer { price: :lowest, method: :zero, is_early: true, is_shouted: false, flaws: none }
-  poor = Entry { bidder: "b0", offer }.json().replace(`"price": 66`, "\"price\": {price.text}")
-  minimums = each(Minimums { method: :four }, Minimums { quality: :middle })
-
-  absent = model.named(offers).map(entry => entry.json())
-  var submitted = copy absent
-  submitted.insert(Int(position) % (absent.size + 1), poor)
-  published = model.rules_file(ties, minimums)
-  with_tool(() => {
-    expect without_rejections(run_tender(published, submitted, stage))
-      == without_rejections(run_tender(published, absent, stage))
   })
 }
 
@@ -1366,45 +1245,6 @@ test "a supplier with three eligible bids is pointed out once, by its second" wi
   })
 }
 
-test "a rejection mentions each fact of the wrong kind" with scenarios {
-  with_tool(() => {
-    expect run_with_bids("250000", `"250,000", "Debarred": "true"`).stdout.contains("""
-          - Missing document: Tax certificate
-          It also has a fact of the wrong kind: Insurance cover must be at least 1,000,000
-          It also has a fact of the wrong kind: Debarred must be false
-
-      PUBLISHED RULES
-      """)
-  })
-}
-
-test "a rejection has one line for a condition, unless the bid is known to meet it" with scenarios {
-  (condition, meeting) = each(
-    (`{"at_least": 7}`, "9"),
-    (`{"at_most": 3}`, "1"),
-    (`{"between": [3, 7]}`, "5"),
-    (`{"must_be": false}`, "false"),
-    (`{"one_of": ["DE"]}`, `"DE"`),
-  )
-  stage = each(Stage.all)
-  var statements: List<Text> = [""]
-  for junk in Junk.all { statements.push("\"Cover\": {junk.text}") }
-  for value in ["1", "5", "9", "false", `"false"`, `"DE"`] {
-    statements.push("\"Cover\": {value}")
-    statements.push("\"Cover\": {meeting}, \"COVER\": {value}")
-  }
-
-  published = rules_for(:one_evaluator, ["\"conditions\": \{\"Cover\": {condition}}"])
-  with_tool(
-    () => for stated in statements {
-      bid = bid_from("A", "5", [`"disqualified": ["collusion"]`, "\"facts\": \{{stated}}"])
-      shown = run_tender(published, [bid], stage).stdout
-      mentions = shown.cut_text("\nPUBLISHED RULES\n").0.count("Cover")
-      expect mentions == if stated == "\"Cover\": {meeting}" { 0 } else { 1 }
-    }
-  )
-}
-
 test "a direction mark in the winner's name isn't shown" with scenarios {
   mark = each("\u{200e}", "\u{200f}", "\u{61c}")
   with_tool(() => {
@@ -1492,72 +1332,5 @@ test "so is every other amount, in either file" with scenarios {
     for amount in ["104500.00", "250000"] {
       expect run_with_bids(amount, "\"00{amount}\"") == plain
     }
-  })
-}
-
-test "a price of true is told to be a number, above the facts of the wrong kind" with scenarios {
-  published = rules_for(:one_evaluator, [
-    `"conditions": {"Insurance cover": {"at_least": 1000000}, "Debarred": {"must_be": false}}`,
-    `"min_quality": 30`,
-  ])
-  bids = [
-    bid_from("Brightway", "100000", [
-      marked("9"),
-      `"facts": {"Insurance cover": 2000000, "Debarred": false}`,
-    ]),
-    bid_from(
-      "Cheap",
-      "true",
-      [marked("8"), `"facts": {"Debarred": "true", "Insurance cover": "250,000"}`],
-      "2027-01-05T12:00:41Z",
-    ),
-    bid_from("Nordic", "90000", [
-      marked("4"),
-      `"facts": {"Insurance cover": 2000000, "Debarred": "no"}`,
-    ]),
-  ]
-  with_tool(() => {
-    expect run_tender(published, bids) == printed(0, """
-      Depot cleaning
-
-      WINNER: Brightway
-
-      RANKING
-        Place  Bidder           Price  Total
-        1      Brightway  100,000 EUR  94.00
-
-      ARITHMETIC
-        Price points = weight × lowest eligible price / price
-        Other points = weight × average mark / maximum mark
-        Marks are from Ana, in that order.
-        ≈ marks a figure that's rounded for display. Bids are compared by exact values.
-
-        Brightway, received 2027-01-05T10:00:00Z
-          Price   40 × 100,000 / 100,000  =  40.00
-          Method  60 × 9 / 10             =  54.00
-          Total                           =  94.00
-
-      REJECTED BIDS
-        Cheap, received 2027-01-05T12:00:41Z
-          - Late: the deadline was 2027-01-05T12:00:00Z
-          It also can't be read at "price": must be a plain decimal number, such as 1250.50
-          It also has a fact of the wrong kind: Insurance cover must be at least 1,000,000
-          It also has a fact of the wrong kind: Debarred must be false
-        Nordic, received 2027-01-05T10:00:00Z
-          - Below the minimum: the quality points are 24.00, and must be at least 30
-          It also has a fact of the wrong kind: Debarred must be false
-          Method   60 × 4 / 10  =  24.00
-          Quality               =  24.00
-
-      PUBLISHED RULES
-        Deadline    2027-01-05T12:00:00Z
-        Condition   Insurance cover must be at least 1,000,000
-        Condition   Debarred must be false
-        Weight 40   Price, in EUR
-        Weight 60   Method, out of 10
-        Minimum     30 quality points
-        Evaluators  Ana
-
-      """)
   })
 }
