@@ -1,4 +1,5 @@
 // Helpers that write small tenders as JSON. Their prices, marks and fields are JSON too.
+import server/scenarios { CommandResult }
 
 const method = `"criteria": [{"name": "Method", "weight": 60, "max_mark": 10}]`
 
@@ -31,6 +32,24 @@ pub fn rules_for(tender: Tender, fields: [Str] = [], currency: Str = "EUR") -> T
   title = if tender is :price_only { "Road salt" } else { "Depot cleaning" }
   "\{\"title\": \"{title}\", \"currency\": \"{currency}\", \"deadline\": \"2027-01-05T12:00:00Z\""
     + "{more_fields(tender.scoring_fields())}{more_fields(fields)}}"
+}
+
+// Returns what a run of the tender `with_minimums` gives, which always ends with its rules.
+pub fn report_with_minimums(exit_code: Int, above_the_rules: Str) -> CommandResult {
+  published = """
+
+    PUBLISHED RULES
+      Deadline    2027-01-05T12:00:00Z
+      Max price   120,000 EUR
+      Weight 40   Price, in EUR
+      Weight 35   Method, out of 10
+      Weight 25   Experience, out of 5
+      Minimum     average mark of 6 for Method
+      Minimum     36 quality points
+      Evaluators  Ana, Ben, Chidi
+
+    """
+  CommandResult { exit_code, stdout: above_the_rules + published }
 }
 
 pub const just_late = "2027-01-05T12:00:01Z"
