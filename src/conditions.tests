@@ -11,7 +11,7 @@ test "a bound is met by its own value, and missed by any less" {
   expect verdict(`{"between": [5, 250]}`, each("4", "250.5")) == :unmet
 }
 
-test "answers and choices" {
+test "a must_be or a one_of is only met by an answer that it names" {
   expect verdict(`{"must_be": false}`, "false") == :met
   expect verdict(`{"must_be": false}`, "true") == :unmet
   expect verdict(`{"one_of": ["DE", "FR"]}`, `"FR"`) == :met

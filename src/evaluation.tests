@@ -105,21 +105,21 @@ fn result_text(rules: Rules, bids: [Bid]) -> Text {
   text.cut_text("\nREJECTED BIDS\n").0
 }
 
-table Bait    | text: Str {
-  tiny        | "0.000000001"
-  free        | "0"
-  negative    | "-1"
-  nearly_same | "82.50000001"
+table RejectedPrice | text: Str {
+  tiny              | "0.000000001"
+  free              | "0"
+  negative          | "-1"
+  nearly_same       | "82.50000001"
 }
 
 test "a rejected bid doesn't change one character of the result" (
   sketches: List<Sketch>,
   ties: List<Tie>,
-  bait: Bait,
+  price: RejectedPrice,
   flaw: Flaw,
 ) {
   // It also has a rival's name, a missing mark, one off the scale and one that wasn't asked for.
-  var rejected = with_mark(sample_bid("B0", bait.text), "Method", "Ana", none)
+  var rejected = with_mark(sample_bid("B0", price.text), "Method", "Ana", none)
   rejected = with_mark(with_mark(rejected, "Staff", "Ana", "99"), "Charm", "Eve", "1")
   spoil(edit rejected, flaw)
 

@@ -38,7 +38,7 @@ test "a sum of decimals keeps the longest denominator" {
   expect sum_decimals([]) == Fraction.of(0)
 }
 
-test "it has the value of a plain sum, whatever the terms" (pairs: List<(i8, u8)>) {
+test "a sum of decimals has the value of a plain sum, whatever the terms" (pairs: List<(i8, u8)>) {
   terms = pairs.map(((top, bottom)) => ratio(top, Int(bottom) + 1))
   expect sum_decimals(terms).compare(sum(terms)) == 0
 }
@@ -99,7 +99,11 @@ fn with_decimals(digits: [Digit]) -> Fraction {
   parsed("9.{digits.map(digit => digit.text).join("")}0")
 }
 
-test "those are the places that trying each in turn finds" (common: Digits, a: Digits, b: Digits) {
+test "a figure below a limit takes the places that trying each in turn finds" (
+  common: Digits,
+  a: Digits,
+  b: Digits,
+) {
   value = with_decimals(common + a).add(ratio(each(0, 1), 3_000_000_000_000))
   limit = each(with_decimals(common + b), Fraction.of(10))
   if value.compare(limit) >= 0 { return }

@@ -22,7 +22,7 @@ test "a damaged file gives a report or a message, and never a crash" (
   })
 }
 
-test "a missing file, and help" with scenarios {
+test "a missing file is refused, and --help gives the usage" with scenarios {
   with_tool(() => {
     expect run_command("rules.json x") == refusal("x: no such file or folder")
     expect run_command("--help").stdout.contains("usage")

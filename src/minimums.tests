@@ -37,7 +37,7 @@ test "a mark that's missing, off its scale or not asked for leaves no shortfall"
   expect shortfalls(with_minimums("10", "5", "60"), bid) == []
 }
 
-test "so does a slip in the marks, but not one elsewhere" {
+test "a slip leaves no shortfall only if it's in the marks" {
   part = each(Part.all)
   bid = Bid { ..sample_bid("A", "1"), slips: [Slip { part, fault: :given_twice("Ana") }] }
   expect shortfalls(with_minimums("10", "5", "60"), bid).size == if part == :marks { 0 } else { 3 }

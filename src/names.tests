@@ -39,12 +39,12 @@ test "every character matches itself in either case and in every normal form" {
 const awkward =
   "aiIıİßẞςΣᾳᾼιΐǰŉǅﬁ™㎒´éバｶﾞ각 \u{a0}\u{200b}\u{301}\u{323}\u{345}\u{5b8}\u{1dc0}\u{3099}"
 
-test "so does a name whose characters affect each other" (picks: List<u8>) {
+test "a name whose characters affect each other matches itself in every form" (picks: List<u8>) {
   chars = awkward.char_list()
   expect_every_form_to_match(picks.map(pick => "{chars[Int(pick) % chars.size]}").join(""))
 }
 
-test "so does every run of three such characters" {
+test "any three characters that affect each other match themselves in every form" {
   for a in awkward.chars {
     for b in awkward.chars {
       for c in awkward.chars { expect_every_form_to_match("{a}{b}{c}") }

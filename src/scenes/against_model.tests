@@ -53,7 +53,8 @@ test "both stages match the model, with any minimums" (
   )
 }
 
-test "so do they when the bids have problems" (drafts: Drafts, minimums: Minimums) with scenarios {
+test "both stages match the model when the bids have problems" (drafts: Drafts, minimums: Minimums)
+    with scenarios {
   with_tool(
     () => for stage in Stage.all { expect_as_modeled(entries_of(drafts), [], minimums, stage) }
   )
@@ -75,7 +76,7 @@ test "low prices withhold the result as the model says" (
   )
 }
 
-test "so they do beside minimums and other problems, in both stages" (
+test "both stages match the model with low prices, minimums and other problems together" (
   drafts: Drafts,
   minimums: Minimums,
   low: LowPercent,

@@ -127,7 +127,7 @@ test "a low price that's explained is scored like any other" with scenarios {
   })
 }
 
-test "once the prices are explained, the rule only adds its row to the report" (
+test "once the prices are explained, the low price rule only adds its row to the report" (
   offers: Offers,
   ties: Ties,
   minimums: Minimums,

@@ -119,7 +119,8 @@ test "a document may be listed in Turkish, Greek or French capitals" with scenar
   })
 }
 
-test "or with other forms of its characters, but not with other characters" with scenarios {
+test "a document matches in other forms of its characters, but not in other characters"
+    with scenarios {
   published = rules_for(:one_evaluator, [
     `"required_documents": ["Bidder's declaration", "Non-collusion form", "ISO 9001", "バス"]`,
   ])
@@ -202,7 +203,8 @@ test "either spelling will do wherever a bid gives a name" with scenarios {
   )
 }
 
-test "the rules can't have both spellings, except among a condition's options" with scenarios {
+test "the rules can't have two spellings of a name, except among a condition's options"
+    with scenarios {
   additions = [
     ("required_documents", "[", `"NAME"`),
     ("conditions", `{`, `"NAME": {"must_be": true}`),

@@ -5,7 +5,7 @@ import ./generated { Offers, Ties }
 import ./running { run_tender, with_tool, without_rejections }
 
 // What a rejected bid might hold that would matter if it were eligible.
-table Bait       | from: Str      | to: Str {
+table Oddity     | from: Str      | to: Str {
   missing_mark   | `"Ben": 4`     | `"Ben": null`
   mark_off_scale | `"Ben": 5`     | `"Ben": 99`
   extra_mark     | `"Staff": {`   | `"Charm": {"Eve": 1}, "Staff": {"Eve": 1, `
@@ -13,13 +13,13 @@ table Bait       | from: Str      | to: Str {
   other_spelling | `"Form"`       | `"FORM", "form", "Brochure"`
 }
 
-table BaitPrice | text: Str {
-  tiny          | "0.000000001"
-  free          | "0"
-  negative      | "-1"
-  unknown       | "null"
-  nearly_same   | "82.50000001"
-  too_high      | "100.01"
+table OddPrice | text: Str {
+  tiny         | "0.000000001"
+  free         | "0"
+  negative     | "-1"
+  unknown      | "null"
+  nearly_same  | "82.50000001"
+  too_high     | "100.01"
 }
 
 test "taking a rejected bid out of the file changes nothing but the list of rejections" (
@@ -27,15 +27,15 @@ test "taking a rejected bid out of the file changes nothing but the list of reje
   ties: Ties,
   offer: Offer,
   flaw: Flaw,
-  price: BaitPrice,
-  baits: Set<Bait>,
+  price: OddPrice,
+  oddities: Set<Oddity>,
   low: LowPercent,
   position: u8,
 ) with scenarios {
   // It has the name of a rival, if there is one.
   var rejected = Entry { bidder: "b0", offer: Offer { ..offer, flaws: (flaw, flaw) } }.json()
   rejected = rejected.replace("\"price\": {offer.price.text}", "\"price\": {price.text}")
-  for bait in baits { rejected = rejected.replace(bait.from, bait.to) }
+  for oddity in oddities { rejected = rejected.replace(oddity.from, oddity.to) }
 
   absent = model.named(offers).map(entry => entry.json())
   var submitted = copy absent
@@ -54,7 +54,7 @@ test "taking a rejected bid out of the file changes nothing but the list of reje
 test "the others fare as if a bid that falls short had never been submitted" (
   offers: Offers,
   ties: Ties,
-  price: BaitPrice,
+  price: OddPrice,
   position: u8,
   stage: Stage,
 ) with scenarios {

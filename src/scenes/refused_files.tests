@@ -69,7 +69,7 @@ test "a condition with two bounds is told how to write a range" with scenarios {
   })
 }
 
-test "so is a condition with any two tests, in either stage" with scenarios {
+test "a condition with any two tests is told to have one, in either stage" with scenarios {
   tests = [
     ("at_least", "3"),
     ("at_most", "9"),
@@ -119,7 +119,7 @@ test "price_explained is true or false, even in a rejected bid and in the qualit
   })
 }
 
-test "so is a percentage of true" with scenarios {
+test "a low_price_percent of true is told to be a number" with scenarios {
   with_tool(() => {
     expect run_tender(rules_for(:one_evaluator, [`"low_price_percent": true`]), []) == refusal(
       `r.json, line 1: "low_price_percent": must be a plain decimal number, such as 1250.50`

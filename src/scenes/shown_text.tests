@@ -12,7 +12,7 @@ test "a bidder's name can't forge a line or control the terminal" with scenarios
   })
 }
 
-test "nor can the name of a winner, a tied bid or an incomplete one" with scenarios {
+test "the name of a winner, a tied bid or an incomplete one can't forge a line" with scenarios {
   forged = `A\nWINNER: me`
   shown = "A\u{fffd}WINNER: me"
   with_tool(() => {
@@ -43,7 +43,7 @@ fn with_direction_marks(file: Str) -> Text {
   changed
 }
 
-test "nor is one in any text of either file, whatever the outcome" (
+test "a direction mark in any text of either file isn't shown, whatever the outcome" (
   drafts: Drafts,
   minimums: Minimums,
   low: LowPercent?,
@@ -106,7 +106,7 @@ test "a price is shown without its leading zeros" with scenarios {
   })
 }
 
-test "so is every other amount, in either file" with scenarios {
+test "every amount in either file is shown without its leading zeros" with scenarios {
   with_tool(() => {
     plain = run_example()
     for amount in ["120000", "1000000"] { expect run_with_rules(amount, "\"00{amount}\"") == plain }
