@@ -2,7 +2,7 @@
 import server/scenarios
 import ../model { Minimums }
 import ./generated { Drafts, entries_of }
-import ./running { printed, run_tender, with_tool }
+import ./running { printed, refusal, run_tender, with_tool }
 import ./tenders { bid_from, just_late, marked, report_with_minimums, rules_for }
 
 test "the quality stage says whose prices to open, and shows their working" with scenarios {
@@ -170,5 +170,55 @@ test "the quality stage refuses whatever else a full run does" with scenarios {
       [bid_from("A", price, [marked("9 9 9", "5 5 5")]).replace(from, to)],
       :quality,
     ) == full
+  })
+}
+
+test "a repeated key inside a sealed price doesn't refuse the file" with scenarios {
+  bids = [
+    bid_from("Alder", `{"lot": 1, "lot": 2}`, [marked("8")]),
+    bid_from("Birch", "90000", [marked("7")]),
+  ]
+  with_tool(() => {
+    expect run_tender(rules_for(:one_evaluator), bids, :quality) == printed(0, """
+      Depot cleaning
+
+      QUALIFIED: open the prices of these bids.
+        - Alder
+        - Birch
+
+      ARITHMETIC
+        Points = weight × average mark / maximum mark
+        Marks are from Ana, in that order.
+        ≈ marks a figure that's rounded for display. Bids are compared by exact values.
+
+        Alder, received 2027-01-05T10:00:00Z
+          Method   60 × 8 / 10  =  48.00
+          Quality               =  48.00
+
+        Birch, received 2027-01-05T10:00:00Z
+          Method   60 × 7 / 10  =  42.00
+          Quality               =  42.00
+
+      REJECTED BIDS
+        None.
+
+      PUBLISHED RULES
+        Deadline    2027-01-05T12:00:00Z
+        Weight 40   Price, in EUR
+        Weight 60   Method, out of 10
+        Evaluators  Ana
+
+      """)
+  })
+}
+
+test "a repeated key inside a sealed price doesn't hide a repeated mark" with scenarios {
+  bids = [
+    bid_from("Alder", `{"lot": 1, "lot": 2}`, [marked("8")]),
+    bid_from("Birch", "90000", [`"marks": {"Method": {"Ana": 7, "Ana": 9}}`]),
+  ]
+  with_tool(() => {
+    expect run_tender(rules_for(:one_evaluator), bids, :quality)
+      == refusal(`b.json, line 2: "[1].marks.Method.Ana": appears twice`)
   })
 }

@@ -36,6 +36,15 @@ test "weights above 100, and names that a bid couldn't tell apart, are refused" 
   })
 }
 
+test "the weights' sum is shown to all the places of the price's weight" with scenarios {
+  published = rules_for(:one_evaluator).replace(`"price_weight": 40`, `"price_weight": "39.995"`)
+  bids = [bid_from("Alder", "100000", [marked("8")])]
+  with_tool(() => {
+    expect run_tender(published, bids)
+      == refusal("r.json: the weights add up to 99.995, and not to 100")
+  })
+}
+
 test "a range may hold just one value" with scenarios {
   with_tool(() => {
     run = run_with_rules(`"at_least": 1000000`, `"between": [1000000, 1000000.0]`)

@@ -57,6 +57,44 @@ test "a bid that breaks every kind of rule is given every reason" with scenarios
   })
 }
 
+test "when every bid is rejected, each is given just its own reasons" with scenarios {
+  published =
+    rules_for(:one_evaluator, [`"max_price": 120000`, `"conditions": {"Claims": {"at_most": 2}}`])
+  bids = [
+    bid_from("Alder", `"120000.01"`, [
+      marked("8"),
+      `"facts": {"Claims": 3}`,
+      `"disqualified": ["collusion", "seal broken"]`,
+    ]),
+    bid_from("Birch", "120000", [marked("8")]),
+  ]
+  with_tool(() => {
+    expect run_tender(published, bids) == printed(1, """
+      Depot cleaning
+
+      NO WINNER: no bid is eligible.
+
+      REJECTED BIDS
+        Alder, received 2027-01-05T10:00:00Z
+          - Too expensive: 120,000.01 EUR is above 120,000 EUR
+          - Condition not met: Claims must be at most 2, but is 3
+          - Disqualified: collusion
+          - Disqualified: seal broken
+        Birch, received 2027-01-05T10:00:00Z
+          - Condition not met: Claims must be at most 2, but isn't stated
+
+      PUBLISHED RULES
+        Deadline    2027-01-05T12:00:00Z
+        Max price   120,000 EUR
+        Condition   Claims must be at most 2
+        Weight 40   Price, in EUR
+        Weight 60   Method, out of 10
+        Evaluators  Ana
+
+      """)
+  })
+}
+
 test "a rejection mentions each fact of the wrong kind" with scenarios {
   with_tool(() => {
     expect run_with_bids("250000", `"250,000", "Debarred": "true"`).stdout.contains("""

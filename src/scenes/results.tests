@@ -1,8 +1,8 @@
 // The result of a full run, with its ranking and its arithmetic.
 import server/scenarios
 import ./running {
-  example_bids, example_rules, run_example, run_files, run_tender, run_with_bids, run_with_rules,
-  with_tool,
+  example_bids, example_rules, printed, run_example, run_files, run_tender, run_with_bids,
+  run_with_rules, with_tool,
 }
 import ./tenders { bid_from, marked, rules_for }
 
@@ -32,6 +32,51 @@ test "totals that would look alike are shown with more places" with scenarios {
         Place  Bidder             Price       Total
         1      B1      1,000,000.00 USD  100.000000
         2      B0      1,000,000.01 USD   99.999999
+
+      """)
+  })
+}
+
+test "the arithmetic has as many places as the totals need" with scenarios {
+  bids = [
+    bid_from("Alder", `"100000.01"`, [marked("8")]),
+    bid_from("Birch", `"100000.00"`, [marked("8")]),
+  ]
+  with_tool(() => {
+    expect run_tender(rules_for(:one_evaluator), bids) == printed(0, """
+      Depot cleaning
+
+      WINNER: Birch
+
+      RANKING
+        Place  Bidder           Price      Total
+        1      Birch   100,000.00 EUR  88.000000
+        2      Alder   100,000.01 EUR  87.999996
+
+      ARITHMETIC
+        Price points = weight × lowest eligible price / price
+        Other points = weight × average mark / maximum mark
+        Marks are from Ana, in that order.
+        ≈ marks a figure that's rounded for display. Bids are compared by exact values.
+
+        Birch, received 2027-01-05T10:00:00Z
+          Price   40 × 100,000.00 / 100,000.00  =  40.000000
+          Method  60 × 8 / 10                   =  48.000000
+          Total                                 =  88.000000
+
+        Alder, received 2027-01-05T10:00:00Z
+          Price   40 × 100,000.00 / 100,000.01  ≈  39.999996
+          Method  60 × 8 / 10                   =  48.000000
+          Total                                 ≈  87.999996
+
+      REJECTED BIDS
+        None.
+
+      PUBLISHED RULES
+        Deadline    2027-01-05T12:00:00Z
+        Weight 40   Price, in EUR
+        Weight 60   Method, out of 10
+        Evaluators  Ana
 
       """)
   })
@@ -74,6 +119,76 @@ test "the report says which tie-break decided" with scenarios {
     expect run.stdout.contains(
       "Brightway Ltd is ahead of Nordic Facility by tie-break 1: higher average mark for Method\n"
     )
+  })
+}
+
+test "equal totals are explained pair by pair, even when first place stays a tie" with scenarios {
+  published =
+    rules_for(:one_evaluator, [`"tie_breaks": [{"higher_mark": "Method"}, "earlier_receipt"]`])
+  bids = [
+    bid_from("Alder", "85000", [marked("7")]),
+    bid_from("Birch", "100000", [marked("8")]),
+    bid_from("Cedar", "100000", [marked("8")]),
+    bid_from("Dogwood", "85000", [marked("7")], "2027-01-05T09:00:00Z"),
+  ]
+  with_tool(() => {
+    expect run_tender(published, bids) == printed(1, """
+      Depot cleaning
+
+      NO WINNER: first place is a tie between these bids.
+        - Birch
+        - Cedar
+
+      RANKING
+        Place    Bidder         Price  Total
+        1 (tie)  Birch    100,000 EUR  82.00
+        1 (tie)  Cedar    100,000 EUR  82.00
+        3        Dogwood   85,000 EUR  82.00
+        4        Alder     85,000 EUR  82.00
+
+      EXACTLY EQUAL TOTALS
+        Birch ties with Cedar: no published rule separates them
+        Cedar is ahead of Dogwood by tie-break 1: higher average mark for Method
+        Dogwood is ahead of Alder by tie-break 2: received earlier
+
+      ARITHMETIC
+        Price points = weight × lowest eligible price / price
+        Other points = weight × average mark / maximum mark
+        Marks are from Ana, in that order.
+        ≈ marks a figure that's rounded for display. Bids are compared by exact values.
+
+        Birch, received 2027-01-05T10:00:00Z
+          Price   40 × 85,000 / 100,000  =  34.00
+          Method  60 × 8 / 10            =  48.00
+          Total                          =  82.00
+
+        Cedar, received 2027-01-05T10:00:00Z
+          Price   40 × 85,000 / 100,000  =  34.00
+          Method  60 × 8 / 10            =  48.00
+          Total                          =  82.00
+
+        Dogwood, received 2027-01-05T09:00:00Z
+          Price   40 × 85,000 / 85,000  =  40.00
+          Method  60 × 7 / 10           =  42.00
+          Total                         =  82.00
+
+        Alder, received 2027-01-05T10:00:00Z
+          Price   40 × 85,000 / 85,000  =  40.00
+          Method  60 × 7 / 10           =  42.00
+          Total                         =  82.00
+
+      REJECTED BIDS
+        None.
+
+      PUBLISHED RULES
+        Deadline     2027-01-05T12:00:00Z
+        Weight 40    Price, in EUR
+        Weight 60    Method, out of 10
+        Evaluators   Ana
+        Tie-break 1  higher average mark for Method
+        Tie-break 2  received earlier
+
+      """)
   })
 }
 
@@ -122,6 +237,46 @@ test "a missing mark is reported, and no winner is named" with scenarios {
         Nordic Facility, received 2027-01-05T11:58:00+01:00
 
       REJECTED BIDS
+      """)
+  })
+}
+
+test "an incomplete bid's problems are listed in order, with second bids last" with scenarios {
+  published = rules_for(:one_evaluator, [`"conditions": {"Staff": {"between": [5, 250]}}`])
+  bids = [
+    bid_from("Alder", "0", [
+      `"marks": {"Method": {"Ana": 10.5, "Eve": 3}}`,
+      `"facts": {"Staff": "five"}`,
+    ]),
+    bid_from("Peña", "90000", [marked("0"), `"facts": {"Staff": 5}`]),
+    bid_from("Pena", "95000", [marked("10"), `"facts": {"Staff": 250}`]),
+  ]
+  with_tool(() => {
+    expect run_tender(published, bids) == printed(1, """
+      Depot cleaning
+
+      NO WINNER YET: nothing is scored until these are put right.
+        - Alder: needs a price above zero, or grounds to disqualify it
+        - Alder: Staff must be from 5 to 250, but the bid gives another kind of value
+        - Alder: the mark for Method from Ana must be from 0 to 10
+        - Alder: the rules don't ask for a mark for Method from Eve
+        - Pena: has more than one eligible bid
+
+      ELIGIBLE BIDS
+        Alder, received 2027-01-05T10:00:00Z
+        Peña, received 2027-01-05T10:00:00Z
+        Pena, received 2027-01-05T10:00:00Z
+
+      REJECTED BIDS
+        None.
+
+      PUBLISHED RULES
+        Deadline    2027-01-05T12:00:00Z
+        Condition   Staff must be from 5 to 250
+        Weight 40   Price, in EUR
+        Weight 60   Method, out of 10
+        Evaluators  Ana
+
       """)
   })
 }
