@@ -12,10 +12,11 @@ import ./spelling { Vocabulary, match_to_rules }
 
 pub data Rejection { bid: Bid, reasons: List<Reason> }
 
+// Both `obstructed` and `unexplained` withhold the result until the officer puts something right.
 pub type Outcome =
   | no_eligible_bid
-  | withheld(List<Obstacle>)
-  | unexplained(List<LowPrice>)  // Nothing else withholds the result.
+  | obstructed(List<Obstacle>)
+  | unexplained(List<LowPrice>)  // These are only looked for once there's no obstacle.
   | tied(List<Standing>)         // Several bids share first place.
   | won(List<Standing>)          // The first is the winner.
 
@@ -178,18 +179,19 @@ pub proof fn low_price_changes_no_score(rules: Rules, bids: [Bid]) {
 // This never sees a rejected bid, which is why one can't affect the others.
 fn decide(rules: Rules, eligible: [Bid]) -> Outcome {
   claim (result is :no_eligible_bid) == eligible.is_empty()
-  claim (result is :withheld(_)) == (eligible.size > 0 and obstacles.find(rules, eligible).size > 0)
-  claim if result is :withheld(found) { identical(found, obstacles.find(rules, eligible)) }
+  claim (result is :obstructed(_))
+    == (eligible.size > 0 and obstacles.find(rules, eligible).size > 0)
+  claim if result is :obstructed(found) { identical(found, obstacles.find(rules, eligible)) }
 
-  // The result is withheld for real problems, all of them, and for nothing else.
+  // Any real obstacle withholds the result. They're all listed, and no false one is.
   claim every obstacle: Obstacle {
-    (result is :withheld(found) and found.has(obstacle))
+    (result is :obstructed(found) and found.has(obstacle))
       == obstacles.is_real(obstacle, rules, eligible)
   }
 
-  // Only then do low prices withhold it, and it lists just those that need explaining.
+  // If there's none, low prices withhold it, and just those that need explaining are listed.
   claim (result is :unexplained(_))
-    == (result is not :withheld(_)
+    == (result is not :obstructed(_)
       and any at in 0..eligible.size { needs_explaining(rules, eligible, at) })
   claim if result is :unexplained(low) {
     low_prices.are_unexplained(low, rules, eligible, eligible.size)
@@ -215,7 +217,7 @@ fn decide(rules: Rules, eligible: [Bid]) -> Outcome {
 
   if eligible.is_empty() { return :no_eligible_bid }
   found = obstacles.find(rules, eligible)
-  if not found.is_empty() { return :withheld(found) }
+  if not found.is_empty() { return :obstructed(found) }
   low = low_prices.find_unexplained(rules, eligible)
   if not low.is_empty() { return :unexplained(low) }
 

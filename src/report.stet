@@ -53,7 +53,7 @@ fn Page.columns(edit self, indent: Str, rows: [List<Text>], alignments: [unicode
 spec fn announcement_of(rules: Rules, outcome: Outcome) -> [u8] {
   match outcome {
     :no_eligible_bid => "NO WINNER: no bid is eligible.\n".bytes
-    :withheld(obstacles) => "NO WINNER YET: nothing is scored until these are put right.\n".bytes
+    :obstructed(obstacles) => "NO WINNER YET: nothing is scored until these are put right.\n".bytes
       + obstacles.flat_map(obstacle => obstacle_item(rules, obstacle).bytes)
     :unexplained(prices) => "NO WINNER YET: nothing is scored until these are put right.\n".bytes
       + prices.flat_map(low => low_price_item(rules, low).bytes)
@@ -78,7 +78,7 @@ fn announce(rules: Rules, outcome: Outcome) -> Text {
 
   match outcome {
     :no_eligible_bid => "NO WINNER: no bid is eligible.\n"
-    :withheld(obstacles) => {
+    :obstructed(obstacles) => {
       var text: Text = "NO WINNER YET: nothing is scored until these are put right.\n"
       for obstacle in obstacles { text.add(obstacle_item(rules, obstacle)) }
       text
@@ -126,7 +126,7 @@ fn details(rules: Rules, evaluated: Evaluation) -> Text {
   var page = Page {}
   match evaluated.outcome {
     :no_eligible_bid => {}
-    :withheld(_) | :unexplained(_) => page.add_eligible(rules, evaluated.eligible)
+    :obstructed(_) | :unexplained(_) => page.add_eligible(rules, evaluated.eligible)
     :tied(standings) | :won(standings) => page.add_standings(rules, standings)
   }
 

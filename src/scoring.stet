@@ -1,4 +1,6 @@
-// Works out the eligible bids' scores, and keeps each step for the report.
+// Works out points by the published formula, and keeps each step for the report. Only eligible bids
+// get a Score. Any bid that has all its marks has a Quality, which also serves the minimums, the
+// quality stage and the working of a bid that falls short.
 import ./bids { Bid }
 import ./fraction { Fraction, Ratio, sum_of, whole }
 import ./number { Number }
@@ -172,7 +174,7 @@ fn score_bid(rules: Rules, bid: Bid, lowest_price: Number) -> Score {
   Score { bid, price, lowest_price, price_points, quality, total, merits }
 }
 
-// The bid needs all its marks, but no price.
+// The bid needs all its marks, but needn't have a price or be eligible.
 pub fn score_quality(rules: Rules, bid: Bid) -> Quality {
   claim is_quality_of(result, rules, bid)
 
