@@ -2,6 +2,7 @@
 import json { Json }
 import time
 import ./conditions { Fact }
+import ./json_errors
 import ./number { Number }
 import ./rules { Name }
 
@@ -35,7 +36,10 @@ pub data Bid {
   facts: Map<Text, Fact> = Map(),
   disqualified: List<Name> = [],  // Grounds that the officer found, such as collusion.
   marks: Marks = Map(),
-  slips: List<Slip> = [],  // A price or marks that can't be read are left out, and noted here.
+
+  // There's one for a price, a fact or marks that can't be read, and for each name that's given in
+  // two spellings. Such a price or mark is left out above, and such a fact is `unreadable`.
+  slips: List<Slip> = [],
 }
 
 pub fn Bid.mark(self, criterion: Str, evaluator: Str) -> Number? {
@@ -77,13 +81,25 @@ pub fn read(source: [u8], prices: Prices) -> List<Bid> {
 
 fn read_entries(source: [u8], prices: Prices) -> List<Entry> {
   json.decode_strict<List<Entry>>(source) catch e {
-    if e.cause is not :duplicate_name or e.offset is not none { fail e }
-    if find_repeated_mark(source) is some(found) { fail found }
-    if prices is :opened { fail e }
+    if not json_errors.is_repeated_key_in_raw_json(e) { fail e }
 
-    // The repeated name may be inside a price, where it mustn't matter.
-    read_entries_without_prices(source)
+    // The key is somewhere inside a price, a fact or the marks. Only a sealed price may have one.
+    match (find_repeated_mark(source), prices) {
+      (some(located), _) => fail located
+      (none, :opened) => fail e
+      (none, :sealed) => read_entries_without_prices(source)
+    }
   }
+}
+
+data MarkNames { marks: Map<Text, Map<Text, json.RawJson>> = Map() }
+
+MarkNames is Json
+
+// Reads the marks as Maps, so that the error for a repeated key says where it is.
+fn find_repeated_mark(source: [u8]) -> json.Error? {
+  found = try json.find_read_error<List<MarkNames>>(source)
+  if found.cause is :duplicate_name { found } else { none }
 }
 
 fn read_entries_without_prices(source: [u8]) -> List<Entry> {
@@ -117,16 +133,6 @@ pub proof fn sealed_prices_have_no_effect(entries: List<Entry>, repriced: List<E
   claim if to_bids(entries, :sealed) returns first and to_bids(repriced, :sealed) returns second {
     identical(first, second)
   }
-}
-
-data MarkNames { marks: Map<Text, Map<Text, json.RawJson>> = Map() }
-
-MarkNames is Json
-
-// The library refuses a repeated name inside a RawJson, but doesn't say where it is.
-fn find_repeated_mark(source: [u8]) -> json.Error? {
-  found = try json.find_read_error<List<MarkNames>>(source)
-  if found.cause is :duplicate_name { found } else { none }
 }
 
 // This can't fail, since it isn't yet known whether the bid is eligible.

@@ -1,10 +1,10 @@
 import cli
 import io
 import json
-import scan
 import system
 import ./bids
 import ./evaluation
+import ./json_errors
 import ./qualification
 import ./report
 import ./rules
@@ -28,14 +28,7 @@ fn read_file(file: cli.File) -> Text {
 }
 
 fn json_failure(file: cli.File, source: Str, e: json.Error) -> Failure {
-  // The library's message about an unknown field already gives the line.
-  has_line = "{e.reason}".starts_with("line ")
-  line = if e.offset is some(at) and not has_line {
-    ", line {scan.position(source, at).line}"
-  } else {
-    ""
-  }
-
+  line = if json_errors.line_to_add(e, source) is some(number) { ", line {number}" } else { "" }
   :bad_input("{file.path()}{line}: {e.public_message()}")
 }
 

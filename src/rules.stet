@@ -3,6 +3,7 @@ import json { Json }
 import time
 import ./conditions { Condition }
 import ./fraction { Fraction }
+import ./json_errors
 import ./names
 import ./number { Number }
 
@@ -69,9 +70,8 @@ pub fn read(source: [u8]) -> Rules {
   rules
 }
 
-// All that the library says of a condition with a second test is that its first "isn't valid".
 fn with_advice(take e: json.Error) -> json.Error {
-  if e.path.starts_with("conditions.") and "{e.reason}" == "isn't valid" {
+  if e.path.starts_with("conditions.") and json_errors.is_second_case(e) {
     e.reason = "must stand alone: a condition has one test, and a range is written with between"
   }
 
