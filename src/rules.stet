@@ -78,15 +78,25 @@ fn with_advice(take e: json.Error) -> json.Error {
   e
 }
 
-fn check_weights(rules: Rules) {
-  var total = rules.price_weight.value, places = rules.price_weight.places()
-  for criterion in rules.criteria {
-    total = total.add(criterion.weight.value)
-    places = max(places, criterion.weight.places())
-  }
+// A sum of weights is shown to as many places as the longest of them has.
+type WeightSum { value: Fraction, places: Size }
 
-  if total.compare(Fraction.of(100)) != 0 {
-    fail Mistake { message: "the weights add up to {total.rounded(places)}, and not to 100" }
+fn WeightSum.plus(self, weight: Weight) -> WeightSum {
+  WeightSum { value: @value.add(weight.value), places: max(@places, weight.places()) }
+}
+
+fn WeightSum.describe(self) -> Text { @value.rounded(@places) }
+
+fn weight_of_criteria(rules: Rules) -> WeightSum {
+  var sum = WeightSum { value: Fraction.of(0), places: 0 }
+  for criterion in rules.criteria { sum = sum.plus(criterion.weight) }
+  sum
+}
+
+fn check_weights(rules: Rules) {
+  total = weight_of_criteria(rules).plus(rules.price_weight)
+  if total.value.compare(Fraction.of(100)) != 0 {
+    fail Mistake { message: "the weights add up to {total.describe()}, and not to 100" }
   }
 }
 
@@ -99,21 +109,18 @@ fn check_ranges(rules: Rules) {
 }
 
 fn check_minimums(rules: Rules) {
-  var weights = Fraction.of(0), places: Size = 0
   for criterion in rules.criteria {
     if criterion.min_mark is some(least) and not least.is_from_zero_to(criterion.max_mark.value) {
       fail Mistake {
         message: "criteria: min_mark for \"{criterion.name}\" must be from 0 to {criterion.max_mark}",
       }
     }
-
-    weights = weights.add(criterion.weight.value)
-    places = max(places, criterion.weight.places())
   }
 
-  if rules.min_quality is some(least) and not least.is_from_zero_to(weights) {
+  most = weight_of_criteria(rules)
+  if rules.min_quality is some(least) and not least.is_from_zero_to(most.value) {
     fail Mistake {
-      message: "min_quality must be from 0 to {weights.rounded(places)}, "
+      message: "min_quality must be from 0 to {most.describe()}, "
         + "the sum of the criteria's weights",
     }
   }
