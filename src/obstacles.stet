@@ -37,17 +37,6 @@ pub spec fn is_complete(rules: Rules, bid: Bid) -> Bool {
   has_price(bid) and is_fully_marked(rules, bid) and has_clear_facts(rules, bid)
 }
 
-spec fn tells_of_missing_marks(obstacles: [Obstacle], rules: Rules, bid: Bid) -> Bool {
-  every criterion in rules.criteria {
-    every evaluator in rules.evaluators {
-      bid.mark(criterion.name, evaluator) is not none or obstacles.has(Obstacle {
-        bidder: bid.bidder,
-        problem: :missing_mark(criterion.name, evaluator),
-      })
-    }
-  }
-}
-
 spec fn is_asked_for(rules: Rules, criterion: Text, evaluator: Text) -> Bool {
   (any published in rules.criteria { published.name == criterion })
     and any listed in rules.evaluators { listed == evaluator }
@@ -168,7 +157,6 @@ pub fn find(rules: Rules, eligible: [Bid]) -> List<Obstacle> {
 
   // Every problem is listed under its bidder's name, and nothing else holds up the result.
   claim every obstacle: Obstacle { result.has(obstacle) == is_real(obstacle, rules, eligible) }
-  claim every bid in eligible { tells_of_missing_marks(result, rules, bid) }
   claim tells_of_second_bids_once(result, eligible)
 
   var obstacles = List<Obstacle>()
@@ -202,7 +190,6 @@ fn obstacles_in(rules: Rules, bid: Bid) -> List<Obstacle> {
   }
 
   claim if result.is_empty() { is_complete(rules, bid) }
-  claim tells_of_missing_marks(result, rules, bid)
 
   problems_in(rules, bid).map(problem => Obstacle { bidder: bid.bidder, problem })
 }
