@@ -1,6 +1,7 @@
 // Takes the bids from screening to a result.
 import ./bids { Bid }
 import ./low_prices { LowPrice, needs_explaining }
+import ./marking
 import ./minimums { falls_short, reaches_every_minimum }
 import ./names
 import ./obstacles { Obstacle, is_complete }
@@ -59,7 +60,7 @@ pub fn screen(rules: Rules, bids: [Bid]) -> (List<Bid>, List<Rejection>) {
 
 // A slip in an eligible bid refuses the file before it gets this far.
 pub spec fn is_up_to_standard(rules: Rules, bid: Bid) -> Bool {
-  obstacles.is_fully_marked(rules, bid)
+  marking.is_fully_marked(rules, bid)
     and not falls_short(rules, bid)
     and if bid.slips.is_empty() { reaches_every_minimum(rules, bid) }
 }

@@ -1,6 +1,6 @@
 // Judges a bid's marks against the published minimums.
 import ./bids { Bid }
-import ./obstacles { are_marks_in_order }
+import ./marking { are_marks_in_order }
 import ./rules { Criterion, Rules }
 import ./scoring { average_mark, quality_for }
 
@@ -41,7 +41,7 @@ pub fn shortfalls(rules: Rules, bid: Bid) -> List<Shortfall> {
 
   claim result.is_empty() == not falls_short(rules, bid)
 
-  if not has_minimum(rules) or not obstacles.has_marks_in_order(rules, bid) { return [] }
+  if not has_minimum(rules) or not marking.has_marks_in_order(rules, bid) { return [] }
 
   var found = rules.criteria
     .filter(criterion => misses_min_mark(rules, bid, criterion))

@@ -5,30 +5,6 @@ fn problems(bid: Bid) -> List<Problem> {
   find(sample_rules(), [bid]).map(obstacle => obstacle.problem)
 }
 
-test "marks of 0 and of the maximum are in order" {
-  expect problems(with_mark(sample_bid("A", "0.01"), "Staff", "Ana", each("0", "5.0"))) == []
-}
-
-test "a mark is missing if it's left out or null" {
-  var bid = with_mark(sample_bid("A", "1"), "Method", "Ben", none)
-  _ = bid.marks.swap_remove("Staff")
-  expect problems(bid) == [
-    :missing_mark("Method", "Ben"),
-    :missing_mark("Staff", "Ana"),
-    :missing_mark("Staff", "Ben"),
-  ]
-}
-
-test "a mark outside its scale is pointed out" {
-  bid = with_mark(sample_bid("A", "1"), "Staff", "Ana", each("-0.1", "5.01"))
-  expect problems(bid) == [:mark_out_of_range(sample_rules().criteria[1], "Ana")]
-}
-
-test "a mark that the rules don't ask for is pointed out" {
-  bid = with_mark(with_mark(sample_bid("A", "1"), "Staff", "Eve", "5"), "Charm", "Ana", "5")
-  expect problems(bid) == [:unexpected_mark("Staff", "Eve"), :unexpected_mark("Charm", "Ana")]
-}
-
 test "a price has to be above zero" {
   expect problems(sample_bid("A", each("0", "-5"))) == [:no_usable_price]
   expect problems(Bid { ..sample_bid("A", "1"), price: none }) == [:no_usable_price]
@@ -44,10 +20,6 @@ test "a fact of the wrong kind is pointed out" {
 test "a supplier can't have two eligible bids" {
   expect find(sample_rules(), [sample_bid("Acme", "1"), sample_bid("ACME ", "2")])
     == [Obstacle { bidder: "ACME ", problem: :second_bid }]
-}
-
-test "a null where no mark is asked for holds nothing up" {
-  expect problems(with_mark(sample_bid("A", "1"), each("Staff", "Charm"), "Eve", none)) == []
 }
 
 test "a supplier's later bids are found wherever they are in the file" {

@@ -107,7 +107,7 @@ fn item(text: Str) -> Text {
 }
 
 fn obstacle_item(rules: Rules, obstacle: Obstacle) -> Text {
-  claim if obstacle.problem is :missing_mark(criterion, evaluator) {
+  claim if obstacle.problem is :in_marks(:missing_mark(criterion, evaluator)) {
     result == item("{obstacle.bidder}: no mark for {criterion} from {evaluator}")
   }
 
@@ -200,10 +200,10 @@ fn describe_problem(rules: Rules, problem: Problem) -> Text {
     :no_usable_price => "needs a price above zero, or grounds to disqualify it"
     :unclear_fact(name) =>
       "{describe_condition(rules, name)}, but the bid gives another kind of value"
-    :missing_mark(criterion, evaluator) => "no mark for {criterion} from {evaluator}"
-    :mark_out_of_range(criterion, evaluator) =>
+    :in_marks(:missing_mark(criterion, evaluator)) => "no mark for {criterion} from {evaluator}"
+    :in_marks(:mark_out_of_range(criterion, evaluator)) =>
       "the mark for {criterion.name} from {evaluator} must be from 0 to {criterion.max_mark}"
-    :unexpected_mark(criterion, evaluator) =>
+    :in_marks(:unexpected_mark(criterion, evaluator)) =>
       "the rules don't ask for a mark for {criterion} from {evaluator}"
     :second_bid => "has more than one eligible bid"
   }
