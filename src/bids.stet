@@ -38,7 +38,7 @@ pub data Bid {
   marks: Marks = Map(),
 
   // There's one for a price, a fact or marks that can't be read, and for each name that's given in
-  // two spellings. Such a price or mark is left out above, and such a fact is `unreadable`.
+  // two spellings. Such a price or mark is left out above, and such a fact is `unknown`.
   slips: List<Slip> = [],
 }
 
@@ -153,7 +153,7 @@ fn Entry.to_bid(self) -> Bid {
   }
 
   for name, raw in @facts {
-    bid.facts[name] = read_value<Fact>(raw, :facts, "facts.{name}", edit bid.slips) else :unreadable
+    bid.facts[name] = read_value<Fact>(raw, :facts, "facts.{name}", edit bid.slips) else :unknown
   }
 
   if @marks is some(raw) {

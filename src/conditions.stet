@@ -2,8 +2,9 @@
 import json { Json }
 import ./number { Number }
 
-// An `unreadable` fact was stated, but what it says isn't known, so it can't reject the bid.
-pub type Fact = yes_or_no(Bool) | number(Number) | text(Text) | unreadable
+// An `unknown` fact was stated, but it can't be read or it's given twice. Its bid has a Slip that
+// says which.
+pub type Fact = yes_or_no(Bool) | number(Number) | text(Text) | unknown
 
 pub Fact is StandIn {
   rejection = "must be true, false, a text or a plain decimal number"
@@ -13,7 +14,7 @@ pub Fact is StandIn {
       :yes_or_no(answer) => json.encode_raw(answer)
       :number(n) => json.encode_raw(n)
       :text(text) => json.encode_raw(text)
-      :unreadable => json.encode_raw<Text?>(none)
+      :unknown => json.encode_raw<Text?>(none)
     }
   }
 
@@ -36,8 +37,8 @@ pub type Condition =
 
 pub Condition is Json
 
-// A fact is `unclear` if it's of the wrong kind, such as "ten" for a number. That's a slip in the
-// officer's record, so it neither rejects the bid nor lets it be ranked.
+// A fact is `unclear` if it can't be judged, because it's either `unknown` or of the wrong kind,
+// such as "ten" for a number. It neither rejects the bid nor lets it be ranked.
 pub type Verdict = met | unmet | unclear
 
 spec fn is_at_most(a: Number, b: Number) -> Bool { not b.value.exact().is_below(a.value.exact()) }
@@ -59,7 +60,7 @@ pub spec fn is_unclear(condition: Condition, fact: Fact?) -> Bool {
   match condition {
     :at_least(_) | :at_most(_) | :between(_, _) => stated is not :number(_)
     :must_be(_) => stated is not :yes_or_no(_)
-    :one_of(_) => stated is :yes_or_no(_) | :unreadable
+    :one_of(_) => stated is :yes_or_no(_) | :unknown
   }
 }
 
@@ -102,6 +103,6 @@ pub fn Fact.describe(self) -> Text {
     :yes_or_no(answer) => "{answer}"
     :number(n) => n.with_commas()
     :text(text) => "\"{text}\""
-    :unreadable => "unreadable"
+    :unknown => "unknown"
   }
 }

@@ -6,6 +6,7 @@ import ./conditions { is_unclear }
 import ./marking { MarkProblem, are_marks_in_order, has_mark_problem, is_fully_marked }
 import ./names
 import ./rules { Name, Rules }
+import ./screening
 
 pub type Problem = no_usable_price | unclear_fact(Name) | in_marks(MarkProblem) | second_bid
 
@@ -99,29 +100,7 @@ fn problems_in(rules: Rules, bid: Bid) -> List<Problem> {
     problems.push(:no_usable_price)
   }
 
-  problems.append(unclear_facts(rules, bid))
+  problems.append(screening.unclear_facts(rules, bid).map(name => Problem.unclear_fact(name)))
   problems.append(marking.find_problems(rules, bid).map(found => Problem.in_marks(found)))
-  problems
-}
-
-fn unclear_facts(rules: Rules, bid: Bid) -> List<Problem> {
-  claim every problem: Problem {
-    result.has(problem) == (problem is :unclear_fact(_) and has_problem(problem, rules, bid))
-  }
-
-  claim result.is_empty() == has_clear_facts(rules, bid)
-
-  var problems = List<Problem>()
-  for name, condition in rules.conditions {
-    invariant every problem: Problem {
-      problems.has(problem)
-        == (problem is :unclear_fact(done)
-          and not _rest.has(done)
-          and has_problem(problem, rules, bid))
-    }
-
-    if condition.judge(bid.facts.get(name)) == :unclear { problems.push(:unclear_fact(name)) }
-  }
-
   problems
 }

@@ -390,7 +390,7 @@ fn Page.add_rejections(edit self, rules: Rules, rejections: [Rejection]) {
       @line("    It also {slip}")
     }
 
-    for name in screening.facts_of_wrong_kind(rules, rejection.bid) {
+    for name in screening.unclear_facts_without_slips(rules, rejection.bid) {
       @line("    It also has a fact of the wrong kind: {describe_condition(rules, name)}")
     }
 

@@ -1,6 +1,6 @@
 // Decides which bids are eligible. A bid is judged alone.
 import ./bids { Bid }
-import ./conditions { is_met, is_unmet }
+import ./conditions { is_met, is_unclear, is_unmet }
 import ./minimums { Shortfall, falls_short, has_shortfall }
 import ./rules { Name, Rules }
 
@@ -58,24 +58,33 @@ pub fn first_to_correct(rules: Rules, bids: [Bid]) -> read Bid? {
   bids.first_where(bid => bid.slips.size > 0 and reasons_to_reject(rules, bid).is_empty())
 }
 
-// Returns their names, in the rules' order. A fact that's unreadable or given twice is left out,
-// since it has a slip.
-pub fn facts_of_wrong_kind(rules: Rules, bid: Bid) -> List<Name> {
+// Returns the names of the facts that can't be judged, in the rules' order.
+pub fn unclear_facts(rules: Rules, bid: Bid) -> List<Name> {
+  claim every name: Name {
+    result.has(name)
+      == (rules.conditions.get(name) is some(condition)
+        and is_unclear(condition, bid.facts.get(name)))
+  }
+
+  var found = List<Name>()
+  for name, condition in rules.conditions {
+    if condition.judge(bid.facts.get(name)) == :unclear { found.push(name) }
+  }
+
+  found
+}
+
+// An unknown fact has a slip, which a rejection already mentions.
+pub fn unclear_facts_without_slips(rules: Rules, bid: Bid) -> List<Name> {
   // These are just the conditions that the bid isn't known to meet, and that nothing else mentions.
   claim every name, condition in rules.conditions {
     result.has(name)
       == not (is_met(condition, bid.facts.get(name))
         or applies(:unmet_condition(name), rules, bid)
-        or bid.facts.get(name) is some(:unreadable))
+        or bid.facts.get(name) is some(:unknown))
   }
 
-  var found = List<Name>()
-  for name, condition in rules.conditions {
-    fact = bid.facts.get(name)
-    if condition.judge(fact) == :unclear and fact is not some(:unreadable) { found.push(name) }
-  }
-
-  found
+  unclear_facts(rules, bid).filter(name => bid.facts.get(name) is not some(:unknown))
 }
 
 fn missing_documents(rules: Rules, bid: Bid) -> List<Reason> {

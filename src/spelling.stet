@@ -71,7 +71,7 @@ pub fn Vocabulary.matched(self, take bid: Bid) -> Bid {
   })
 
   bid.documents = bid.documents.map(name => @documents.respell(name))
-  bid.facts = @facts.respell_keys(bid.facts, Fact.unreadable, :facts, edit bid.slips)
+  bid.facts = @facts.respell_keys(bid.facts, Fact.unknown, :facts, edit bid.slips)
   bid.marks = @criteria.respell_keys(bid.marks, Map(), :marks, edit bid.slips)
   for _, edit marks in bid.marks {
     marks = @evaluators.respell_keys(marks, none, :marks, edit bid.slips)
