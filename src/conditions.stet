@@ -50,8 +50,7 @@ pub spec fn is_met(condition: Condition, fact: Fact?) -> Bool {
     :at_most(high) => stated is :number(n) and is_at_most(n, high)
     :between(low, high) => stated is :number(n) and is_at_most(low, n) and is_at_most(n, high)
     :must_be(wanted) => stated is :yes_or_no(answer) and answer == wanted
-    :one_of(options) => (stated is :text(text) and options.has(text))
-      or (stated is :number(n) and options.has(n.written))
+    :one_of(options) => stated is :text(text) and options.has(text)
   }
 }
 
@@ -60,7 +59,7 @@ pub spec fn is_unclear(condition: Condition, fact: Fact?) -> Bool {
   match condition {
     :at_least(_) | :at_most(_) | :between(_, _) => stated is not :number(_)
     :must_be(_) => stated is not :yes_or_no(_)
-    :one_of(_) => stated is :yes_or_no(_) | :unknown
+    :one_of(_) => stated is not :text(_)
   }
 }
 
@@ -68,6 +67,7 @@ pub spec fn is_unmet(condition: Condition, fact: Fact?) -> Bool {
   not is_met(condition, fact) and not is_unclear(condition, fact)
 }
 
+// A number that answers a `one_of` gets here as a text, since `Vocabulary.matched` makes it one.
 pub fn Condition.judge(self, fact: Fact?) -> Verdict {
   claim (result == :met) == is_met(self, fact)
   claim (result == :unclear) == is_unclear(self, fact)
@@ -80,7 +80,6 @@ pub fn Condition.judge(self, fact: Fact?) -> Verdict {
       n.value.compare(low.value) >= 0 and n.value.compare(high.value) <= 0
     (:must_be(wanted), :yes_or_no(answer)) => answer == wanted
     (:one_of(options), :text(text)) => options.has(text)
-    (:one_of(options), :number(n)) => options.has(n.written)
     else => return :unclear
   }
 

@@ -20,7 +20,6 @@ test "a must_be or a one_of is only met by an answer that it names" {
 
 test "quotes around a number make no difference" {
   expect verdict(`{"at_least": 3}`, `"5"`) == :met
-  expect verdict(`{"one_of": ["9001"]}`, "9001") == :met
 }
 
 test "a fact of the wrong kind is unclear" {

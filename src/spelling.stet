@@ -77,10 +77,12 @@ pub fn Vocabulary.matched(self, take bid: Bid) -> Bid {
     marks = @evaluators.respell_keys(marks, none, :marks, edit bid.slips)
   }
 
+  // A number that answers a `one_of`, such as 9001, is a code and not an amount. So it becomes the
+  // text that it spells.
   for name, options in @options {
     answer = match bid.facts.get(name) {
       some(:text(text)) => options.respell(text)
-      some(:number(code)) => options.respell(code.written)  // Such as 9001, which isn't an amount.
+      some(:number(code)) => options.respell(code.written)
       else => continue
     }
 

@@ -21,3 +21,13 @@ test "one mark can't replace another by its spelling" {
   expect found.slips == [Slip { part: :marks, fault: :given_twice("Ana") }]
   expect found.mark("Method", "Ana") is none
 }
+
+test "a number that answers a one_of becomes a text, and meets the option that it spells" {
+  condition = Condition.one_of(["9001"])
+  var rules = sample_rules(), bid = sample_bid("A", "1")
+  rules.conditions["Standard"] = condition
+  bid.facts["Standard"] = Fact.number(number("9001"))
+  found = match_to_rules(rules, [bid])[0]
+  expect found.facts.get("Standard") == Fact.text("9001")
+  expect condition.judge(found.facts.get("Standard")) == :met
+}
