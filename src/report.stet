@@ -187,13 +187,11 @@ fn quality_details(rules: Rules, judged: Qualification) -> Text {
   page.text
 }
 
-fn received(rules: Rules, bid: Bid) -> Text {
-  bid.received.format_with_offset(rules.deadline.offset)
+fn describe_bid(rules: Rules, bid: Bid) -> Text {
+  "{bid.bidder}, received {bid.received.format_with_offset(rules.deadline.offset)}"
 }
 
-fn money(rules: Rules, amount: Number?) -> Text {
-  if amount is some(number) { "{number.with_commas()} {rules.currency}" } else { "no price" }
-}
+fn money(rules: Rules, amount: Number) -> Text { "{amount.with_commas()} {rules.currency}" }
 
 fn describe_problem(rules: Rules, problem: Problem) -> Text {
   match problem {
@@ -211,7 +209,7 @@ fn describe_problem(rules: Rules, problem: Problem) -> Text {
 
 fn Page.add_eligible(edit self, rules: Rules, eligible: [Bid]) {
   @heading("ELIGIBLE BIDS")
-  for bid in eligible { @line("  {bid.bidder}, received {received(rules, bid)}") }
+  for bid in eligible { @line("  {describe_bid(rules, bid)}") }
 }
 
 fn Page.add_standings(edit self, rules: Rules, standings: [Standing]) {
@@ -258,9 +256,8 @@ fn Page.add_ranking(edit self, rules: Rules, standings: [Standing], places: Size
   @heading("RANKING")
   var rows: List<List<Text>> = [["Place", "Bidder", "Price", "Total"]]
   for at, standing in standings {
-    is_shared = standing.place <= at or standings.get(at + 1)?.place == standing.place
     rows.push([
-      if is_shared { "{standing.place} (tie)" } else { "{standing.place}" },
+      if shares_its_place(standings, at) { "{standing.place} (tie)" } else { "{standing.place}" },
       standing.score.bid.bidder,
       money(rules, standing.score.price),
       standing.score.total.rounded(places),
@@ -268,6 +265,12 @@ fn Page.add_ranking(edit self, rules: Rules, standings: [Standing], places: Size
   }
 
   @columns("  ", rows, [:left, :left, :right, :right])
+}
+
+// Bids that share a place are next to each other.
+fn shares_its_place(standings: [Standing], at: Size) -> Bool {
+  place = standings[at].place
+  standings.get(at - 1)?.place == place or standings.get(at + 1)?.place == place
 }
 
 fn Page.add_equal_totals(edit self, rules: Rules, standings: [Standing]) {
@@ -314,7 +317,7 @@ fn Page.add_arithmetic(edit self, rules: Rules, standings: [Standing], places: S
   for standing in standings {
     score = standing.score
     @line("")
-    @line("  {score.bid.bidder}, received {received(rules, score.bid)}")
+    @line("  {describe_bid(rules, score.bid)}")
     @add_working(workings(rules, score, places))
   }
 }
@@ -325,7 +328,7 @@ fn Page.add_quality_arithmetic(edit self, rules: Rules, qualified: [Bid]) {
   @add_legend(rules)
   for bid in qualified {
     @line("")
-    @line("  {bid.bidder}, received {received(rules, bid)}")
+    @line("  {describe_bid(rules, bid)}")
     @add_working(quality_workings(rules, bid))
   }
 }
@@ -378,7 +381,7 @@ fn Page.add_rejections(edit self, rules: Rules, rejections: [Rejection]) {
   @heading("REJECTED BIDS")
   if rejections.is_empty() { @line("  None.") }
   for rejection in rejections {
-    @line("  {rejection.bid.bidder}, received {received(rules, rejection.bid)}")
+    @line("  {describe_bid(rules, rejection.bid)}")
     for reason in rejection.reasons {
       @line("    - {describe_reason(rules, rejection.bid, reason)}")
     }
@@ -414,8 +417,11 @@ fn describe_reason(rules: Rules, bid: Bid, reason: Reason) -> Text {
   match reason {
     :late => "Late: the deadline was {rules.deadline}"
     :missing_document(name) => "Missing document: {name}"
-    :above_max_price =>
-      "Too expensive: {money(rules, bid.price)} is above {money(rules, rules.max_price)}"
+    :above_max_price => {
+      price = bid.price else panic("only a bid with a price is too expensive")
+      limit = rules.max_price else panic("a price is only above a published maximum")
+      "Too expensive: {money(rules, price)} is above {money(rules, limit)}"
+    }
     :unmet_condition(name) => {
       stated = if bid.facts.get(name) is some(fact) {
         "is {fact.describe()}"
