@@ -1,6 +1,4 @@
 // Writes the report for the terminal. Nothing is decided here.
-import printf
-import unicode
 import ./bids { Bid }
 import ./evaluation { Evaluation, Outcome, Rejection }
 import ./fraction { Fraction }
@@ -13,41 +11,9 @@ import ./ranking { Standing }
 import ./rules { Name, Percent, Rules, TieBreak }
 import ./scoring { Quality, Score }
 import ./screening { Reason }
-
-type Page { text: Text = "" }
-
-spec fn without_direction_marks(chars: [Char]) -> [Char] {
-  chars.filter(c => c != '\u{200e}' and c != '\u{200f}' and c != '\u{61c}')
-}
-
-// Names come from suppliers, so one mustn't be able to forge a line or control the terminal.
-fn safe(text: Str) -> Text {
-  // A direction mark is left out, any other control character is U+FFFD, and the rest is kept.
-  claim result.chars.remaining()
-    == without_direction_marks(text.chars.remaining())
-      .map(c => if c.is_unsafe_to_print() { '\u{fffd}' } else { c })
-
-  var kept = ""
-  for c in text.chars {
-    invariant kept.chars.remaining() + without_direction_marks(_rest.chars.remaining())
-      == without_direction_marks(text.chars.remaining())
-
-    if c is not '\u{200e}' | '\u{200f}' | '\u{61c}' { kept.push_char(c) }
-  }
-
-  printf.replace_control_chars(kept)
-}
-
-fn Page.line(edit self, line: Str) { @text.add("{safe(line)}\n") }
-
-fn Page.heading(edit self, title: Str) {
-  if not @text.is_empty() { @line("") }
-  @line(title)
-}
-
-fn Page.columns(edit self, indent: Str, rows: [List<Text>], alignments: [unicode.Align]) {
-  for line in unicode.format_table(rows, alignments).lines() { @line("{indent}{line}") }
-}
+import ./report/layout { Page, item }
+import ./report/precision
+import ./report/safe_text { safe }
 
 // What the report has to say of each outcome, in the paragraph below its title.
 spec fn announcement_of(rules: Rules, outcome: Outcome) -> [u8] {
@@ -100,12 +66,6 @@ fn announce(rules: Rules, outcome: Outcome) -> Text {
   }
 }
 
-fn item(text: Str) -> Text {
-  claim result == "  - {safe(text)}\n"
-
-  "  - {safe(text)}\n"
-}
-
 fn obstacle_item(rules: Rules, obstacle: Obstacle) -> Text {
   claim if obstacle.problem is :in_marks(:missing_mark(criterion, evaluator)) {
     result == item("{obstacle.bidder}: no mark for {criterion} from {evaluator}")
@@ -123,15 +83,15 @@ fn low_price_item(rules: Rules, low: LowPrice) -> Text {
 }
 
 fn details(rules: Rules, evaluated: Evaluation) -> Text {
-  var page = Page {}
+  var page = Page()
   match evaluated.outcome {
     :no_eligible_bid => {}
-    :obstructed(_) | :unexplained(_) => page.add_eligible(rules, evaluated.eligible)
-    :tied(standings) | :won(standings) => page.add_standings(rules, standings)
+    :obstructed(_) | :unexplained(_) => add_eligible(edit page, rules, evaluated.eligible)
+    :tied(standings) | :won(standings) => add_standings(edit page, rules, standings)
   }
 
-  page.add_rejections(rules, evaluated.rejections)
-  page.add_rules(rules)
+  add_rejections(edit page, rules, evaluated.rejections)
+  add_rules(edit page, rules)
   page.text
 }
 
@@ -173,17 +133,17 @@ fn announce_finding(rules: Rules, judged: Qualification) -> Text {
 }
 
 fn quality_details(rules: Rules, judged: Qualification) -> Text {
-  var page = Page {}
+  var page = Page()
   match judged.finding {
     :none_qualifies => {}
-    :not_ready(_) => page.add_eligible(rules, judged.eligible)
+    :not_ready(_) => add_eligible(edit page, rules, judged.eligible)
     :qualified => if not rules.criteria.is_empty() {
-      page.add_quality_arithmetic(rules, judged.eligible)
+      add_quality_arithmetic(edit page, rules, judged.eligible)
     }
   }
 
-  page.add_rejections(rules, judged.rejections)
-  page.add_rules(rules)
+  add_rejections(edit page, rules, judged.rejections)
+  add_rules(edit page, rules)
   page.text
 }
 
@@ -207,53 +167,20 @@ fn describe_problem(rules: Rules, problem: Problem) -> Text {
   }
 }
 
-fn Page.add_eligible(edit self, rules: Rules, eligible: [Bid]) {
-  @heading("ELIGIBLE BIDS")
-  for bid in eligible { @line("  {describe_bid(rules, bid)}") }
+fn add_eligible(edit page: Page, rules: Rules, eligible: [Bid]) {
+  page.heading("ELIGIBLE BIDS")
+  for bid in eligible { page.line("  {describe_bid(rules, bid)}") }
 }
 
-fn Page.add_standings(edit self, rules: Rules, standings: [Standing]) {
-  places = places_to_show(standings)
-  @add_ranking(rules, standings, places)
-  @add_equal_totals(rules, standings)
-  @add_arithmetic(rules, standings, places)
+fn add_standings(edit page: Page, rules: Rules, standings: [Standing]) {
+  places = precision.places_to_show(standings)
+  add_ranking(edit page, rules, standings, places)
+  add_equal_totals(edit page, rules, standings)
+  add_arithmetic(edit page, rules, standings, places)
 }
 
-spec fn shows_every_difference(standings: [Standing], places: Size) -> Bool {
-  every at in 1..standings.size {
-    above = standings[at - 1].score.total
-    below = standings[at].score.total
-    if below.exact().is_below(above.exact()) { above.rounded(places) != below.rounded(places) }
-  }
-}
-
-// Returns two decimal places, or as many as it takes for different totals to look different.
-fn places_to_show(standings: [Standing]) -> Size {
-  claim result >= 2 and shows_every_difference(standings, result)
-
-  var places: Size = 2
-  while hides_a_difference(standings, places) {
-    // Each try rounds the totals afresh, so thousands of places can't be tried one at a time.
-    places += max(1, places / 10)
-  }
-
-  places
-}
-
-fn hides_a_difference(standings: [Standing], places: Size) -> Bool {
-  claim result or shows_every_difference(standings, places)
-
-  for at in 1..standings.size {
-    above = standings[at - 1].score.total
-    below = standings[at].score.total
-    if above.compare(below) != 0 and above.rounded(places) == below.rounded(places) { return true }
-  }
-
-  false
-}
-
-fn Page.add_ranking(edit self, rules: Rules, standings: [Standing], places: Size) {
-  @heading("RANKING")
+fn add_ranking(edit page: Page, rules: Rules, standings: [Standing], places: Size) {
+  page.heading("RANKING")
   var rows: List<List<Text>> = [["Place", "Bidder", "Price", "Total"]]
   for at, standing in standings {
     rows.push([
@@ -264,7 +191,7 @@ fn Page.add_ranking(edit self, rules: Rules, standings: [Standing], places: Size
     ])
   }
 
-  @columns("  ", rows, [:left, :left, :right, :right])
+  page.columns("  ", rows, [:left, :left, :right, :right])
 }
 
 // Bids that share a place are next to each other.
@@ -273,7 +200,7 @@ fn shares_its_place(standings: [Standing], at: Size) -> Bool {
   standings.get(at - 1)?.place == place or standings.get(at + 1)?.place == place
 }
 
-fn Page.add_equal_totals(edit self, rules: Rules, standings: [Standing]) {
+fn add_equal_totals(edit page: Page, rules: Rules, standings: [Standing]) {
   var notes = List<Text>()
   for at in 1..standings.size {
     above = standings[at - 1].score
@@ -289,8 +216,8 @@ fn Page.add_equal_totals(edit self, rules: Rules, standings: [Standing]) {
     })
   }
 
-  if not notes.is_empty() { @heading("EXACTLY EQUAL TOTALS") }
-  for note in notes { @line("  {note}") }
+  if not notes.is_empty() { page.heading("EXACTLY EQUAL TOTALS") }
+  for note in notes { page.line("  {note}") }
 }
 
 fn describe_tie_break(tie_break: TieBreak) -> Text {
@@ -306,43 +233,43 @@ fn equation(label: Str, formula: Str, value: Fraction, places: Size) -> List<Tex
   [label, formula, if value.fits_in(places) { "=" } else { "≈" }, value.rounded(places)]
 }
 
-fn Page.add_arithmetic(edit self, rules: Rules, standings: [Standing], places: Size) {
-  @heading("ARITHMETIC")
-  @line("  Price points = weight × lowest eligible price / price")
+fn add_arithmetic(edit page: Page, rules: Rules, standings: [Standing], places: Size) {
+  page.heading("ARITHMETIC")
+  page.line("  Price points = weight × lowest eligible price / price")
   if not rules.criteria.is_empty() {
-    @line("  Other points = weight × average mark / maximum mark")
+    page.line("  Other points = weight × average mark / maximum mark")
   }
 
-  @add_legend(rules)
+  add_legend(edit page, rules)
   for standing in standings {
     score = standing.score
-    @line("")
-    @line("  {describe_bid(rules, score.bid)}")
-    @add_working(workings(rules, score, places))
+    page.line("")
+    page.line("  {describe_bid(rules, score.bid)}")
+    add_working(edit page, workings(rules, score, places))
   }
 }
 
-fn Page.add_quality_arithmetic(edit self, rules: Rules, qualified: [Bid]) {
-  @heading("ARITHMETIC")
-  @line("  Points = weight × average mark / maximum mark")
-  @add_legend(rules)
+fn add_quality_arithmetic(edit page: Page, rules: Rules, qualified: [Bid]) {
+  page.heading("ARITHMETIC")
+  page.line("  Points = weight × average mark / maximum mark")
+  add_legend(edit page, rules)
   for bid in qualified {
-    @line("")
-    @line("  {describe_bid(rules, bid)}")
-    @add_working(quality_workings(rules, bid))
+    page.line("")
+    page.line("  {describe_bid(rules, bid)}")
+    add_working(edit page, quality_workings(rules, bid))
   }
 }
 
-fn Page.add_legend(edit self, rules: Rules) {
+fn add_legend(edit page: Page, rules: Rules) {
   if not rules.criteria.is_empty() {
-    @line("  Marks are from {rules.evaluators.join(", ")}, in that order.")
+    page.line("  Marks are from {rules.evaluators.join(", ")}, in that order.")
   }
 
-  @line("  ≈ marks a figure that's rounded for display. Bids are compared by exact values.")
+  page.line("  ≈ marks a figure that's rounded for display. Bids are compared by exact values.")
 }
 
-fn Page.add_working(edit self, rows: [List<Text>]) {
-  @columns("    ", rows, [:left, :left, :left, :right])
+fn add_working(edit page: Page, rows: [List<Text>]) {
+  page.columns("    ", rows, [:left, :left, :left, :right])
 }
 
 fn workings(rules: Rules, score: Score, places: Size) -> List<List<Text>> {
@@ -377,39 +304,39 @@ fn criterion_rows(rules: Rules, quality: Quality, places: Size) -> List<List<Tex
   rows
 }
 
-fn Page.add_rejections(edit self, rules: Rules, rejections: [Rejection]) {
-  @heading("REJECTED BIDS")
-  if rejections.is_empty() { @line("  None.") }
+fn add_rejections(edit page: Page, rules: Rules, rejections: [Rejection]) {
+  page.heading("REJECTED BIDS")
+  if rejections.is_empty() { page.line("  None.") }
   for rejection in rejections {
-    @line("  {describe_bid(rules, rejection.bid)}")
+    page.line("  {describe_bid(rules, rejection.bid)}")
     for reason in rejection.reasons {
-      @line("    - {describe_reason(rules, rejection.bid, reason)}")
+      page.line("    - {describe_reason(rules, rejection.bid, reason)}")
     }
 
-    @add_unmatched(rules, rejection.bid)
+    add_unmatched(edit page, rules, rejection.bid)
 
     // A fact and a criterion may share a name, and then their slips read the same.
     for slip in Set.of(rejection.bid.slips.map(slip => slip.describe())) {
-      @line("    It also {slip}")
+      page.line("    It also {slip}")
     }
 
     for name in screening.unclear_facts_without_slips(rules, rejection.bid) {
-      @line("    It also has a fact of the wrong kind: {describe_condition(rules, name)}")
+      page.line("    It also has a fact of the wrong kind: {describe_condition(rules, name)}")
     }
 
     if rejection.reasons.any(reason => reason is :below_minimum(_)) {
-      @add_working(quality_workings(rules, rejection.bid))
+      add_working(edit page, quality_workings(rules, rejection.bid))
     }
   }
 }
 
 // A misspelled name looks like something missing, so this shows the officer what wasn't matched.
-fn Page.add_unmatched(edit self, rules: Rules, bid: Bid) {
+fn add_unmatched(edit page: Page, rules: Rules, bid: Bid) {
   documents = bid.documents.filter(name => not rules.required_documents.any(known => known == name))
   facts = bid.facts.keys().filter(name => not rules.conditions.any((known, _) => known == name))
   unmatched = documents + facts
   if not unmatched.is_empty() {
-    @line("    It also lists these, which the rules don't name: {unmatched.join(", ")}")
+    page.line("    It also lists these, which the rules don't name: {unmatched.join(", ")}")
   }
 }
 
@@ -461,8 +388,8 @@ fn describe_condition(rules: Rules, name: Name) -> Text {
 
 fn describe_low(percent: Percent) -> Text { "more than {percent}% below the other bids' average" }
 
-fn Page.add_rules(edit self, rules: Rules) {
-  @heading("PUBLISHED RULES")
+fn add_rules(edit page: Page, rules: Rules) {
+  page.heading("PUBLISHED RULES")
   var rows: List<List<Text>> = [["Deadline", "{rules.deadline}"]]
   for document in rules.required_documents { rows.push(["Document", document]) }
   if rules.max_price is some(limit) { rows.push(["Max price", money(rules, limit)]) }
@@ -486,5 +413,5 @@ fn Page.add_rules(edit self, rules: Rules) {
     rows.push(["Tie-break {at + 1}", describe_tie_break(tie_break)])
   }
 
-  @columns("  ", rows, [])
+  page.columns("  ", rows, [])
 }
