@@ -1,6 +1,6 @@
 import sim
 import ./fraction { Fraction }
-import ./report
+import ./report/full_run
 import ./rules { TieBreak }
 import ./samples { at, sample_bid, sample_rules, with_mark }
 
@@ -101,7 +101,7 @@ test "the result matches a plain model" (sketches: List<Sketch>, ties: List<Tie>
 
 // Returns the report down to where it lists the rejected bids.
 fn result_text(rules: Rules, bids: [Bid]) -> Text {
-  text = report.write(rules, evaluate(rules, bids))
+  text = full_run.write(rules, evaluate(rules, bids))
   text.cut_text("\nREJECTED BIDS\n").0
 }
 

@@ -6,7 +6,8 @@ import ./bids
 import ./evaluation
 import ./json_errors
 import ./qualification
-import ./report
+import ./report/full_run
+import ./report/quality_stage
 import ./rules
 import ./screening
 import ./spelling
@@ -93,7 +94,7 @@ fn run_in_full(options: Options) -> u8 {
           bids_file == options.bids
             and prices is :opened
             and identical(matched_to, read)
-            and io.printed() == report.write(read, evaluation.evaluate(read, submitted)).bytes
+            and io.printed() == full_run.write(read, evaluation.evaluate(read, submitted)).bytes
             and result
               == if evaluation.evaluate(read, submitted).outcome is :won(_) { 0 } else { 1 }
         }
@@ -104,7 +105,7 @@ fn run_in_full(options: Options) -> u8 {
 
   published = read_rules(options.rules)
   evaluated = evaluation.evaluate(published, read_bids(options.bids, published, :opened))
-  print_report(report.write(published, evaluated))
+  print_report(full_run.write(published, evaluated))
   if evaluated.outcome is :won(_) { 0 } else { 1 }
 }
 
@@ -118,7 +119,7 @@ fn run_quality_stage(options: Options) -> u8 {
             and prices is :sealed
             and identical(matched_to, read)
             and io.printed()
-              == report.write_quality(read, qualification.qualify(read, submitted)).bytes
+              == quality_stage.write(read, qualification.qualify(read, submitted)).bytes
             and result
               == if qualification.qualify(read, submitted).finding is :qualified { 0 } else { 1 }
         }
@@ -129,7 +130,7 @@ fn run_quality_stage(options: Options) -> u8 {
 
   published = read_rules(options.rules)
   judged = qualification.qualify(published, read_bids(options.bids, published, :sealed))
-  print_report(report.write_quality(published, judged))
+  print_report(quality_stage.write(published, judged))
   if judged.finding is :qualified { 0 } else { 1 }
 }
 

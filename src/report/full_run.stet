@@ -1,15 +1,14 @@
-// Writes the report for the terminal. Nothing is decided here.
-import ./evaluation { Evaluation, Outcome }
-import ./obstacles
-import ./qualification { Qualification }
-import ./ranking { Standing }
-import ./rules { Rules }
-import ./report/arithmetic
-import ./report/layout { Page, item }
-import ./report/precision
-import ./report/safe_text { safe }
-import ./report/sections
-import ./report/wording { describe_tie_break, low_price_item, money, obstacle_item }
+// Writes the report of a full run. Nothing is decided here.
+import ../evaluation { Evaluation, Outcome }
+import ../obstacles
+import ../ranking { Standing }
+import ../rules { Rules }
+import ./arithmetic
+import ./layout { Page, item }
+import ./precision
+import ./safe_text { safe }
+import ./sections
+import ./wording { describe_tie_break, low_price_item, money, obstacle_item }
 
 // What the report has to say of each outcome, in the paragraph below its title.
 spec fn announcement_of(rules: Rules, outcome: Outcome) -> [u8] {
@@ -71,58 +70,6 @@ fn details(rules: Rules, evaluated: Evaluation) -> Text {
   }
 
   sections.add_rejections(edit page, rules, evaluated.rejections)
-  sections.add_rules(edit page, rules)
-  page.text
-}
-
-// What the quality stage's report has to say, in the paragraph below its title.
-spec fn finding_of(rules: Rules, judged: Qualification) -> [u8] {
-  match judged.finding {
-    :none_qualifies => "NO BID QUALIFIES.\n".bytes
-    :not_ready(obstacles) => "NOT READY: open no price until these are put right.\n".bytes
-      + obstacles.flat_map(obstacle => obstacle_item(rules, obstacle).bytes)
-    :qualified => "QUALIFIED: open the prices of these bids.\n".bytes
-      + judged.eligible.flat_map(bid => item(bid.bidder).bytes)
-  }
-}
-
-pub fn write_quality(rules: Rules, judged: Qualification) -> Text {
-  claim result.bytes.starts_with(
-    safe(rules.title).bytes + "\n\n".bytes + finding_of(rules, judged) + ['\n']
-  )
-
-  "{safe(rules.title)}\n\n{announce_finding(rules, judged)}\n{quality_details(rules, judged)}"
-}
-
-fn announce_finding(rules: Rules, judged: Qualification) -> Text {
-  claim result.bytes == finding_of(rules, judged)
-
-  match judged.finding {
-    :none_qualifies => "NO BID QUALIFIES.\n"
-    :not_ready(obstacles) => {
-      var text: Text = "NOT READY: open no price until these are put right.\n"
-      for obstacle in obstacles { text.add(obstacle_item(rules, obstacle)) }
-      text
-    }
-    :qualified => {
-      var text: Text = "QUALIFIED: open the prices of these bids.\n"
-      for bid in judged.eligible { text.add(item(bid.bidder)) }
-      text
-    }
-  }
-}
-
-fn quality_details(rules: Rules, judged: Qualification) -> Text {
-  var page = Page()
-  match judged.finding {
-    :none_qualifies => {}
-    :not_ready(_) => sections.add_eligible(edit page, rules, judged.eligible)
-    :qualified => if not rules.criteria.is_empty() {
-      arithmetic.add_qualities(edit page, rules, judged.eligible)
-    }
-  }
-
-  sections.add_rejections(edit page, rules, judged.rejections)
   sections.add_rules(edit page, rules)
   page.text
 }
