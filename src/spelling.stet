@@ -46,6 +46,10 @@ pub type Vocabulary {
 }
 
 pub fn Vocabulary.of(rules: Rules) -> Vocabulary {
+  claim every name, condition in rules.conditions {
+    if condition is :one_of(_) { result.options.has(name) }
+  }
+
   var options = Map<Text, Spellings>()
   for name, condition in rules.conditions {
     if condition is :one_of(listed) { options[name] = Spellings.of(listed) }
@@ -69,6 +73,8 @@ pub fn Vocabulary.matched(self, take bid: Bid) -> Bid {
     marks: result.marks,
     slips: result.slips,
   })
+
+  claim every name, _ in @options { result.facts.get(name) is not some(:number(_)) }
 
   bid.documents = bid.documents.map(name => @documents.respell(name))
   bid.facts = @facts.respell_keys(bid.facts, Fact.unknown, :facts, edit bid.slips)
@@ -96,6 +102,13 @@ pub fn match_to_rules(rules: Rules, take bids: List<Bid>) -> List<Bid> {
   // Each bid is matched to the rules alone, so one bid's spelling can't reach another.
   claim result.size == (old bids).size
     and every at, bid in old bids { identical(result[at], Vocabulary.of(rules).matched(bid)) }
+
+  // No answer to a `one_of` is left as a number, which would be of the wrong kind.
+  claim every bid in result {
+    every name, condition in rules.conditions {
+      if condition is :one_of(_) { bid.facts.get(name) is not some(:number(_)) }
+    }
+  }
 
   vocabulary = Vocabulary.of(rules)
   var matched = List<Bid>()
