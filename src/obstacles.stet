@@ -100,7 +100,7 @@ fn problems_in(rules: Rules, bid: Bid) -> List<Problem> {
     problems.push(:no_usable_price)
   }
 
-  problems.append(screening.unclear_facts(rules, bid).map(name => Problem.unclear_fact(name)))
-  problems.append(marking.find_problems(rules, bid).map(found => Problem.in_marks(found)))
+  for name in take screening.unclear_facts(rules, bid) { problems.push(:unclear_fact(name)) }
+  for found in take marking.find_problems(rules, bid) { problems.push(:in_marks(found)) }
   problems
 }

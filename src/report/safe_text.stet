@@ -13,6 +13,7 @@ pub fn safe(text: Str) -> Text {
       .map(c => if c.is_unsafe_to_print() { '\u{fffd}' } else { c })
 
   var kept = ""
+  kept.reserve(text.size)
   for c in text.chars {
     invariant kept.chars.remaining() + without_direction_marks(_rest.chars.remaining())
       == without_direction_marks(text.chars.remaining())
