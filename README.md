@@ -176,11 +176,12 @@ The proofs hold for any rules and bids, in every run that finishes. They start o
 - **The rest of the report.** Tests check that the ranking, the arithmetic and the rejections show the proved values, with no direction marks. The same goes for the line about a low price, or about any problem other than a missing mark, including whom it names.
 - **Smaller things.** Tests check that tied bids keep the file's order, that each of a bid's problems is listed once, which failure gives 2 and which gives 3, and that a run ends and doesn't crash.
 
-## Running the proofs and the tests
+## Working on the code
+Start at src/main.stet, which reads the files. src/evaluation.stet decides a full run, src/qualification.stet decides the quality stage, and the modules in src/report/ write their reports. These commands run the proofs and the tests:
 
     stet prove --thorough
     stet test --thorough --scripts
 
-The tests run the whole command on generated tenders, in both stages. They compare its exit code and its report, down to the last rejection, with a plain model (src/model.tests).
+A module's own tests are beside it. Those in src/scenes/ run the whole command, with a file for each subject, and share the helpers in running.tests, tenders.tests and generated.tests. Some run it on generated tenders, in both stages, and compare its exit code and its report, down to the last rejection, with a plain model (src/model.tests).
 
 The scripts in test/ run the built command. One compares a tender of 10,000 bids with Python's exact fractions. A run of that size takes a second or two, and about 500 MB. Another runs numbers with 100,000 decimals against a time limit.
