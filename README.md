@@ -19,7 +19,7 @@ The report begins like this:
       1      Brightway Ltd    104,500.00 EUR  88.93
       2      Nordic Facility   98,000.00 EUR  85.67
 
-It goes on to show the arithmetic behind each total, every reason for each rejection, and the published rules. The example's third bid is by far the cheapest, but it's rejected, so it changes nobody's score.
+It goes on to show the arithmetic behind each total, every reason for each rejection, and the published rules. The example also has a much cheaper bid, which is rejected and so changes nobody's score.
 
 ## The two files
 Both are JSON, and it's easiest to start from a copy of those in [example/](example). Numbers are plain decimals of any length, such as `1250.50`. Times need their offset from UTC, as in `2027-01-05T12:00:00+01:00`. An unknown field is refused, so a misspelled rule can't go unnoticed. Fields in **bold** are required.
